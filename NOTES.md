@@ -1,0 +1,13 @@
+# Notes
+
+## Open questions
+- **Which way does the odd root of a negative number round?** SPEC.md asks for "the whole part", which suggests that the cube root of -9 is -2. It also says that the root's power never exceeds the input, and -8 exceeds -9. We keep the second rule: the root is -3, with a remainder of 18.
+- **Are 0, 1 and -1 perfect powers?** They have no largest exponent. We report them as powers, with the smallest exponent that fits: 0^2, 1^2 and (-1)^3.
+
+## Rules that must always hold
+1. A root raised to its power never exceeds my number, and the next integer's power always does.
+2. The root's power plus the remainder is exactly my number.
+3. The quick tests never reject a true power.
+4. I'm told that my number is a square, a cube or a higher power exactly when it is one.
+5. A perfect power greater than one is reported with its largest possible exponent.
+6. The base raised to a logarithm never exceeds my number, and the next power always does.
