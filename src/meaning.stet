@@ -1,0 +1,8 @@
+// The terms that the package's claims are written in. None of this is compiled.
+
+import big { power }
+
+// Whether `root` is the whole part of the root of `n`, and `remainder` is what it leaves over.
+pub spec fn is_root(n: Int, degree: Int, root: Int, remainder: Int) -> Bool {
+  power(root, degree) <= n < power(root + 1, degree) and remainder == n - power(root, degree)
+}

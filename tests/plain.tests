@@ -1,0 +1,16 @@
+// Slow and obvious versions of the package's functions, for tests to compare with. They're written
+// from SPEC.md, and call nothing of the package's.
+
+import big { Nat }
+
+// Finds the root one bit at a time, from the top, and returns it with its remainder.
+pub fn root(n: Nat, degree: Size) -> (Nat, Nat) {
+  var found = Nat.zero()
+  for bit in reverse 0..=n.bit_length() / degree {
+    larger = found.add(Nat.from_u64(1).shl(bit))
+    if larger.pow(degree).compare(n) <= 0 { found = larger }
+  }
+
+  remainder = n.checked_sub(found.pow(degree)) else panic("the root's power is at most n")
+  (found, remainder)
+}
