@@ -1,0 +1,57 @@
+// Arithmetic in place on *limbs*, which are a number's digits in base 2^64, with the lowest first.
+
+import big { Nat }
+import u128 { U128 }
+
+// Returns `a * b + c`, which always fits in two words.
+inline fn multiply_add(a: u64, b: u64, c: u64) -> U128 {
+  u128.mul_wide(a, b).wrapping_add(U128 { low: c })
+}
+
+// Adds `factor` times `other` to `total`, and returns the carry out of the top limb.
+pub fn add_multiple(edit total: [u64], other: [u64], factor: u64) -> u64 {
+  require total.size == other.size
+
+  var carry: u64 = 0
+  for i, limb in other {
+    sum = multiply_add(limb, factor, total[i]).wrapping_add(U128 { low: carry })
+    total[i] = sum.low
+    carry = sum.high
+  }
+
+  carry
+}
+
+// Subtracts `factor` times `other` from `total`, and returns what the top limb has to borrow.
+pub inline fn subtract_multiple(edit total: [u64], other: [u64], factor: u64) -> u64 {
+  require total.size == other.size
+
+  // `t - x` is `~(~t + x)`, so this can use an addition's short chain of carries.
+  var borrow: u64 = 0
+  for i, limb in other {
+    sum = multiply_add(limb, factor, ~total[i]).wrapping_add(U128 { low: borrow })
+    total[i] = ~sum.low
+    borrow = sum.high
+  }
+
+  borrow
+}
+
+// Returns the number in `limbs` divided by 2^bits, rounded down. It reuses the list's memory.
+pub fn into_shifted_nat(take limbs: List<u64>, bits: Size) -> Nat {
+  skipped = bits / 64
+  shift = bits % 64
+  if skipped >= limbs.size { return Nat.zero() }
+
+  last = limbs.size - skipped - 1
+  for i in 0..last {
+    // A shift by 64 isn't allowed, so the limb above moves in two steps.
+    limbs[i] = (limbs[i + skipped] >> shift) | ((limbs[i + skipped + 1] <<% 1) <<% (63 - shift))
+  }
+
+  limbs[last] = limbs[last + skipped] >> shift
+  var size = last + 1
+  while size > 0 and limbs[size - 1] == 0 { size -= 1 }
+  limbs.truncate(size)
+  Nat { limbs }
+}

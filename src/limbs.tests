@@ -1,0 +1,20 @@
+fn with_top(limbs: [u64], top: u64) -> Nat { Nat.from_limbs(copy limbs + [top]) }
+
+test "adding a multiple carries, and subtracting it borrows the same" (
+  pairs: List<(u64, u64)>,
+  factor: u64,
+) {
+  before = pairs.map(pair => pair.0)
+  other = pairs.map(pair => pair.1)
+  product = Nat.from_limbs(other).mul(Nat.from_u64(factor))
+
+  var total = copy before
+  carry = add_multiple(edit total, other, factor)
+  expect with_top(total, carry) == Nat.from_limbs(before).add(product)
+  expect subtract_multiple(edit total, other, factor) == carry
+  expect total == before
+}
+
+test "shifting in place agrees with a Nat's shift" (limbs: List<u64>, bits: u8) {
+  expect into_shifted_nat(limbs, bits) == Nat.from_limbs(limbs).shr(bits)
+}
