@@ -1,0 +1,43 @@
+// The square root of a long number, by Zimmermann's "Karatsuba square root". It's Newton's method
+// with the remainder carried along: each step doubles the root's length, for the price of one
+// division and one squaring of numbers that are half that long.
+
+import big { Nat }
+import ./meaning { is_root }
+import ./short_sqrt
+
+// Up to this many bits, finding the root a limb at a time was measured to be faster.
+const longest_short_bits = 8000
+
+// Returns the square root of `n`, rounded down, and its remainder. Tests lower `short_bits`, so
+// that small numbers take several steps.
+pub fn sqrt(n: Nat, short_bits: Size = longest_short_bits) -> (Nat, Nat) {
+  require short_bits >= 256
+
+  tested claim is_root(n.value(), 2, result.0.value(), result.1.value())
+
+  bits = n.bit_length()
+  if bits <= short_bits { return short_sqrt.sqrt(n) }
+
+  // A step may add as many bits as the root already has. Whole limbs make the shifts cheap.
+  added_bits = 64 * (bits / 256)
+  (root, remainder) = sqrt(n.shr(2 * added_bits), short_bits)
+  extend(root, remainder, n.low_bits(2 * added_bits), added_bits)
+}
+
+// Given a number's root and remainder, returns those of that number with the `2 * added_bits` bits
+// of `low` written after it. The root must already have `added_bits` bits or more.
+fn extend(root: Nat, remainder: Nat, low: Nat, added_bits: Size) -> (Nat, Nat) {
+  dividend = remainder.shl(added_bits).add(low.shr(added_bits))
+  step = dividend.div_rem(root.shl(1)) else panic("the root so far isn't zero")
+  guess = root.shl(added_bits).add(step.quotient)
+
+  // The division accounts for all of the guess's square but the quotient's own square.
+  left = step.remainder.shl(added_bits).add(low.low_bits(added_bits))
+  owed = step.quotient.mul(step.quotient)
+  if left.checked_sub(owed) is some(rest) { return (guess, rest) }
+
+  smaller = guess.checked_sub(Nat.from_u64(1)) else panic("the guess isn't zero")
+  rest = left.add(guess).add(smaller).checked_sub(owed) else panic("the guess is at most 1 over")
+  (smaller, rest)
+}
