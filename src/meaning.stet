@@ -6,3 +6,8 @@ import big { power }
 pub spec fn is_root(n: Int, degree: Int, root: Int, remainder: Int) -> Bool {
   power(root, degree) <= n < power(root + 1, degree) and remainder == n - power(root, degree)
 }
+
+// Whether `guess` is the whole part of the root of `n`, or one more than that.
+pub spec fn is_root_or_next(n: Int, degree: Int, guess: Int) -> Bool {
+  guess >= 1 and power(guess - 1, degree) <= n < power(guess + 1, degree)
+}

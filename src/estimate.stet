@@ -1,0 +1,117 @@
+// Estimates a cube root or a higher one by Newton's method. A float gives the first 50 bits, and
+// each step nearly doubles them. A step reads only as many of the input's bits as it needs, so the
+// whole estimate costs a few multiplications of the root's length, however long the input is.
+//
+// A root *at precision p* is the real root, scaled by a power of two to have p bits before its
+// point. Each function here returns a whole number that is less than 2 away from that.
+
+import big { Nat }
+import ./limbs
+import ./meaning { is_root_or_next }
+
+const float_precision = 50
+
+// The estimate has this many bits after the root's point, so it's rarely unsure of the whole part.
+const fraction_bits = 12
+
+// Twice the most that an estimate can be off by.
+const margin: u64 = 4
+
+// Products and quotients keep this many more bits than a step returns, to absorb their rounding.
+const spare_bits = 8
+
+// The number `mantissa * 2^shift`.
+data Scaled { mantissa: Nat, shift: Int }
+
+// Returns the whole part of the root. If the root is within 1/500 of the next integer, it may
+// return that integer instead. So if `n` is an exact power, it returns the exact root.
+pub fn guess_root(n: Nat, degree: Int) -> Nat {
+  require 3 <= degree < n.bit_length()
+
+  tested claim is_root_or_next(n.value(), degree, result.value())
+
+  precision = root_bits(n, degree) + fraction_bits
+  if precision <= float_precision {
+    return Nat.from_u64((float_root(n, degree, precision) + margin) >> fraction_bits)
+  }
+
+  root_at(n, degree, precision).add(Nat.from_u64(margin)).shr(fraction_bits)
+}
+
+// Returns the base-2 logarithm of `n` without its whole part, which is `n.bit_length() - 1`.
+pub fn log2_fraction(n: Nat) -> F64 {
+  [.., top] = n.limbs else panic("zero has no logarithm")
+  next = if n.limbs.size > 1 { n.limbs[n.limbs.size - 2] } else { 0 }
+  zeros = top.leading_zeros()
+  leading = (top << zeros) | ((next >> 1) >> (63 - zeros))
+  (F64(leading >> 11) / F64(1 << 52)).log2()
+}
+
+fn root_bits(n: Nat, degree: Int) -> Int { n.bit_length().ceil_div(degree) }
+
+fn root_at(n: Nat, degree: Int, precision: Int) -> Nat {
+  if precision <= float_precision { return Nat.from_u64(float_root(n, degree, precision)) }
+
+  // A step takes a relative error of e to (degree - 1) / 2 * e^2. Starting from this precision,
+  // that's at most 1/8 of the last bit. It's below `precision` for any input under 40 terabytes.
+  start = (precision + degree.bit_width() + 7) / 2
+  newton_step(n, degree, root_at(n, degree, start), start, precision)
+}
+
+fn float_root(n: Nat, degree: Int, precision: Int) -> u64 {
+  require 1 <= precision <= float_precision
+
+  // Multiples of the degree in the logarithm only move the root's point. Leaving them out keeps the
+  // rounding error as small for a long number as for a short one.
+  exponent = (F64((n.bit_length() - 1) % degree) + log2_fraction(n)) / F64(degree)
+  scaled = exponent.exp2() * F64(1 << (precision - 1))
+  u64(scaled.to_int() else panic("the exponent is between 0 and 1"))
+}
+
+// Takes the root `x` from the precision `from` to the precision `to`, by adding
+// (n - x^degree) / (degree * x^(degree - 1)).
+fn newton_step(n: Nat, degree: Int, x: Nat, from: Int, to: Int) -> Nat {
+  slope = leading_power(x, degree - 1, to + spare_bits)
+  raised = slope.mantissa.mul(x)
+  target = shifted(n, (from - root_bits(n, degree)) * degree - slope.shift)
+  (is_low, gap) = match target.checked_sub(raised) {
+    some(missing) => (true, missing)
+    none => (false, raised.checked_sub(target) else panic("one of two numbers is the larger"))
+  }
+
+  // The correction only has the bits that are being added, so its divisor needs no more than that.
+  added = to - from
+  dropped = max(slope.mantissa.bit_length() - added - spare_bits, 0)
+  divisor = slope.mantissa.shr(dropped).mul(Nat.from_u64(u64(degree)))
+  division = shifted(gap, added - dropped).div_rem(divisor) else panic("the root isn't zero")
+
+  widened = x.shl(added)
+  if is_low { return widened.add(division.quotient) }
+  widened.checked_sub(division.quotient) else panic("a correction is smaller than the root")
+}
+
+// Raises `base` to a power, and keeps only the first `bits` bits of each product.
+fn leading_power(base: Nat, exponent: Int, bits: Int) -> Scaled {
+  require exponent >= 2
+
+  var raised = Scaled { mantissa: base, shift: 0 }
+  for bit in reverse 0..exponent.bit_width() - 1 {
+    raised = truncated(raised.mantissa.mul(raised.mantissa), 2 * raised.shift, bits)
+    if (exponent >> bit) & 1 == 1 {
+      raised = truncated(raised.mantissa.mul(base), raised.shift, bits)
+    }
+  }
+
+  raised
+}
+
+fn truncated(take mantissa: Nat, shift: Int, bits: Int) -> Scaled {
+  extra = mantissa.bit_length() - bits
+  if extra <= 0 { return Scaled { mantissa, shift } }
+  Scaled { mantissa: limbs.into_shifted_nat(take mantissa.limbs, extra), shift: shift + extra }
+}
+
+// Returns `n * 2^bits`, rounded down.
+fn shifted(n: Nat, bits: Int) -> Nat {
+  if bits >= 0 { n.shl(bits) } else { n.shr(-bits) }
+}
