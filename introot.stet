@@ -7,8 +7,15 @@
 pub module
 
 import big { Nat }
+import ./src/estimate
 import ./src/meaning { is_root }
 import ./src/newton_sqrt
+import ./src/settle
+import ./src/word
+
+// Which root or power is meant: 2 for a square, 3 for a cube, and so on. If the number comes from
+// outside, check it with `Degree.of`.
+pub type Degree = Int where it >= 1
 
 // The whole part of a number's root, and the amount by which the number exceeds that part's power.
 pub data Root { root: Nat, remainder: Nat }
@@ -19,4 +26,26 @@ pub fn sqrt(n: Nat) -> Root {
 
   (root, remainder) = newton_sqrt.sqrt(n)
   Root { root, remainder }
+}
+
+// Returns the largest number whose power of this degree is at most `n`, with the remainder.
+pub fn root(n: Nat, degree: Degree) -> Root {
+  tested claim is_root(n.value(), degree, result.root.value(), result.remainder.value())
+
+  if degree == 1 or n.is_zero() { return Root { root: n, remainder: Nat.zero() } }
+  if degree == 2 { return sqrt(n) }
+
+  if n.to_u64() is some(small) {
+    (found, remainder) = word.root(small, degree)
+    return Root { root: Nat.from_u64(found), remainder: Nat.from_u64(remainder) }
+  }
+
+  // Here 2^degree exceeds `n`, and may be far too large to compute.
+  if degree >= n.bit_length() {
+    one = Nat.from_u64(1)
+    return Root { root: one, remainder: n.checked_sub(one) else panic("n isn't zero") }
+  }
+
+  (found, remainder) = settle.root_near(n, degree, estimate.guess_root(n, degree))
+  Root { root: found, remainder }
 }

@@ -1,3 +1,4 @@
+import ./tests/plain
 import ./tests/samples
 
 fn nat(digits: Str) -> Nat { Nat.parse_decimal(digits) else panic("not a number") }
@@ -10,4 +11,38 @@ test "a square root is exact where a double's is wrong" {
 test "the square root of 2 comes out to fifty places" {
   expect sqrt(nat("10").pow(100).shl(1)).root
     == nat("141421356237309504880168872420969807856967187537694")
+}
+
+fn plain_root(n: Nat, degree: Size) -> Root {
+  (found, remainder) = plain.root(n, degree)
+  Root { root: found, remainder }
+}
+
+test "the cube root of 2 comes out to fifty places" {
+  expect root(nat("10").pow(150).shl(1), 3).root
+    == nat("125992104989487316476721060727822835057025146470150")
+}
+
+test "any root is the plain one" (size: u8, choice: u8, seed: u64) {
+  n = samples.number(3 * Int(size), seed)
+  for degree in [1 + Int(choice) % 8, 1 + Int(choice)] {
+    expect root(n, degree) == plain_root(n, degree)
+  }
+}
+
+test "a root steps up exactly at a power" (size: u8, choice: u8, seed: u64) {
+  degree = 2 + Int(choice) % 30
+  base = samples.number(1 + Int(size), seed)
+  raised = base.pow(degree)
+  expect root(raised, degree) == Root { root: base, remainder: Nat.zero() }
+  expect root(raised.add(samples.one), degree) == Root { root: base, remainder: samples.one }
+  expect root(samples.before(raised), degree).root == samples.before(base)
+}
+
+test "a degree near the number's length, or far beyond it, has a root of 1 or 2" {
+  n = samples.one.shl(200)
+  expect root(n, 200) == Root { root: nat("2"), remainder: Nat.zero() }
+  expect root(n, each(201, Int.max_value()))
+    == Root { root: samples.one, remainder: samples.before(n) }
+  expect root(Nat.zero(), Int.max_value()) == Root { root: Nat.zero(), remainder: Nat.zero() }
 }

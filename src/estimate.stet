@@ -55,6 +55,8 @@ fn root_at(n: Nat, degree: Int, precision: Int) -> Nat {
   // A step takes a relative error of e to (degree - 1) / 2 * e^2. Starting from this precision,
   // that's at most 1/8 of the last bit. It's below `precision` for any input under 40 terabytes.
   start = (precision + degree.bit_width() + 7) / 2
+
+  // allow(may-not-terminate): each call nearly halves the precision.
   newton_step(n, degree, root_at(n, degree, start), start, precision)
 }
 

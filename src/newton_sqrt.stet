@@ -21,6 +21,8 @@ pub fn sqrt(n: Nat, short_bits: Size = longest_short_bits) -> (Nat, Nat) {
 
   // A step may add as many bits as the root already has. Whole limbs make the shifts cheap.
   added_bits = 64 * (bits / 256)
+
+  // allow(may-not-terminate): each call nearly halves the number's length.
   (root, remainder) = sqrt(n.shr(2 * added_bits), short_bits)
   extend(root, remainder, n.low_bits(2 * added_bits), added_bits)
 }
