@@ -8,9 +8,10 @@ pub module
 
 import big { Nat }
 import ./src/estimate
-import ./src/meaning { is_root }
+import ./src/meaning { is_power, is_root }
 import ./src/newton_sqrt
 import ./src/settle
+import ./src/tables
 import ./src/word
 
 // Which root or power is meant: 2 for a square, 3 for a cube, and so on. If the number comes from
@@ -48,4 +49,13 @@ pub fn root(n: Nat, degree: Degree) -> Root {
 
   (found, remainder) = settle.root_near(n, degree, estimate.guess_root(n, degree))
   Root { root: found, remainder }
+}
+
+// Looks `n` up in tables of the remainders that powers can leave, which takes no long arithmetic.
+// False means that it isn't a power of this degree, and true only that it may be. There are tables
+// for the primes up to 61, so if none of those divides the degree, the answer is always true.
+pub fn could_be_power(n: Nat, degree: Degree) -> Bool {
+  claim if is_power(n.value(), degree) { result }
+
+  tables.could_be_power(n, degree)
 }

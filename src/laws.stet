@@ -1,6 +1,7 @@
 // Facts about powers that the package's proofs use. None of this is compiled.
 
 import big { power }
+import ./meaning { Natural, is_power }
 
 // A power's curve lies above its tangent: (x + 1)^k >= x^k + k * x^(k - 1).
 proof fn curve_is_above_tangent(x: Int, k: Int) {
@@ -51,4 +52,104 @@ pub proof fn products_compare_by_leading_parts(
   prove d / unit * unit <= d
   prove c * (d / unit * unit) <= c * d
   if a_top * b_top <= c * (d / unit) { prove a_top * b_top * unit <= c * (d / unit) * unit }
+}
+
+// The rest of a sum's terms may be replaced by others with the same remainder.
+pub proof fn adding_keeps_congruence(a: Int, b: Int, added: Int, modulus: Int) {
+  require a >= 0, b >= 0, added >= 0, modulus > 0, a % modulus == b % modulus
+
+  claim (a + added) % modulus == (b + added) % modulus
+
+  term_can_be_replaced(added, 1, a, b, modulus)
+}
+
+// Reducing one factor of a term doesn't change the sum's remainder.
+pub proof fn term_can_be_reduced(rest: Int, factor: Int, n: Int, modulus: Int) {
+  require rest >= 0, factor >= 0, n >= 0, modulus > 0
+
+  claim (rest + factor * (n % modulus)) % modulus == (rest + factor * n) % modulus
+
+  spec reduced = rest + factor * (n % modulus)
+  big.division_is_unique(
+    rest + factor * n,
+    modulus,
+    reduced / modulus + factor * (n / modulus),
+    reduced % modulus,
+  )
+}
+
+// Nor does replacing that factor by another with the same remainder.
+pub proof fn term_can_be_replaced(rest: Int, factor: Int, a: Int, b: Int, modulus: Int) {
+  require rest >= 0, factor >= 0, a >= 0, b >= 0, modulus > 0, a % modulus == b % modulus
+
+  claim (rest + factor * a) % modulus == (rest + factor * b) % modulus
+
+  term_can_be_reduced(rest, factor, a, modulus)
+  term_can_be_reduced(rest, factor, b, modulus)
+}
+
+pub proof fn multiple_of_multiple(n: Int, factor: Int, divisor: Int) {
+  require n >= 0, factor >= 0, divisor > 0, n % divisor == 0
+
+  claim n * factor % divisor == 0
+
+  term_can_be_reduced(0, factor, n, divisor)
+}
+
+// Reducing by a multiple of `divisor` first doesn't change the remainder by `divisor`.
+pub proof fn remainder_by_divisor(n: Int, multiple: Int, divisor: Int) {
+  require n >= 0, multiple > 0, divisor > 0, multiple % divisor == 0
+
+  claim n % multiple % divisor == n % divisor
+
+  term_can_be_reduced(n % multiple, n / multiple, multiple, divisor)
+}
+
+// `big` and the standard library each define powers, and the second has more lemmas.
+proof fn powers_agree(base: Int, exponent: Int) {
+  claim power(base, exponent) == base.power(exponent)
+}
+
+pub proof fn base_can_be_reduced(base: Int, exponent: Int, modulus: Int) {
+  require base >= 0, modulus > 0
+
+  claim power(base % modulus, exponent) % modulus == power(base, exponent) % modulus
+
+  powers_agree(base, exponent)
+  powers_agree(base % modulus, exponent)
+  power_of_remainder(base, exponent, modulus)
+}
+
+pub proof fn exponents_multiply(base: Int, inner: Int, outer: Int) {
+  require inner >= 0, outer >= 0
+
+  claim power(power(base, inner), outer) == power(base, inner * outer)
+
+  powers_agree(base, inner)
+  powers_agree(power(base, inner), outer)
+  powers_agree(base, inner * outer)
+  power_of_power(base, inner, outer)
+}
+
+// A sixth power, say, is also a square.
+pub proof fn power_of_multiple_is_power(n: Int, degree: Int, divisor: Int) {
+  require degree >= 0, divisor > 0
+
+  claim if is_power(n, degree) and degree % divisor == 0 { is_power(n, divisor) }
+
+  prove every base: Natural {
+    if base.value >= 0 and power(base.value, degree) == n and degree % divisor == 0 {
+      is_power(n, divisor)
+    }
+  } by {
+    exponents_multiply(base.value, degree / divisor, divisor)
+    big.power_is_nonnegative(base.value, degree / divisor)
+    power_is_power(Natural { value: power(base.value, degree / divisor) }, divisor)
+  }
+}
+
+pub proof fn power_is_power(base: Natural, degree: Int) {
+  require base.value >= 0
+
+  claim is_power(power(base.value, degree), degree)
 }

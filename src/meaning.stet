@@ -11,3 +11,11 @@ pub spec fn is_root(n: Int, degree: Int, root: Int, remainder: Int) -> Bool {
 pub spec fn is_root_or_next(n: Int, degree: Int, guess: Int) -> Bool {
   guess >= 1 and power(guess - 1, degree) <= n < power(guess + 1, degree)
 }
+
+// A number for `any` and `every` to range over. A plain Int there would stop at 64 bits.
+pub spec data Natural { value: Int }
+
+// Whether `n` is some number's power of this degree.
+pub spec fn is_power(n: Int, degree: Int) -> Bool {
+  any base: Natural { base.value >= 0 and power(base.value, degree) == n }
+}

@@ -1,0 +1,9 @@
+test "the sieve finds what trial division does, up to every small limit" {
+  var expected = List<Size>()
+  for limit in 0..400 {
+    if limit >= 2 and expected.all(prime => limit % prime != 0) { expected.push(limit) }
+    expect up_to(limit) == expected
+  }
+}
+
+expect up_to(100_000).size == 9592

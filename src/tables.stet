@@ -1,0 +1,156 @@
+// The quick tests. A power can leave only a few of the possible remainders: a square is 0, 1, 2 or
+// 4 modulo 7, and a cube is 0, 1 or 6. The compiler builds tables of those remainders, and a number
+// that leaves any other one isn't a power.
+
+import big { Nat, power }
+import ./laws
+import ./meaning { is_power }
+import ./modulus { Modulus }
+import ./primes
+
+// Each prime degree up to this one has tables. Higher ones would need larger tables, and gain less,
+// since their roots are short enough to estimate quickly.
+pub const largest_degree = 61
+
+// A degree gets tables until about one number in this many passes them all, or until the product of
+// their moduli fills a word.
+const wanted_odds = 100_000
+
+// Enough moduli for every degree's tables.
+const moduli = primes.up_to(2000)
+
+// Bit `r` is set if some power leaves the remainder `r`.
+type Table { degree: Int, modulus: Int, bits: List<u64> }
+  where modulus > 0 and 64 * bits.size >= modulus
+  claim every base in 0..@modulus { has_bit(@bits, power(base, @degree) % @modulus) }
+
+// The tables for one prime degree. All their moduli divide `product`, so one pass over a long
+// number serves them all.
+type Filter { degree: Int, product: Modulus, tables: List<Table> } where degree >= 2
+  claim every each in @tables {
+    each.degree == @degree and @product.value % each.modulus == 0
+  }
+
+const filters = primes.up_to(largest_degree).map(degree => Filter(degree))
+
+// This one needs only the number's lowest limb, and rejects five numbers in six.
+const squares_modulo_256 = Table(2, 256)
+
+// Returns false only if `n` isn't a power of this degree.
+pub fn could_be_power(n: Nat, degree: Int) -> Bool {
+  require degree >= 1
+
+  claim if is_power(n.value(), degree) { result }
+
+  [low, ..] = n.limbs else return true
+  proof laws.power_of_multiple_is_power(n.value(), degree, 2)
+  proof squares_modulo_256.passes_powers(n.value(), low)
+  if degree % 2 == 0 and not squares_modulo_256.allows(low) { return false }
+
+  // A sixth power, say, is both a square and a cube.
+  for filter in filters {
+    if filter.degree > degree { break }
+    proof laws.power_of_multiple_is_power(n.value(), degree, filter.degree)
+    if degree % filter.degree == 0 and not filter.allows(n) { return false }
+  }
+
+  true
+}
+
+fn Filter.new(degree: Int) -> Filter {
+  require degree >= 2
+
+  var tables = List<Table>(), product: u64 = 1, odds = 1
+
+  // If a prime is 1 more than a multiple of the degree, about one remainder in `degree` is a
+  // power's. For any other prime they all are, so its table would reject nothing.
+  for prime in moduli.filter(prime => prime % degree == 1) {
+    invariant every each in tables { each.degree == degree and product % each.modulus == 0 }
+
+    if odds >= wanted_odds or product >= modulus.limit / u64(prime) { break }
+    prove every each in tables { product * prime % each.modulus == 0 } by {
+      laws.multiple_of_multiple(product, prime, each.modulus)
+    }
+
+    tables.push(Table(degree, prime))
+    product *= u64(prime)
+    odds *= degree
+  }
+
+  Filter { degree, product: Modulus(product), tables }
+}
+
+fn Filter.allows(self, n: Nat) -> Bool {
+  claim if is_power(n.value(), @degree) { result }
+
+  reduced = if n.limbs is [only] { only } else { @product.remainder_of(n) }
+  prove if is_power(n.value(), @degree) {
+    every each in @tables { each.allows(reduced) }
+  } by {
+    prove every each in @tables { each.allows(reduced) } by {
+      laws.remainder_by_divisor(n.value(), @product.value, each.modulus)
+      each.passes_powers(n.value(), reduced)
+    }
+  }
+
+  @tables.all(each => each.allows(reduced))
+}
+
+fn Table.new(degree: Int, modulus: Int) -> Table {
+  require degree >= 0, modulus > 0
+
+  claim result.degree == degree and result.modulus == modulus
+
+  var bits = List<u64>.filled(modulus.ceil_div(64), 0)
+  for base in 0..modulus {
+    invariant every done in 0..base { has_bit(bits, power(done, degree) % modulus) }
+
+    set_bit(edit bits, power_modulo(base, degree, modulus))
+  }
+
+  Table { degree, modulus, bits }
+}
+
+inline fn Table.allows(self, n: u64) -> Bool { has_bit(@bits, Int(n % u64(@modulus))) }
+
+// A table allows any word that leaves the same remainder as a power does.
+proof fn Table.passes_powers(self, n: Int, reduced: u64) {
+  claim if is_power(n, @degree) and reduced % @modulus == n % @modulus { @allows(reduced) }
+
+  prove every base: meaning.Natural {
+    if base.value >= 0 and power(base.value, @degree) == n and reduced % @modulus == n % @modulus {
+      @allows(reduced)
+    }
+  } by {
+    laws.base_can_be_reduced(base.value, @degree, @modulus)
+  }
+}
+
+fn power_modulo(base: Int, exponent: Int, modulus: Int) -> Int {
+  require base >= 0, exponent >= 0, modulus > 0
+
+  claim result == power(base, exponent) % modulus and 0 <= result < modulus
+
+  var raised = 1 % modulus
+  for done in 0..exponent {
+    invariant raised == power(base, done) % modulus and 0 <= raised < modulus
+
+    proof big.power_is_nonnegative(base, done)
+    proof laws.term_can_be_reduced(0, base, power(base, done), modulus)
+    raised = raised * base % modulus
+  }
+
+  raised
+}
+
+inline fn has_bit(bits: [u64], at: Int) -> Bool { (bits[at / 64] >> (at % 64)) & 1 == 1 }
+
+fn set_bit(edit bits: [u64], at: Int) {
+  require 0 <= at < 64 * bits.size
+
+  claim every other in 0..64 * bits.size {
+    has_bit(bits, other) == (other == at or has_bit(old bits, other))
+  }
+
+  bits[at / 64] |= u64(1) << (at % 64)
+}
