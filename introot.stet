@@ -6,9 +6,10 @@
 
 pub module
 
-import big { Nat }
+import big { Nat, power }
 import ./src/estimate
-import ./src/meaning { is_power, is_root }
+import ./src/exact
+import ./src/meaning { is_root }
 import ./src/newton_sqrt
 import ./src/settle
 import ./src/tables
@@ -55,7 +56,25 @@ pub fn root(n: Nat, degree: Degree) -> Root {
 // False means that it isn't a power of this degree, and true only that it may be. There are tables
 // for the primes up to 61, so if none of those divides the degree, the answer is always true.
 pub fn could_be_power(n: Nat, degree: Degree) -> Bool {
-  claim if is_power(n.value(), degree) { result }
+  claim if meaning.is_power(n.value(), degree) { result }
 
   tables.could_be_power(n, degree)
 }
+
+// Returns the number whose power of this degree is exactly `n`, or none if there isn't one. Where
+// there isn't, it's usually far faster than `root`.
+pub fn exact_root(n: Nat, degree: Degree) -> Nat? {
+  tested claim if result is some(found) { power(found.value(), degree) == n.value() }
+  tested claim (result is not none) == root(n, degree).remainder.is_zero()
+
+  exact.root(n, degree)
+}
+
+// Returns true if `n` is some number's power of this degree. 0 and 1 are powers of every degree.
+pub fn is_power(n: Nat, degree: Degree) -> Bool { exact_root(n, degree) is not none }
+
+// Returns true if `n` is some number's square.
+pub fn is_square(n: Nat) -> Bool { is_power(n, 2) }
+
+// Returns true if `n` is some number's cube.
+pub fn is_cube(n: Nat) -> Bool { is_power(n, 3) }

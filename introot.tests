@@ -46,3 +46,17 @@ test "a degree near the number's length, or far beyond it, has a root of 1 or 2"
     == Root { root: samples.one, remainder: samples.before(n) }
   expect root(Nat.zero(), Int.max_value()) == Root { root: Nat.zero(), remainder: Nat.zero() }
 }
+
+test "squares, cubes and higher powers are told apart" {
+  n = nat("1000000007").pow(15)
+  expect is_cube(n) and is_power(n, 5) and is_power(n, 15)
+  expect not is_square(n) and not is_power(n, 9) and not is_power(n, Int.max_value())
+  expect is_square(n.mul(nat("1000000007"))) and not is_cube(n.shl(1))
+  expect exact_root(n, 15) == nat("1000000007")
+  expect could_be_power(n, 15) and not could_be_power(n, 2)
+}
+
+test "0 and 1 are powers of every degree" {
+  n = each(Nat.zero(), samples.one)
+  expect exact_root(n, each(1, 2, 3, 64, Int.max_value())) == n
+}

@@ -40,11 +40,11 @@ pub fn guess_root(n: Nat, degree: Int) -> Nat {
 
 // Returns the base-2 logarithm of `n` without its whole part, which is `n.bit_length() - 1`.
 pub fn log2_fraction(n: Nat) -> F64 {
-  [.., top] = n.limbs else panic("zero has no logarithm")
-  next = if n.limbs.size > 1 { n.limbs[n.limbs.size - 2] } else { 0 }
-  zeros = top.leading_zeros()
-  leading = (top << zeros) | ((next >> 1) >> (63 - zeros))
-  (F64(leading >> 11) / F64(1 << 52)).log2()
+  require not n.is_zero()
+
+  bits = n.bit_length()
+  leading = if bits > 53 { limbs.word_at(n, bits - 53) } else { n.limbs[0] << (53 - bits) }
+  (F64(leading) / F64(1 << 52)).log2()
 }
 
 fn root_bits(n: Nat, degree: Int) -> Int { n.bit_length().ceil_div(degree) }

@@ -37,6 +37,21 @@ pub inline fn subtract_multiple(edit total: [u64], other: [u64], factor: u64) ->
   borrow
 }
 
+// Returns the 64 bits of `n` that start at bit `start`.
+pub inline fn word_at(n: Nat, start: Size) -> u64 {
+  at = start / 64
+
+  // A number goes on with zeros above its top limb.
+  straddling_word(n.limbs.get(at) else 0, n.limbs.get(at + 1) else 0, start % 64)
+}
+
+inline fn straddling_word(low: u64, high: u64, shift: Int) -> u64 {
+  require 0 <= shift < 64
+
+  // A shift by 64 isn't allowed, so `high` moves in two steps.
+  (low >> shift) | ((high <<% 1) <<% (63 - shift))
+}
+
 // Returns the number in `limbs` divided by 2^bits, rounded down. It reuses the list's memory.
 pub fn into_shifted_nat(take limbs: List<u64>, bits: Size) -> Nat {
   skipped = bits / 64
@@ -45,8 +60,7 @@ pub fn into_shifted_nat(take limbs: List<u64>, bits: Size) -> Nat {
 
   last = limbs.size - skipped - 1
   for i in 0..last {
-    // A shift by 64 isn't allowed, so the limb above moves in two steps.
-    limbs[i] = (limbs[i + skipped] >> shift) | ((limbs[i + skipped + 1] <<% 1) <<% (63 - shift))
+    limbs[i] = straddling_word(limbs[i + skipped], limbs[i + skipped + 1], shift)
   }
 
   limbs[last] = limbs[last + skipped] >> shift

@@ -18,3 +18,8 @@ test "adding a multiple carries, and subtracting it borrows the same" (
 test "shifting in place agrees with a Nat's shift" (limbs: List<u64>, bits: u8) {
   expect into_shifted_nat(limbs, bits) == Nat.from_limbs(limbs).shr(bits)
 }
+
+test "a word can be read from any bit, even past the top" (limbs: List<u64>, start: u8) {
+  n = Nat.from_limbs(limbs)
+  expect word_at(n, start) == n.shr(start).low_bits(64).to_u64()
+}
