@@ -153,3 +153,23 @@ pub proof fn power_is_power(base: Natural, degree: Int) {
 
   claim is_power(power(base.value, degree), degree)
 }
+
+// One step of raising to a power by squaring keeps the remainder of `raised * square^left`.
+pub proof fn square_and_multiply(raised: Int, square: Int, left: Int, modulus: Int) {
+  require raised >= 0, square >= 0, left >= 0, modulus > 0
+
+  spec next = if left % 2 == 1 { raised * square % modulus } else { raised }
+
+  claim next * power(square * square % modulus, left / 2) % modulus
+    == raised * power(square, left) % modulus
+
+  spec rest = power(square * square, left / 2)
+  prove power(square, 2) == square * square
+  exponents_multiply(square, 2, left / 2)
+  big.power_is_nonnegative(square * square, left / 2)
+  big.power_is_nonnegative(square * square % modulus, left / 2)
+  base_can_be_reduced(square * square, left / 2, modulus)
+  term_can_be_replaced(0, next, power(square * square % modulus, left / 2), rest, modulus)
+  term_can_be_reduced(0, rest, raised * square, modulus)
+  prove power(square, left) == if left % 2 == 1 { square * rest } else { rest }
+}

@@ -42,13 +42,18 @@ pub fn could_be_power(n: Nat, degree: Int) -> Bool {
 
   claim if is_power(n.value(), degree) { result }
 
-  [low, ..] = n.limbs else return true
   proof laws.power_of_multiple_is_power(n.value(), degree, 2)
-  proof squares_modulo_256.passes_powers(n.value(), low)
-  if degree % 2 == 0 and not squares_modulo_256.allows(low) { return false }
+  if degree % 2 == 0 and not squares_modulo_256.allows_low_byte(n) { return false }
+  passes_all(filters, n, degree)
+}
 
-  // A sixth power, say, is both a square and a cube.
-  for filter in filters {
+// A sixth power, say, is both a square and a cube, so every filter whose degree divides it applies.
+fn passes_all(ascending: [Filter], n: Nat, degree: Int) -> Bool {
+  require degree >= 1
+
+  claim if is_power(n.value(), degree) { result }
+
+  for filter in ascending {
     if filter.degree > degree { break }
     proof laws.power_of_multiple_is_power(n.value(), degree, filter.degree)
     if degree % filter.degree == 0 and not filter.allows(n) { return false }
@@ -113,6 +118,16 @@ fn Table.new(degree: Int, modulus: Int) -> Table {
 
 inline fn Table.allows(self, n: u64) -> Bool { has_bit(@bits, Int(n % u64(@modulus))) }
 
+inline fn Table.allows_low_byte(self, n: Nat) -> Bool {
+  require @modulus == 256
+
+  claim if is_power(n.value(), @degree) { result }
+
+  low = n.limbs.first() else 0
+  proof @passes_powers(n.value(), low)
+  has_bit(@bits, Int(low % 256))
+}
+
 // A table allows any word that leaves the same remainder as a power does.
 proof fn Table.passes_powers(self, n: Int, reduced: u64) {
   claim if is_power(n, @degree) and reduced % @modulus == n % @modulus { @allows(reduced) }
@@ -131,13 +146,16 @@ fn power_modulo(base: Int, exponent: Int, modulus: Int) -> Int {
 
   claim result == power(base, exponent) % modulus and 0 <= result < modulus
 
-  var raised = 1 % modulus
-  for done in 0..exponent {
-    invariant raised == power(base, done) % modulus and 0 <= raised < modulus
+  var raised = 1 % modulus, square = base, left = exponent
+  while left > 0 {
+    invariant left >= 0 and square >= 0 and 0 <= raised < modulus
+    invariant raised * power(square, left) % modulus == power(base, exponent) % modulus
+    decreases left
 
-    proof big.power_is_nonnegative(base, done)
-    proof laws.term_can_be_reduced(0, base, power(base, done), modulus)
-    raised = raised * base % modulus
+    proof laws.square_and_multiply(raised, square, left, modulus)
+    if left % 2 == 1 { raised = raised * square % modulus }
+    square = square * square % modulus
+    left /= 2
   }
 
   raised
