@@ -11,6 +11,7 @@ import ./src/estimate
 import ./src/exact
 import ./src/meaning { is_root }
 import ./src/newton_sqrt
+import ./src/perfect
 import ./src/settle
 import ./src/tables
 import ./src/word
@@ -78,3 +79,18 @@ pub fn is_square(n: Nat) -> Bool { is_power(n, 2) }
 
 // Returns true if `n` is some number's cube.
 pub fn is_cube(n: Nat) -> Bool { is_power(n, 3) }
+
+// The number `base` to the power `exponent`.
+pub data Power { base: Nat, exponent: Int }
+
+// Writes `n` as a power with the largest possible exponent, so 64 is 2^6. Returns none if no
+// exponent above 1 fits. 0 and 1 have no largest exponent, and are reported as squares.
+pub fn perfect_power(n: Nat) -> Power? {
+  tested claim if result is some(found) {
+    found.exponent >= 2 and power(found.base.value(), found.exponent) == n.value()
+  }
+
+  if n.bit_length() <= 1 { return Power { base: n, exponent: 2 } }
+  (base, exponent) = try perfect.largest_power(n, is_odd_only: false)
+  Power { base, exponent }
+}

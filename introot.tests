@@ -60,3 +60,15 @@ test "0 and 1 are powers of every degree" {
   n = each(Nat.zero(), samples.one)
   expect exact_root(n, each(1, 2, 3, 64, Int.max_value())) == n
 }
+
+test "a perfect power is reported with its largest exponent" {
+  expect perfect_power(nat("64")) == Power { base: nat("2"), exponent: 6 }
+  expect perfect_power(nat("1000").pow(40)) == Power { base: nat("10"), exponent: 120 }
+  expect perfect_power(nat("72")) is none
+  expect perfect_power(samples.before(samples.one.shl(521))) is none
+}
+
+test "0 and 1 are reported as squares" {
+  n = each(Nat.zero(), samples.one)
+  expect perfect_power(n) == Power { base: n, exponent: 2 }
+}

@@ -14,3 +14,14 @@ pub fn root(n: Nat, degree: Size) -> (Nat, Nat) {
   remainder = n.checked_sub(found.pow(degree)) else panic("the root's power is at most n")
   (found, remainder)
 }
+
+// Tries every exponent that could fit a number above 1, from the largest down.
+pub fn perfect_power(n: Nat, is_odd_only: Bool = false) -> (Nat, Int)? {
+  for exponent in reverse 2..=n.bit_length() {
+    if is_odd_only and exponent % 2 == 0 { continue }
+    (base, remainder) = root(n, exponent)
+    if remainder.is_zero() { return (base, exponent) }
+  }
+
+  none
+}
