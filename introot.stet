@@ -9,6 +9,7 @@ pub module
 import big { Nat, power }
 import ./src/estimate
 import ./src/exact
+import ./src/logarithm
 import ./src/meaning { is_root }
 import ./src/newton_sqrt
 import ./src/perfect
@@ -93,4 +94,28 @@ pub fn perfect_power(n: Nat) -> Power? {
   if n.bit_length() <= 1 { return Power { base: n, exponent: 2 } }
   (base, exponent) = try perfect.largest_power(n, is_odd_only: false)
   Power { base, exponent }
+}
+
+// Why a logarithm doesn't exist.
+pub type LogError = number_is_zero | base_below_two
+
+pub LogError is Shown {
+  fn text(self) -> Text {
+    match self {
+      :number_is_zero => "zero has no logarithm"
+      :base_below_two => "a logarithm's base must be at least 2"
+    }
+  }
+}
+
+// Returns the largest exponent for which the power of `base` is at most `n`.
+pub fn log(n: Nat, base: Nat) -> Int fails LogError {
+  claim fails == (n.value() == 0 or base.value() < 2)
+  tested claim if succeeds {
+    power(base.value(), result) <= n.value() < power(base.value(), result + 1)
+  }
+
+  if base.bit_length() < 2 { fail :base_below_two }
+  if n.is_zero() { fail :number_is_zero }
+  logarithm.log(n, base)
 }

@@ -72,3 +72,16 @@ test "0 and 1 are reported as squares" {
   n = each(Nat.zero(), samples.one)
   expect perfect_power(n) == Power { base: n, exponent: 2 }
 }
+
+test "a logarithm counts digits where a double miscounts them" {
+  ten = nat("10")
+  expect log(nat("999999999999999999"), ten) == 17
+  expect log(ten.pow(400), ten) == 400
+  expect log(samples.one, ten) == 0
+}
+
+test "zero has no logarithm, and nothing has one to the base 0 or 1" {
+  expect log(Nat.zero(), nat("2")) fails :number_is_zero
+  expect log(nat("5"), each(Nat.zero(), samples.one)) fails :base_below_two
+  expect "{LogError.number_is_zero}" == "zero has no logarithm"
+}

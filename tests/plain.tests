@@ -25,3 +25,14 @@ pub fn perfect_power(n: Nat, is_odd_only: Bool = false) -> (Nat, Int)? {
 
   none
 }
+
+// Multiplies by the base until the product passes `n`.
+pub fn log(n: Nat, base: Nat) -> Int {
+  var exponent = 0, next = base
+  while next.compare(n) <= 0 {
+    next = next.mul(base)
+    exponent += 1
+  }
+
+  exponent
+}
