@@ -1,0 +1,39 @@
+import ./tests/samples
+
+fn int(n: Int) -> Integer { Integer.from_int(n) }
+
+test "a negative number's root is rounded down" {
+  expect root(int(-9), 3) == Root { root: int(-3), remainder: Nat.from_u64(18) }
+  expect root(int(-8), 3) == Root { root: int(-2), remainder: Nat.zero() }
+  expect root(int(9), 3) == Root { root: int(2), remainder: samples.one }
+  expect root(int(-1), Int.max_value()) == Root { root: int(-1), remainder: Nat.zero() }
+}
+
+test "a negative number has no even root" {
+  expect root(int(-4), 2) fails EvenRootOfNegative {}
+  expect exact_root(int(-4), 2) is none
+  expect "{EvenRootOfNegative {}}" == "a negative number has no even root"
+}
+
+test "an odd root's power is at most the number, and the next is more" (
+  size: u8,
+  choice: u8,
+  negative: Bool,
+  seed: u64,
+) {
+  n = Integer.from_sign_and_magnitude(negative, samples.number(2 * Int(size), seed))
+  degree = 1 + 2 * (Int(choice) % 20)
+  found = root(n, degree)
+  expect found.root.pow(degree).add(found.remainder.to_integer()) == n
+  expect found.root.add_int(1).pow(degree).compare(n) > 0
+  expect exact_root(found.root.pow(degree), degree) == found.root
+}
+
+test "a negative power has its largest odd exponent" {
+  expect perfect_power(int(-64)) == Power { base: int(-4), exponent: 3 }
+  expect perfect_power(int(64)) == Power { base: int(2), exponent: 6 }
+  expect perfect_power(int(7).pow(60).neg()) == Power { base: int(-2401), exponent: 15 }
+  expect perfect_power(int(-16)) is none
+  expect perfect_power(int(-1)) == Power { base: int(-1), exponent: 3 }
+  expect perfect_power(int(0)) == Power { base: int(0), exponent: 2 }
+}
