@@ -4,13 +4,8 @@
 
 import big { Nat, power }
 import ./exact
-import ./modulus { Modulus }
+import ./exponent_limit
 import ./primes
-
-// The squares of these primes have a product that fits in a word.
-const trial_primes: [u64; 8] = [3, 5, 7, 11, 13, 17, 19, 23]
-const trial_squares = Modulus(product_of_squares(trial_primes))
-const first_untried_prime: u64 = 29
 
 // Numbers up to a few thousand bits need no more exponents than these, so they skip the sieve.
 const listed_limit = 1000
@@ -25,7 +20,7 @@ pub fn largest_power(n: Nat, is_odd_only: Bool) -> (Nat, Int)? {
     exponent >= 2 and power(base.value(), exponent) == n.value()
   }
 
-  limit = exponent_limit(n)
+  limit = exponent_limit.of(n)
   first = Int(is_odd_only)
   if limit <= listed_limit { return take_roots(n, listed_primes[first..], limit) }
   take_roots(n, primes.up_to(limit)[first..], limit)
@@ -45,28 +40,4 @@ fn take_roots(n: Nat, degrees: [Size], limit: Size) -> (Nat, Int)? {
   }
 
   none
-}
-
-// Returns a number that no exponent of `n` can exceed.
-fn exponent_limit(n: Nat) -> Size {
-  // The exponent divides the number of times that any prime divides `n`.
-  twos = exact.count_twos(n)
-  if twos > 0 { return twos }
-
-  reduced = if n.limbs is [only] { only } else { trial_squares.remainder_of(n) }
-  var least_factor = first_untried_prime
-  for prime in reverse trial_primes {
-    if reduced % prime != 0 { continue }
-    if reduced % (prime * prime) != 0 { return 1 }
-    least_factor = prime
-  }
-
-  // The base is at least that factor, so each multiplication by it adds at least this many bits.
-  (n.bit_length() - 1) / (least_factor.bit_width() - 1)
-}
-
-fn product_of_squares(factors: [u64]) -> u64 {
-  var product: u64 = 1
-  for factor in factors { product *= factor * factor }
-  product
 }
