@@ -34,6 +34,10 @@ pub fn sqrt(n: Nat) -> Root {
 
 // Returns the largest number whose power of this degree is at most `n`, with the remainder.
 pub fn root(n: Nat, degree: Degree) -> Root {
+  claim if degree != 2 and n.value() >= 1 << 64 {
+    is_root(n.value(), degree, result.root.value(), result.remainder.value())
+  }
+
   tested claim is_root(n.value(), degree, result.root.value(), result.remainder.value())
 
   if degree == 1 or n.is_zero() { return Root { root: n, remainder: Nat.zero() } }
@@ -46,6 +50,8 @@ pub fn root(n: Nat, degree: Degree) -> Root {
 
   // Here 2^degree exceeds `n`, and may be far too large to compute.
   if degree >= n.bit_length() {
+    proof big.power_of_two_is_monotonic(n.bit_length(), degree)
+    prove power(1, degree) == 1
     one = Nat.from_u64(1)
     return Root { root: one, remainder: n.checked_sub(one) else panic("n isn't zero") }
   }
@@ -66,6 +72,7 @@ pub fn could_be_power(n: Nat, degree: Degree) -> Bool {
 // Returns the number whose power of this degree is exactly `n`, or none if there isn't one. Where
 // there isn't, it's usually far faster than `root`.
 pub fn exact_root(n: Nat, degree: Degree) -> Nat? {
+  claim if degree != 2 and result is some(found) { power(found.value(), degree) == n.value() }
   tested claim if result is some(found) { power(found.value(), degree) == n.value() }
   tested claim (result is not none) == root(n, degree).remainder.is_zero()
 

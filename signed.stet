@@ -29,6 +29,7 @@ pub fn root(n: Integer, degree: Degree) -> Root fails EvenRootOfNegative {
     is_root(n.value(), degree, result.root.value(), result.remainder.value())
   }
 
+  proof n.magnitude.equals_by_value(Nat { limbs: [] })
   if n.negative and degree % 2 == 0 { fail EvenRootOfNegative {} }
 
   introot.Root { root: found, remainder } = introot.root(n.magnitude, degree)

@@ -1,7 +1,7 @@
 // Finds a root only if it's exact. The tests run from the cheapest to the dearest, so long
 // arithmetic is left for numbers that are nearly certain to be powers.
 
-import big { Nat }
+import big { Nat, power }
 import ./estimate
 import ./limbs
 import ./newton_sqrt
@@ -11,6 +11,9 @@ import ./tables
 pub fn root(n: Nat, degree: Int) -> Nat? {
   require degree >= 1
 
+  claim if degree != 2 and result is some(found) { power(found.value(), degree) == n.value() }
+
+  prove power(0, degree) == 0 and power(1, degree) == 1
   bits = n.bit_length()
   if degree == 1 or bits <= 1 { return n }
 
