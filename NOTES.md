@@ -11,3 +11,11 @@
 4. I'm told that my number is a square, a cube or a higher power exactly when it is one.
 5. A perfect power greater than one is reported with its largest possible exponent.
 6. The base raised to a logarithm never exceeds my number, and the next power always does.
+
+## Other rules
+- 0 and 1 are powers of every degree, and every number is its own root of degree 1.
+- A degree may exceed the number's length by any amount. The root of a positive number is then 1.
+- A degree below 1 is a mistake in the calling code, and panics. `Degree.of` checks one that comes from outside.
+- A negative perfect power is reported with its largest odd exponent, so -64 is (-4)^3, and -16 isn't one.
+- Of the two even roots of a positive number, the positive one is returned.
+- If both the number and the base of a logarithm are out of range, the failure names the base.
