@@ -1,11 +1,11 @@
 # introot
 Exact roots, logarithms and perfect powers of integers of any size, as a Stet package. A root that's taken through a float goes wrong once the number outgrows a double, and these never round.
 
-Add it to a program with `stet add PATH/TO/introot math/introot`, and then:
+Add it to a program with `stet add PATH/TO/introot local/introot`, and then:
 
 ```stet
 import big { Nat }
-import math/introot
+import local/introot
 
 fn main() {
   ten = Nat.from_u64(10)
@@ -33,7 +33,7 @@ Numbers are `big.Nat`s, and `Nat.from_limbs` makes one from any number of machin
 | `perfect_power(n)` | The base and the largest exponent, or none if `n` isn't a perfect power. |
 | `log(n, base)` | The whole part of the logarithm. It fails if `n` is 0 or the base is below 2. |
 
-For numbers that may be negative, `import math/introot/signed` has `root`, `exact_root` and `perfect_power` for `big.Integer`s. Its roots round down, so the cube root of -9 is -3, and an even root of a negative number is refused.
+For numbers that may be negative, `import local/introot/signed` has `root`, `exact_root` and `perfect_power` for `big.Integer`s. Its roots round down, so the cube root of -9 is -3, and an even root of a negative number is refused.
 
 How long a call takes depends on its values, so don't use the package for secrets.
 
@@ -68,6 +68,7 @@ These hold for every call that returns, given `big`'s own proved arithmetic.
 
 ## What's only tested
 - Square roots, and `root` of a single word.
+- That the tables reject nearly all numbers that aren't powers.
 - That `exact_root` and the `is_` calls miss no power. Their other shortcuts (the factors of 2, the estimate and the low bits) aren't proved.
 - That `perfect_power` finds every perfect power, with the right base and the largest exponent.
 - The value of a logarithm, and the results in `signed`.

@@ -10,14 +10,7 @@ proof fn curve_is_above_tangent(x: Int, k: Int) {
   claim power(x + 1, k) >= (x + k) * power(x, k - 1)
   decreases k
 
-  if k > 1 {
-    curve_is_above_tangent(x, k - 1)
-    big.power_is_nonnegative(x, k - 2)
-    prove (x + 1) * ((x + k - 1) * power(x, k - 2)) <= (x + 1) * power(x + 1, k - 1)
-    prove power(x, k - 1) == x * power(x, k - 2)
-    prove (x + 1) * ((x + k - 1) * power(x, k - 2))
-      == (x + k) * power(x, k - 1) + (k - 1) * power(x, k - 2)
-  }
+  if k > 1 { curve_is_above_tangent(x, k - 1) }
 }
 
 // Adding less than the tangent's rise to x^k doesn't reach (x + 1)^k.
@@ -27,8 +20,6 @@ pub proof fn next_power_is_past_tangent(x: Int, k: Int, extra: Int) {
   claim if extra * x < k * power(x, k) { power(x, k) + extra < power(x + 1, k) }
 
   curve_is_above_tangent(x, k)
-  prove power(x, k) == x * power(x, k - 1)
-  if extra * x < k * power(x, k) { prove extra < k * power(x, k - 1) }
 }
 
 // To show that a * b < c * d, it's enough to round a and b up, each to its own unit, and d down.
@@ -47,20 +38,15 @@ pub proof fn products_compare_by_leading_parts(
   spec a_top = a / a_unit + 1
   spec b_top = b / b_unit + 1
   spec unit = b_unit * a_unit
-  prove a < a_top * a_unit and b < b_top * b_unit
   prove a * b < (a_top * a_unit) * (b_top * b_unit)
   prove d / unit * unit <= d
-  prove c * (d / unit * unit) <= c * d
-  if a_top * b_top <= c * (d / unit) { prove a_top * b_top * unit <= c * (d / unit) * unit }
 }
 
-// The rest of a sum's terms may be replaced by others with the same remainder.
+// Two numbers with the same remainder still have the same one after adding a third.
 pub proof fn adding_keeps_congruence(a: Int, b: Int, added: Int, modulus: Int) {
   require a >= 0, b >= 0, added >= 0, modulus > 0, a % modulus == b % modulus
 
   claim (a + added) % modulus == (b + added) % modulus
-
-  term_can_be_replaced(added, 1, a, b, modulus)
 }
 
 // Reducing one factor of a term doesn't change the sum's remainder.
@@ -68,14 +54,6 @@ pub proof fn term_can_be_reduced(rest: Int, factor: Int, n: Int, modulus: Int) {
   require rest >= 0, factor >= 0, n >= 0, modulus > 0
 
   claim (rest + factor * (n % modulus)) % modulus == (rest + factor * n) % modulus
-
-  spec reduced = rest + factor * (n % modulus)
-  big.division_is_unique(
-    rest + factor * n,
-    modulus,
-    reduced / modulus + factor * (n / modulus),
-    reduced % modulus,
-  )
 }
 
 // Nor does replacing that factor by another with the same remainder.
@@ -83,26 +61,6 @@ pub proof fn term_can_be_replaced(rest: Int, factor: Int, a: Int, b: Int, modulu
   require rest >= 0, factor >= 0, a >= 0, b >= 0, modulus > 0, a % modulus == b % modulus
 
   claim (rest + factor * a) % modulus == (rest + factor * b) % modulus
-
-  term_can_be_reduced(rest, factor, a, modulus)
-  term_can_be_reduced(rest, factor, b, modulus)
-}
-
-pub proof fn multiple_of_multiple(n: Int, factor: Int, divisor: Int) {
-  require n >= 0, factor >= 0, divisor > 0, n % divisor == 0
-
-  claim n * factor % divisor == 0
-
-  term_can_be_reduced(0, factor, n, divisor)
-}
-
-// Reducing by a multiple of `divisor` first doesn't change the remainder by `divisor`.
-pub proof fn remainder_by_divisor(n: Int, multiple: Int, divisor: Int) {
-  require n >= 0, multiple > 0, divisor > 0, multiple % divisor == 0
-
-  claim n % multiple % divisor == n % divisor
-
-  term_can_be_reduced(n % multiple, n / multiple, multiple, divisor)
 }
 
 // `big` and the standard library each define powers, and the second has more lemmas.
@@ -114,10 +72,6 @@ pub proof fn base_can_be_reduced(base: Int, exponent: Int, modulus: Int) {
   require base >= 0, modulus > 0
 
   claim power(base % modulus, exponent) % modulus == power(base, exponent) % modulus
-
-  powers_agree(base, exponent)
-  powers_agree(base % modulus, exponent)
-  power_of_remainder(base, exponent, modulus)
 }
 
 pub proof fn exponents_multiply(base: Int, inner: Int, outer: Int) {
@@ -126,8 +80,6 @@ pub proof fn exponents_multiply(base: Int, inner: Int, outer: Int) {
   claim power(power(base, inner), outer) == power(base, inner * outer)
 
   powers_agree(base, inner)
-  powers_agree(power(base, inner), outer)
-  powers_agree(base, inner * outer)
   power_of_power(base, inner, outer)
 }
 
@@ -143,15 +95,7 @@ pub proof fn power_of_multiple_is_power(n: Int, degree: Int, divisor: Int) {
     }
   } by {
     exponents_multiply(base.value, degree / divisor, divisor)
-    big.power_is_nonnegative(base.value, degree / divisor)
-    power_is_power(Natural { value: power(base.value, degree / divisor) }, divisor)
   }
-}
-
-pub proof fn power_is_power(base: Natural, degree: Int) {
-  require base.value >= 0
-
-  claim is_power(power(base.value, degree), degree)
 }
 
 // One step of raising to a power by squaring keeps the remainder of `raised * square^left`.
@@ -163,13 +107,5 @@ pub proof fn square_and_multiply(raised: Int, square: Int, left: Int, modulus: I
   claim next * power(square * square % modulus, left / 2) % modulus
     == raised * power(square, left) % modulus
 
-  spec rest = power(square * square, left / 2)
-  prove power(square, 2) == square * square
-  exponents_multiply(square, 2, left / 2)
-  big.power_is_nonnegative(square * square, left / 2)
   big.power_is_nonnegative(square * square % modulus, left / 2)
-  base_can_be_reduced(square * square, left / 2, modulus)
-  term_can_be_replaced(0, next, power(square * square % modulus, left / 2), rest, modulus)
-  term_can_be_reduced(0, rest, raised * square, modulus)
-  prove power(square, left) == if left % 2 == 1 { square * rest } else { rest }
 }

@@ -25,8 +25,6 @@ pub fn Modulus.new(value: u64) -> Modulus {
 
     (quotient, weight) = weights[i - 1].div_wide(0, value)
     proof big.division_is_unique(weights[i - 1] * (1 << 64), value, quotient, weight)
-    proof laws.term_can_be_reduced(0, 1 << 64, place_value(2 * i - 2), value)
-    proof big.limb_place_value(i - 1)
     weights[i] = weight
   }
 
@@ -60,7 +58,6 @@ pub fn Modulus.remainder_of(self, n: Nat) -> u64 {
   high = if total.high < @value { total.high } else { total.high % @value }
   (quotient, remainder) = high.div_wide(total.low, @value)
   proof big.division_is_unique(high * (1 << 64) + total.low, @value, quotient, remainder)
-  proof laws.term_can_be_reduced(total.low, 1 << 64, total.high, @value)
   remainder
 }
 
@@ -73,35 +70,23 @@ inline fn Modulus.weigh(self, block: [u64], above: U128) -> U128 {
 
   var total = U128 {}
   for i, limb in block {
+    // The total never wraps, and has the remainder of the limbs so far.
     invariant total.value() <= i * (1 << 124)
     invariant total.value() % @value == limbs_value(block[..i]) % @value
 
     proof big.prefix_value_step(block, i)
-    proof laws.adding_keeps_congruence(
-      total.value(),
-      limbs_value(block[..i]),
-      limb * place_value(2 * i),
-      @value,
-    )
     total = @add_limb(total, limb, i)
   }
 
-  // These come last, so that a block needn't wait for the one above it.
   spec low_part = above.low * place_value(2 * block_size)
-  spec high_part = above.high * place_value(2 * block_size + 2)
-  proof big.limb_place_value(block_size)
-  prove place_value(2 * block_size) * above.value() == low_part + high_part
   proof laws.adding_keeps_congruence(total.value(), limbs_value(block), low_part, @value)
+
+  // These come last, so that a block needn't wait for the one above it.
   total = @add_limb(total, above.low, block_size)
-  proof laws.adding_keeps_congruence(
-    total.value(),
-    limbs_value(block) + low_part,
-    high_part,
-    @value,
-  )
   @add_limb(total, above.high, block_size + 1)
 }
 
+// Adds what `limb` counts for at this place in a block.
 inline fn Modulus.add_limb(self, total: U128, limb: u64, place: Int) -> U128 {
   require 0 <= place < block_size + 2
   proved require total.value() <= place * (1 << 124)

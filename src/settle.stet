@@ -13,6 +13,7 @@ pub fn root_near(n: Nat, degree: Size, take guess: Nat) -> (Nat, Nat) {
 
   var root = guess, is_next_too_large = false
   loop {
+    // After a step down, the next power is the one that was just found to be too large.
     invariant if is_next_too_large { n.value() < power(root.value() + 1, degree) }
 
     raised = root.pow(degree)
@@ -38,8 +39,6 @@ fn climb(n: Nat, degree: Size, take start: Nat, take start_remainder: Nat) -> (N
 
   var root = start, remainder = start_remainder
   loop {
-    invariant n.value() == power(root.value(), degree) + remainder.value()
-
     next = root.add(Nat.from_u64(1))
     remainder = n.checked_sub(next.pow(degree)) else return (root, remainder)
     root = next

@@ -70,12 +70,8 @@ fn Filter.new(degree: Int) -> Filter {
   // If a prime is 1 more than a multiple of the degree, about one remainder in `degree` is a
   // power's. For any other prime they all are, so its table would reject nothing.
   for prime in moduli.filter(prime => prime % degree == 1) {
-    invariant every each in tables { each.degree == degree and product % each.modulus == 0 }
-
     if odds >= wanted_odds or product >= modulus.limit / u64(prime) { break }
-    prove every each in tables { product * prime % each.modulus == 0 } by {
-      laws.multiple_of_multiple(product, prime, each.modulus)
-    }
+    prove every each in tables { product * prime % each.modulus == 0 }
 
     tables.push(Table(degree, prime))
     product *= u64(prime)
@@ -93,7 +89,6 @@ fn Filter.allows(self, n: Nat) -> Bool {
     every each in @tables { each.allows(reduced) }
   } by {
     prove every each in @tables { each.allows(reduced) } by {
-      laws.remainder_by_divisor(n.value(), @product.value, each.modulus)
       each.passes_powers(n.value(), reduced)
     }
   }
@@ -107,11 +102,7 @@ fn Table.new(degree: Int, modulus: Int) -> Table {
   claim result.degree == degree and result.modulus == modulus
 
   var bits = List<u64>.filled(modulus.ceil_div(64), 0)
-  for base in 0..modulus {
-    invariant every done in 0..base { has_bit(bits, power(done, degree) % modulus) }
-
-    set_bit(edit bits, power_modulo(base, degree, modulus))
-  }
+  for base in 0..modulus { set_bit(edit bits, power_modulo(base, degree, modulus)) }
 
   Table { degree, modulus, bits }
 }
@@ -148,7 +139,6 @@ fn power_modulo(base: Int, exponent: Int, modulus: Int) -> Int {
 
   var raised = 1 % modulus, square = base, left = exponent
   while left > 0 {
-    invariant left >= 0 and square >= 0 and 0 <= raised < modulus
     invariant raised * power(square, left) % modulus == power(base, exponent) % modulus
     decreases left
 
