@@ -6,6 +6,7 @@
 // point. Each function here returns a whole number that is less than 2 away from that.
 
 import big { Nat }
+import ./leading
 import ./limbs
 import ./meaning { is_root_or_next }
 
@@ -38,15 +39,6 @@ pub fn guess_root(n: Nat, degree: Int) -> Nat {
   root_at(n, degree, precision).add(Nat.from_u64(margin)).shr(fraction_bits)
 }
 
-// Returns the base-2 logarithm of `n` without its whole part, which is `n.bit_length() - 1`.
-pub fn log2_fraction(n: Nat) -> F64 {
-  require not n.is_zero()
-
-  bits = n.bit_length()
-  leading = if bits > 53 { limbs.word_at(n, bits - 53) } else { n.limbs[0] << (53 - bits) }
-  (F64(leading) / F64(1 << 52)).log2()
-}
-
 fn root_bits(n: Nat, degree: Int) -> Int { n.bit_length().ceil_div(degree) }
 
 fn root_at(n: Nat, degree: Int, precision: Int) -> Nat {
@@ -63,11 +55,8 @@ fn root_at(n: Nat, degree: Int, precision: Int) -> Nat {
 fn float_root(n: Nat, degree: Int, precision: Int) -> u64 {
   require 1 <= precision <= float_precision
 
-  // Multiples of the degree in the logarithm only move the root's point. Leaving them out keeps the
-  // rounding error as small for a long number as for a short one.
-  exponent = (F64((n.bit_length() - 1) % degree) + log2_fraction(n)) / F64(degree)
-  scaled = exponent.exp2() * F64(1 << (precision - 1))
-  u64(scaled.to_int() else panic("the exponent is between 0 and 1"))
+  (mantissa, _) = leading.of(n).root(degree)
+  u64(mantissa * leading.power_of_two(precision - 1))
 }
 
 // Takes the root `x` from the precision `from` to the precision `to`, by adding

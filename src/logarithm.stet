@@ -2,8 +2,8 @@
 // that's very near a power of the base needs that power computed.
 
 import big { Nat }
-import ./estimate
 import ./exact
+import ./leading { Leading }
 
 // The ratio of two float logarithms is off by less than 1e-15 of itself. This allows 100 times
 // that.
@@ -13,19 +13,20 @@ const tolerance = 1e-13
 pub fn log(n: Nat, base: Nat) -> Int {
   require not n.is_zero(), base.bit_length() >= 2
 
-  // For a power of two, the answer is in the number's length.
-  base_log = base.bit_length() - 1
-  if exact.count_twos(base) == base_log { return (n.bit_length() - 1) / base_log }
+  top = leading.of(n)
+  base_top = leading.of(base)
 
-  ratio = log2(n) / log2(base)
-  lowest = whole_part(ratio * (1.0 - tolerance))
-  var exponent = whole_part(ratio * (1.0 + tolerance))
+  // For a power of two, the answer is in the number's length.
+  base_log = base_top.bits - 1
+  if base_top.word == 1 << 63 and exact.count_twos(base) == base_log {
+    return (top.bits - 1) / base_log
+  }
+
+  ratio = log2(top) / log2(base_top)
+  lowest = Int(ratio * (1.0 - tolerance))
+  var exponent = Int(ratio * (1.0 + tolerance))
   while exponent > lowest and base.pow(exponent).compare(n) > 0 { exponent -= 1 }
   exponent
 }
 
-fn log2(n: Nat) -> F64 { F64(n.bit_length() - 1) + estimate.log2_fraction(n) }
-
-fn whole_part(ratio: F64) -> Int {
-  ratio.to_int() else panic("a logarithm is below a bit count")
-}
+inline fn log2(top: Leading) -> F64 { F64(top.bits - 1) + top.log2_fraction() }
