@@ -14,8 +14,8 @@ import ./src/meaning { is_root }
 import ./src/newton_sqrt
 import ./src/perfect
 import ./src/settle
+import ./src/small_root
 import ./src/tables
-import ./src/word
 
 // Which root or power is meant: 2 for a square, 3 for a cube, and so on. If the number comes from
 // outside, check it with `Degree.of`.
@@ -34,19 +34,10 @@ pub fn sqrt(n: Nat) -> Root {
 
 // Returns the largest number whose power of this degree is at most `n`, with the remainder.
 pub fn root(n: Nat, degree: Degree) -> Root {
-  claim if degree != 2 and n.value() >= 1 << 64 {
-    is_root(n.value(), degree, result.root.value(), result.remainder.value())
-  }
-
   tested claim is_root(n.value(), degree, result.root.value(), result.remainder.value())
 
   if degree == 1 or n.is_zero() { return Root { root: n, remainder: Nat.zero() } }
   if degree == 2 { return sqrt(n) }
-
-  if n.to_u64() is some(small) {
-    (found, remainder) = word.root(small, degree)
-    return Root { root: Nat.from_u64(found), remainder: Nat.from_u64(remainder) }
-  }
 
   // Here 2^degree exceeds `n`, and may be far too large to compute.
   if degree >= n.bit_length() {
@@ -56,7 +47,12 @@ pub fn root(n: Nat, degree: Degree) -> Root {
     return Root { root: one, remainder: n.checked_sub(one) else panic("n isn't zero") }
   }
 
-  (found, remainder) = settle.root_near(n, degree, estimate.guess_root(n, degree))
+  (found, remainder) = if small_root.can_take(n, degree) {
+    small_root.root(n, degree)
+  } else {
+    settle.root_near(n, degree, estimate.guess_root(n, degree))
+  }
+
   Root { root: found, remainder }
 }
 

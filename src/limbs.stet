@@ -3,9 +3,15 @@
 import big { Nat }
 import u128 { U128 }
 
-// Returns `a * b + c`, which always fits in two words.
-inline fn multiply_add(a: u64, b: u64, c: u64) -> U128 {
-  u128.mul_wide(a, b).wrapping_add(U128 { low: c })
+// Returns `a * b + c + d`, which always fits in two words.
+pub inline fn multiply_add(a: u64, b: u64, c: u64, d: u64) -> U128 {
+  u128.mul_wide(a, b).wrapping_add(U128 { low: c }).wrapping_add(U128 { low: d })
+}
+
+// Returns `a - b - borrow` and the next borrow. Written this way, it becomes one instruction.
+pub inline fn subtract_borrowing(a: u64, b: u64, borrow: u64) -> (u64, u64) {
+  difference = a -% b
+  (difference -% borrow, u64(a < b) | u64(difference < borrow))
 }
 
 // Adds `factor` times `other` to `total`, and returns the carry out of the top limb.
@@ -14,7 +20,7 @@ pub fn add_multiple(edit total: [u64], other: [u64], factor: u64) -> u64 {
 
   var carry: u64 = 0
   for i, limb in other {
-    sum = multiply_add(limb, factor, total[i]).wrapping_add(U128 { low: carry })
+    sum = multiply_add(limb, factor, total[i], carry)
     total[i] = sum.low
     carry = sum.high
   }
@@ -29,7 +35,7 @@ pub inline fn subtract_multiple(edit total: [u64], other: [u64], factor: u64) ->
   // `t - x` is `~(~t + x)`, so this can use an addition's short chain of carries.
   var borrow: u64 = 0
   for i, limb in other {
-    sum = multiply_add(limb, factor, ~total[i]).wrapping_add(U128 { low: borrow })
+    sum = multiply_add(limb, factor, ~total[i], borrow)
     total[i] = ~sum.low
     borrow = sum.high
   }

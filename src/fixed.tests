@@ -1,0 +1,21 @@
+import ../tests/samples
+
+test "a number survives the trip through an array" (size: u8, seed: u64) {
+  n = samples.number(1 + Int(size), seed)
+  expect to_nat(from_nat<4>(n)) == n
+}
+
+test "products and differences are a Nat's" (a: [u64; 3], b: [u64; 3]) {
+  expect to_nat(product(a, b)) == to_nat(a).mul(to_nat(b))
+
+  var total = copy a
+  borrow = subtract(edit total, b)
+  expect to_nat(total).add(to_nat(b)) == to_nat(a).add(Nat.from_u64(borrow).shl(192))
+}
+
+test "a power that fits is a Nat's" (bits: u64, choice: u8) {
+  base = max(bits >> (choice % 64), 2)
+  for exponent in [0, 1, Int(choice) % (512 / base.bit_width()), 512 / base.bit_width()] {
+    expect to_nat(power_in_eight(base, exponent)) == Nat.from_u64(base).pow(exponent)
+  }
+}
