@@ -39,6 +39,39 @@ test "a root steps up exactly at a power" (size: u8, choice: u8, seed: u64) {
   expect root(samples.before(raised), degree).root == samples.before(base)
 }
 
+fn word_root(n: u64, degree: Degree) -> (u64, u64) {
+  found = root(Nat.from_u64(n), degree)
+  (found.root.low_limbs(1)[0], found.remainder.low_limbs(1)[0])
+}
+
+test word_root {
+  0, 2                     => (0, 0)
+  1, 2                     => (1, 0)
+  26, 3                    => (2, 18)
+  27, 3                    => (3, 0)
+  0xffff_ffff_ffff_ffff, 2 => (0xffff_ffff, 0x1_ffff_fffe)
+  1 << 63, 63              => (2, 0)
+  1 << 63, 64              => (1, 0x7fff_ffff_ffff_ffff)
+  5, Int.max_value()       => (1, 4)
+}
+
+test "a word's root is the plain one" (n: u64, choice: u8) {
+  degree = 2 + Int(choice) % 70
+  expect root(Nat.from_u64(n), degree) == plain_root(Nat.from_u64(n), degree)
+}
+
+test "the root steps up exactly at each of the largest and smallest powers in a word" {
+  for degree in 2..64 {
+    (largest, _) = word_root(u64.max_value(), degree)
+    for offset in 0..min(Int(largest) - 1, 20) {
+      for base in [2 + u64(offset), largest - u64(offset)] {
+        expect word_root(base.pow(degree), degree) == (base, 0)
+        expect word_root(base.pow(degree) - 1, degree).0 == base - 1
+      }
+    }
+  }
+}
+
 test "a degree near the number's length, or far beyond it, has a root of 1 or 2" {
   n = samples.one.shl(200)
   expect root(n, 200) == Root { root: nat("2"), remainder: Nat.zero() }

@@ -9,19 +9,53 @@ pub inline fn from_nat<size>(n: Nat) -> [u64; size] {
   require 0 < n.limbs.size <= size
 
   var padded = [u64(0); size]
-  for i in 0..size {
-    padded[i] = n.limbs[min(i, n.limbs.size - 1)] * u64(i < n.limbs.size)
-  }
+  for i in 0..size { padded[i] = limb_or_zero(n, i) }
 
   padded
 }
 
+// Returns `n * 2^bits`, whose top limb has to be the array's.
+pub inline fn shifted_up<size>(n: Nat, bits: Size) -> [u64; size] {
+  require n.limbs.size > 0, bits < 192
+
+  var shifted = [u64(0); size], below: u64 = 0
+  for i in 0..size {
+    at = i - bits / 64
+    limb = if 2 <= i < size - 1 { n.limbs[at] } else { limb_or_zero(n, at) }
+    shifted[i] = (limb <<% (bits % 64)) | ((below >> 1) >> (63 - bits % 64))
+    below = limb
+  }
+
+  shifted
+}
+
+inline fn limb_or_zero(n: Nat, at: Int) -> u64 {
+  require n.limbs.size > 0
+
+  nearest = min(max(at, 0), n.limbs.size - 1)
+  n.limbs[nearest] * u64(nearest == at)
+}
+
+// Returns the number in the first `size` limbs, divided by 2^bits and rounded down.
+pub inline fn shifted_down<size>(n: [u64], bits: Size) -> Nat {
+  require n.size >= size, bits < 192
+
+  var padded = [u64(0); size + 3], shifted = [u64(0); size]
+  for i in 0..size { padded[i] = n[i] }
+  for i in 0..size {
+    shifted[i] = limbs.straddling_word(padded[i + bits / 64], padded[i + bits / 64 + 1], bits % 64)
+  }
+
+  to_nat(shifted)
+}
+
 pub inline fn to_nat<size>(n: [u64; size]) -> Nat {
   var used = 0
-  for i in 0..size { used = max(used, (i + 1) * Int(n[i] != 0)) }
+  for i in 0..size {
+    used = if n[i] != 0 { i + 1 } else { used }
+  }
 
-  var list = List<u64>.filled(size, 0)
-  for i in 0..size { list[i] = n[i] }
+  var list = n.list()
   list.truncate(used)
   Nat { limbs: list }
 }
@@ -38,15 +72,11 @@ pub inline fn subtract<size>(edit total: [u64; size], other: [u64; size]) -> u64
 
 pub inline fn product<left, right>(a: [u64; left], b: [u64; right]) -> [u64; left + right] {
   var total = [u64(0); left + right]
-  for j in 0..right {
-    var carry: u64 = 0
-    for i in 0..left {
-      sum = limbs.multiply_add(a[i], b[j], total[i + j], carry)
-      total[i + j] = sum.low
-      carry = sum.high
-    }
-
-    total[left + j] = carry
+  (low, high) = limbs.multiply_block<left>(a, b[0], 0)
+  for i in 0..left { total[i] = low[i] }
+  total[left] = high
+  for j in 1..right {
+    total[left + j] = limbs.combine_block<left>(edit total[j..j + left], a, b[j], 0, false)
   }
 
   total

@@ -5,6 +5,15 @@ test "a number survives the trip through an array" (size: u8, seed: u64) {
   expect to_nat(from_nat<4>(n)) == n
 }
 
+test "shifts are a Nat's" (choice: u8, seed: u64) {
+  bits = Int(choice) % 192
+  n = samples.number(64 * 6 - Int(seed % 64) - bits, seed)
+  shifted = shifted_up<6>(n, bits)
+  expect to_nat(shifted) == n.shl(bits)
+  expect shifted_down<6>(shifted, bits) == n
+  expect shifted_down<4>(shifted, 191 - bits) == n.shl(bits).low_bits(256).shr(191 - bits)
+}
+
 test "products and differences are a Nat's" (a: [u64; 3], b: [u64; 3]) {
   expect to_nat(product(a, b)) == to_nat(a).mul(to_nat(b))
 

@@ -1,46 +1,93 @@
 // Arithmetic in place on *limbs*, which are a number's digits in base 2^64, with the lowest first.
 
 import big { Nat }
-import u128 { U128 }
+import u128
 
-// Returns `a * b + c + d`, which always fits in two words.
-pub inline fn multiply_add(a: u64, b: u64, c: u64, d: u64) -> U128 {
-  u128.mul_wide(a, b).wrapping_add(U128 { low: c }).wrapping_add(U128 { low: d })
+// Returns `a + b + carry` and the next carry. Written this way, it becomes one instruction.
+pub inline fn add_carrying(a: u64, b: u64, carry: u64) -> (u64, u64) {
+  partial = a +% b
+  sum = partial +% carry
+  (sum, u64(partial < a) | u64(sum < partial))
 }
 
-// Returns `a - b - borrow` and the next borrow. Written this way, it becomes one instruction.
+// Returns `a - b - borrow` and the next borrow, likewise.
 pub inline fn subtract_borrowing(a: u64, b: u64, borrow: u64) -> (u64, u64) {
   difference = a -% b
   (difference -% borrow, u64(a < b) | u64(difference < borrow))
 }
 
-// Adds `factor` times `other` to `total`, and returns the carry out of the top limb.
-pub fn add_multiple(edit total: [u64], other: [u64], factor: u64) -> u64 {
+// Returns `block * factor + carry`, as its low limbs and its top one.
+pub inline fn multiply_block<size>(block: [u64], factor: u64, carry: u64) -> ([u64; size], u64) {
+  require block.size == size
+
+  var low = [u64(0); size], high = carry, bit: u64 = 0
+  for i in 0..size {
+    product = u128.mul_wide(block[i], factor)
+    (low[i], bit) = add_carrying(product.low, high, bit)
+    high = product.high
+  }
+
+  (low, high +% bit)
+}
+
+// Adds `block * factor + carry` to `total`, or subtracts it, and returns what's carried or borrowed
+// at the top. Multiplying a whole block first leaves two unbroken chains of carries.
+pub inline fn combine_block<size>(
+  edit total: [u64],
+  block: [u64],
+  factor: u64,
+  carry: u64,
+  is_subtracted: Bool,
+) -> u64 {
+  require total.size == size, block.size == size
+
+  (low, high) = multiply_block<size>(block, factor, carry)
+  var bit: u64 = 0
+  if is_subtracted {
+    for i in 0..size { (total[i], bit) = subtract_borrowing(total[i], low[i], bit) }
+  } else {
+    for i in 0..size { (total[i], bit) = add_carrying(total[i], low[i], bit) }
+  }
+
+  high +% bit
+}
+
+inline fn combine(edit total: [u64], other: [u64], factor: u64, is_subtracted: Bool) -> u64 {
   require total.size == other.size
 
-  var carry: u64 = 0
-  for i, limb in other {
-    sum = multiply_add(limb, factor, total[i], carry)
-    total[i] = sum.low
-    carry = sum.high
+  var carry: u64 = 0, at: Size = 0
+  if other.size & 1 != 0 {
+    carry = combine_block<1>(edit total[..1], other[..1], factor, 0, is_subtracted)
+    at = 1
+  }
+
+  if other.size & 2 != 0 {
+    carry =
+      combine_block<2>(edit total[at..at + 2], other[at..at + 2], factor, carry, is_subtracted)
+    at += 2
+  }
+
+  while at + 4 <= other.size {
+    carry =
+      combine_block<4>(edit total[at..at + 4], other[at..at + 4], factor, carry, is_subtracted)
+    at += 4
   }
 
   carry
+}
+
+// Adds `factor` times `other` to `total`, and returns the carry out of the top limb.
+pub inline fn add_multiple(edit total: [u64], other: [u64], factor: u64) -> u64 {
+  require total.size == other.size
+
+  combine(edit total, other, factor, is_subtracted: false)
 }
 
 // Subtracts `factor` times `other` from `total`, and returns what the top limb has to borrow.
 pub inline fn subtract_multiple(edit total: [u64], other: [u64], factor: u64) -> u64 {
   require total.size == other.size
 
-  // `t - x` is `~(~t + x)`, so this can use an addition's short chain of carries.
-  var borrow: u64 = 0
-  for i, limb in other {
-    sum = multiply_add(limb, factor, ~total[i], borrow)
-    total[i] = ~sum.low
-    borrow = sum.high
-  }
-
-  borrow
+  combine(edit total, other, factor, is_subtracted: true)
 }
 
 // Returns the 64 bits of `n` that start at bit `start`.
@@ -51,7 +98,7 @@ pub inline fn word_at(n: Nat, start: Size) -> u64 {
   straddling_word(n.limbs.get(at) else 0, n.limbs.get(at + 1) else 0, start % 64)
 }
 
-inline fn straddling_word(low: u64, high: u64, shift: Int) -> u64 {
+pub inline fn straddling_word(low: u64, high: u64, shift: Int) -> u64 {
   require 0 <= shift < 64
 
   // A shift by 64 isn't allowed, so `high` moves in two steps.

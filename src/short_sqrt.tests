@@ -6,8 +6,8 @@ test "a short number's square root is the plain one" (limbs: List<u64>) {
   expect sqrt(n) == plain.root(n, 2)
 }
 
-test "numbers of every length up to five limbs have the plain root" {
-  for bits in 0..=320 {
+test "numbers of every length up to eleven limbs have the plain root" {
+  for bits in 0..=704 {
     n = samples.number(bits, u64(bits))
     expect sqrt(n) == plain.root(n, 2)
   }
