@@ -14,6 +14,7 @@ import ./src/meaning { is_root }
 import ./src/newton_sqrt
 import ./src/perfect
 import ./src/settle
+import ./src/short_cbrt
 import ./src/small_root
 import ./src/tables
 
@@ -47,7 +48,9 @@ pub fn root(n: Nat, degree: Degree) -> Root {
     return Root { root: one, remainder: n.checked_sub(one) else panic("n isn't zero") }
   }
 
-  (found, remainder) = if small_root.can_take(n, degree) {
+  (found, remainder) = if degree == 3 and n.limbs.size <= short_cbrt.longest_limbs {
+    short_cbrt.cbrt(n)
+  } else if small_root.can_take(n, degree) {
     small_root.root(n, degree)
   } else {
     settle.root_near(n, degree, estimate.guess_root(n, degree))

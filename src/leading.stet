@@ -12,16 +12,17 @@ pub const root_error = 1.0 / F64(1 << 50)
 const steps = 128
 
 const ln_2 = F64(2).ln()
+const cube_roots_of_twos = [1.0, F64(2).cbrt(), F64(4).cbrt()]
 
 // What's known of the middle of a step.
-data Middle { inverse: F64, log2: F64 }
+data Middle { inverse: F64, log2: F64, cube_root: F64 }
 
 const middles: [Middle; steps] = arrays.filled_by(step => middle_of(step))
 const powers_of_two: [F64; steps + 1] = arrays.filled_by(step => (F64(step) / F64(steps)).exp2())
 
 fn middle_of(step: Int) -> Middle {
   value = 1.0 + (F64(step) + 0.5) / F64(steps)
-  Middle { inverse: 1.0 / value, log2: value.log2() }
+  Middle { inverse: 1.0 / value, log2: value.log2(), cube_root: value.cbrt() }
 }
 
 // A positive number's length, and its first 64 bits, of which the highest is set.
@@ -63,6 +64,18 @@ pub inline fn Leading.root(self, degree: Int) -> (F64, Size) {
   // rounding error as small for a long number as for a short one.
   fraction = (F64((@bits - 1) % degree) + @log2_fraction()) * (1.0 / F64(degree))
   (exp2(fraction), (@bits - 1) / degree)
+}
+
+// Returns the float that `root(3)` does, sooner, but only to 40 bits.
+pub inline fn Leading.rough_cube_root(self) -> F64 {
+  require @bits > 0
+
+  middle = middles[Int(@word >> 56) % steps]
+  u = @offset_from(middle)
+  square = u * u
+  series =
+    (1.0 + u * (1.0 / 3.0)) + square * (u * (5.0 / 81.0) - 1.0 / 9.0 - square * (10.0 / 243.0))
+  series * (middle.cube_root * cube_roots_of_twos[(@bits - 1) % 3])
 }
 
 // Returns 2 to a power from 0 to 1.

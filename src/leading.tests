@@ -15,6 +15,15 @@ test "a logarithm is the standard library's, at both ends of every step" {
   }
 }
 
+test "a rough cube root has 40 good bits, at both ends of every step" {
+  for step in steps..2 * steps {
+    for word in [u64(step) << 56, (u64(step) << 56) + ((1 << 56) - 1)] {
+      top = Leading { bits: 64 + step % 3, word }
+      expect (top.rough_cube_root() - top.root(3).0).abs() < power_of_two(-40)
+    }
+  }
+}
+
 // Checks the promise exactly, by raising the ends of the allowed range to the power.
 fn is_within_error(n: Nat, degree: Int) -> Bool {
   (mantissa, exponent) = of(n).root(degree)

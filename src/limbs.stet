@@ -90,6 +90,29 @@ pub inline fn subtract_multiple(edit total: [u64], other: [u64], factor: u64) ->
   combine(edit total, other, factor, is_subtracted: true)
 }
 
+// Adds a word to a number that has room for the sum.
+pub inline fn add_word(edit total: [u64], word: u64) {
+  require total.size >= 2
+
+  // The first carry is a toss-up, so it's added without a branch.
+  var carry: u64 = 0, at = 2
+  (total[0], carry) = add_carrying(total[0], word, 0)
+  (total[1], carry) = add_carrying(total[1], 0, carry)
+  while carry != 0 {
+    (total[at], carry) = add_carrying(total[at], 0, carry)
+    at += 1
+  }
+}
+
+// Subtracts a word from a number that's at least as large.
+pub fn subtract_word(edit total: [u64], word: u64) {
+  var borrow = word, at = 0
+  while borrow != 0 {
+    (total[at], borrow) = subtract_borrowing(total[at], borrow, 0)
+    at += 1
+  }
+}
+
 // Returns the 64 bits of `n` that start at bit `start`.
 pub inline fn word_at(n: Nat, start: Size) -> u64 {
   at = start / 64

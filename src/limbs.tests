@@ -15,6 +15,15 @@ test "adding a multiple carries, and subtracting it borrows the same" (
   expect total == before
 }
 
+test "a word's carry and borrow run as far as they need to" (word: u64, ones: u8) {
+  before = List.filled(1 + Int(ones) % 5, u64.max_value()) + [7]
+  var total = copy before
+  add_word(edit total, word)
+  expect Nat.from_limbs(total) == Nat.from_limbs(before).add(Nat.from_u64(word))
+  subtract_word(edit total, word)
+  expect total == before
+}
+
 test "shifting in place agrees with a Nat's shift" (limbs: List<u64>, bits: u8) {
   expect into_shifted_nat(limbs, bits) == Nat.from_limbs(limbs).shr(bits)
 }
