@@ -71,7 +71,6 @@ pub fn could_be_power(n: Nat, degree: Degree) -> Bool {
 // Returns the number whose power of this degree is exactly `n`, or none if there isn't one. Where
 // there isn't, it's usually far faster than `root`.
 pub fn exact_root(n: Nat, degree: Degree) -> Nat? {
-  claim if degree != 2 and result is some(found) { power(found.value(), degree) == n.value() }
   tested claim if result is some(found) { power(found.value(), degree) == n.value() }
   tested claim (result is not none) == root(n, degree).remainder.is_zero()
 
@@ -82,10 +81,10 @@ pub fn exact_root(n: Nat, degree: Degree) -> Nat? {
 pub fn is_power(n: Nat, degree: Degree) -> Bool { exact_root(n, degree) is not none }
 
 // Returns true if `n` is some number's square.
-pub fn is_square(n: Nat) -> Bool { is_power(n, 2) }
+pub fn is_square(n: Nat) -> Bool { exact.root(n, 2) is not none }
 
 // Returns true if `n` is some number's cube.
-pub fn is_cube(n: Nat) -> Bool { is_power(n, 3) }
+pub fn is_cube(n: Nat) -> Bool { exact.root(n, 3) is not none }
 
 // The number `base` to the power `exponent`.
 pub data Power { base: Nat, exponent: Int }

@@ -5,33 +5,67 @@ import big { Nat, power }
 import ./estimate
 import ./limbs
 import ./newton_sqrt
+import ./short_cbrt
+import ./small_root
 import ./tables
 
 // Returns the number whose power of this degree is `n`, if there is one.
-pub fn root(n: Nat, degree: Int) -> Nat? {
+pub inline fn root(n: Nat, degree: Int) -> Nat? {
   require degree >= 1
 
-  claim if degree != 2 and result is some(found) { power(found.value(), degree) == n.value() }
+  tested claim if result is some(found) { power(found.value(), degree) == n.value() }
 
-  prove power(0, degree) == 0 and power(1, degree) == 1
+  if n.is_zero() { return n }
+  match degree {
+    1 => n
+    2 => if ends_like_square(n) { square_root(n) } else { none }
+    // A power has `degree` times as many factors of 2 as its root.
+    3 => if count_twos(n) % 3 == 0 { cube_root(n) } else { none }
+    else => higher_root(n, degree)
+  }
+}
+
+// A square has an even count of factors of 2, and what's left of it is 1 modulo 8.
+inline fn ends_like_square(n: Nat) -> Bool {
+  twos = count_twos(n)
+  ending = if twos <= 61 { n.limbs[0] >> twos } else { limbs.word_at(n, twos) }
+  (u64(twos) & 1) | ((ending & 7) ^ 1) == 0
+}
+
+fn square_root(n: Nat) -> Nat? {
+  if tables.could_be_prime_power(n, 2) { if_exact(newton_sqrt.sqrt(n)) } else { none }
+}
+
+fn cube_root(n: Nat) -> Nat? {
+  if not tables.could_be_prime_power(n, 3) { return none }
+  if n.limbs.size <= short_cbrt.longest_limbs {
+    if_exact(short_cbrt.cbrt(n))
+  } else {
+    guessed(n, 3)
+  }
+}
+
+fn higher_root(n: Nat, degree: Int) -> Nat? {
   bits = n.bit_length()
-  if degree == 1 or bits <= 1 { return n }
+  if bits == 1 { return n }
 
   // Any other root is at least 2, and its power has more than `degree` bits.
-  if degree >= bits { return none }
+  if degree >= bits or count_twos(n) % degree != 0 { return none }
+  if tables.could_be_power(n, degree) { guessed(n, degree) } else { none }
+}
 
-  // A power has `degree` times as many factors of 2 as its root.
-  twos = count_twos(n)
-  if twos > 0 and twos % degree != 0 { return none }
-  if not tables.could_be_power(n, degree) { return none }
-
-  if degree == 2 {
-    (found, remainder) = newton_sqrt.sqrt(n)
-    return if remainder.is_zero() { found } else { none }
-  }
+// Returns the root if the estimate of it turns out to be exact.
+pub fn guessed(n: Nat, degree: Int) -> Nat? {
+  require 3 <= degree < n.bit_length()
 
   guess = estimate.guess_root(n, degree)
-  if ends_like_root(guess, degree, n, twos) and guess.pow(degree) == n { guess } else { none }
+  if not ends_like_root(guess, degree, n, count_twos(n)) { return none }
+  if small_root.can_take(n, degree) { return if_exact(small_root.root(n, degree)) }
+  if guess.pow(degree) == n { guess } else { none }
+}
+
+inline fn if_exact(take found: (Nat, Nat)) -> Nat? {
+  if found.1.is_zero() { take found.0 } else { none }
 }
 
 // Compares the low bits of the guess's power with those of `n`. For a degree that has no tables,
@@ -44,7 +78,11 @@ fn ends_like_root(guess: Nat, degree: Int, n: Nat, twos: Size) -> Bool {
 }
 
 // Returns how many times 2 divides a positive number.
-pub fn count_twos(n: Nat) -> Size { n.trailing_zeros() else panic("2 divides zero without end") }
+pub inline fn count_twos(n: Nat) -> Size {
+  var at = 0
+  while n.limbs[at] == 0 { at += 1 }
+  64 * at + n.limbs[at].trailing_zeros()
+}
 
 // Returns the low word of `base` to the power `exponent`.
 fn wrapping_power(base: u64, exponent: Int) -> u64 {

@@ -55,9 +55,11 @@ pub fn Modulus.remainder_of(self, n: Nat) -> u64 {
     total = @weigh(n.limbs[at..at + block_size], total)
   }
 
-  high = if total.high < @value { total.high } else { total.high % @value }
-  (quotient, remainder) = high.div_wide(total.low, @value)
-  proof big.division_is_unique(high * (1 << 64) + total.low, @value, quotient, remainder)
+  // Weighing the high word leaves a quotient that fits in a word.
+  folded = u128.mul_wide(total.high, @weights[1]).wrapping_add(U128 { low: total.low })
+  (quotient, remainder) = folded.high.div_wide(folded.low, @value)
+  proof laws.term_can_be_reduced(total.low, total.high, 1 << 64, @value)
+  proof big.division_is_unique(folded.value(), @value, quotient, remainder)
   remainder
 }
 

@@ -33,6 +33,11 @@ type Filter { degree: Int, product: Modulus, tables: List<Table> } where degree 
 
 const filters = primes.up_to(largest_degree).map(degree => Filter(degree))
 
+// Where each prime's filter is in that list.
+const filter_positions = List.filled_by(largest_degree + 1, degree => {
+  primes.up_to(degree).count(prime => prime < degree)
+})
+
 // This one needs only the number's lowest limb, and rejects five numbers in six.
 const squares_modulo_256 = Table(2, 256)
 
@@ -45,6 +50,16 @@ pub fn could_be_power(n: Nat, degree: Int) -> Bool {
   proof laws.power_of_multiple_is_power(n.value(), degree, 2)
   if degree % 2 == 0 and not squares_modulo_256.allows_low_byte(n) { return false }
   passes_all(filters, n, degree)
+}
+
+// The same for a prime degree, which has at most one filter. It skips the table for 256.
+pub inline fn could_be_prime_power(n: Nat, prime: Int) -> Bool {
+  require prime >= 2
+
+  claim if is_power(n.value(), prime) { result }
+
+  filter = filters.get(filter_positions.get(prime) else return true) else return true
+  filter.degree != prime or filter.allows(n)
 }
 
 // A sixth power, say, is both a square and a cube, so every filter whose degree divides it applies.
