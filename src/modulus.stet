@@ -31,6 +31,27 @@ pub fn Modulus.new(value: u64) -> Modulus {
   Modulus { value, weights }
 }
 
+// The items from `start` to just before `end` of a list, and their product.
+pub data Run { start: Size, end: Size, product: Modulus }
+
+// Splits a list of moduli into runs that are as long as one Modulus can serve.
+pub fn runs_within_limit(moduli: [u64]) -> List<Run> {
+  require moduli.size > 0
+
+  var runs = List<Run>(), start = 0, product: u64 = 1
+  for at, each in moduli {
+    if product >= limit / each {
+      runs.push(Run { start, end: at, product: Modulus(product) })
+      (start, product) = (at, 1)
+    }
+
+    product *= each
+  }
+
+  runs.push(Run { start, end: moduli.size, product: Modulus(product) })
+  runs
+}
+
 pub fn Modulus.remainder_of(self, n: Nat) -> u64 {
   claim result == n.value() % @value
 

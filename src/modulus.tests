@@ -14,3 +14,8 @@ test "full limbs and the largest moduli don't overflow a block's total" {
     expect Modulus(value).remainder_of(n) == plain_remainder(n, value)
   }
 }
+
+test "moduli are split into runs whose products stay below the limit" {
+  runs = runs_within_limit([1 << 20, 1 << 30, 1 << 10, 7])
+  expect runs.map(run => (run.start, run.end, run.product.value)) == [(0, 2, 1 << 50), (2, 4, 7168)]
+}

@@ -5,11 +5,18 @@
 import big { Nat, power }
 import ./exact
 import ./exponent_limit
+import ./leading
 import ./primes
+import ./witnesses
 
-// Numbers up to a few thousand bits need no more exponents than these, so they skip the sieve.
-const listed_limit = 1000
+// Numbers up to several thousand bits need no more exponents than these, so they skip the sieve.
+const listed_limit = 6000
 const listed_primes = primes.up_to(listed_limit)
+
+// A float can usually tell that a root of up to this many bits isn't whole. It's off by less than a
+// quarter of `float_margin` of itself.
+const float_root_bits = 40
+const float_margin = 1.0 / F64(1 << 44)
 
 // Returns the base and the largest exponent, or none if the only exponent that fits is 1. With
 // `is_odd_only`, it returns the largest odd exponent.
@@ -20,24 +27,87 @@ pub fn largest_power(n: Nat, is_odd_only: Bool) -> (Nat, Int)? {
     exponent >= 2 and power(base.value(), exponent) == n.value()
   }
 
-  limit = exponent_limit.of(n)
-  first = Int(is_odd_only)
-  if limit <= listed_limit { return take_roots(n, listed_primes[first..], limit) }
-  take_roots(n, primes.up_to(limit)[first..], limit)
+  twos = exact.count_twos(n)
+  if twos == 1 { return none }
+  if twos == 0 { return largest_odd_power(n, is_odd_only) }
+  if twos < 64 { return largest_dividing(n, twos, is_odd_only) }
+
+  // The factors of 2 would only make each root longer.
+  (base, exponent) = try largest_dividing(n.shr(twos), twos, is_odd_only)
+  (base.shl(twos / exponent), exponent)
 }
 
-// Takes every exact root whose degree is in the ascending list `degrees`, given that no exponent
-// above `limit` fits.
-fn take_roots(n: Nat, degrees: [Size], limit: Size) -> (Nat, Int)? {
-  for at, degree in degrees {
-    if degree > limit { break }
-    root = exact.root(n, degree) else continue
+// The same for an odd number.
+inline fn largest_odd_power(n: Nat, is_odd_only: Bool) -> (Nat, Int)? {
+  match exponent_limit.of(n) {
+    :divides(1) => none
+    :divides(multiple) => largest_dividing(n, multiple, is_odd_only)
+    :at_most(limit) => {
+      (root, prime) = try first_prime_root(n, limit, is_odd_only)
 
-    // A root can't be a power of an earlier degree, since `n` would have been one too.
-    // allow(may-not-terminate): each call at least halves the limit.
-    (base, exponent) = take_roots(root, degrees[at..], limit / degree) else return (root, degree)
-    return (base, exponent * degree)
+      // allow(may-not-terminate): each call at least halves the number's length.
+      (base, exponent) = largest_power(root, is_odd_only) else return (root, prime)
+      (base, exponent * prime)
+    }
+  }
+}
+
+// Returns the base and the largest exponent above 1 that divides `multiple`, if there is one.
+fn largest_dividing(n: Nat, multiple: Size, is_odd_only: Bool) -> (Nat, Int)? {
+  require multiple > 0
+
+  var left = if is_odd_only { multiple >> multiple.trailing_zeros() } else { multiple }
+  while left > 1 {
+    prime = primes.least_factor(left)
+    left /= prime
+    if take exact.root(n, prime) is some(root) {
+      // allow(may-not-terminate): each call at least halves the multiple.
+      (base, exponent) = largest_dividing(root, left, is_odd_only) else return (root, prime)
+      return (base, exponent * prime)
+    }
+
+    while left % prime == 0 { left /= prime }
   }
 
   none
 }
+
+// Returns an exact root of the lowest prime degree that has one, given that none is above `limit`.
+fn first_prime_root(n: Nat, limit: Size, is_odd_only: Bool) -> (Nat, Int)? {
+  if not is_odd_only and take exact.root(n, 2) is some(root) { return (root, 2) }
+  if take exact.root(n, 3) is some(root) { return (root, 3) }
+
+  witnessed = witnesses.reach(min(limit, n.bit_length() / float_root_bits))
+  found = witnesses.first_root(n, witnessed, degree => root_with_degree(n, degree))
+  if found is not none { return found }
+
+  if limit <= listed_limit {
+    return first_short_root(n, listed_primes[2..], witnessed, limit)
+  }
+
+  first_short_root(n, primes.up_to(limit)[2..], witnessed, limit)
+}
+
+// Tries the degrees in the ascending list that are above `tried`, and at most `limit`.
+fn first_short_root(n: Nat, degrees: [Size], tried: Size, limit: Size) -> (Nat, Int)? {
+  top = leading.of(n)
+  log2 = F64(top.bits - 1) + top.log2_fraction()
+  for degree in degrees {
+    if degree > limit { break }
+    if degree <= tried { continue }
+
+    is_ruled_out = top.bits <= float_root_bits * degree and not is_near_whole(log2 / F64(degree))
+    if not is_ruled_out and take root_with_degree(n, degree) is some(found) { return found }
+  }
+
+  none
+}
+
+// Returns false only if 2 to this power is certainly not a whole number.
+inline fn is_near_whole(log2: F64) -> Bool {
+  whole = Int(log2)
+  root = leading.exp2(log2 - F64(whole)) * leading.power_of_two(whole)
+  (root - F64(Int(root + 0.5))).abs() <= root * float_margin
+}
+
+fn root_with_degree(n: Nat, degree: Int) -> (Nat, Int)? { (try exact.root(n, degree), degree) }

@@ -33,3 +33,20 @@ test "factors of 2 don't decide the exponent alone" {
   expect largest_power(n, false) == (Nat.from_u64(27 * 4), 30)
   expect largest_power(Nat.from_u64(3).pow(91).shl(60), false) is none
 }
+
+test "a base with no small factor is found, whether a float or a table has to spot it" {
+  base =
+    Nat.from_u64(each(1009, 4_294_967_311, 1_099_511_627_689, 1_099_511_627_791, (1 << 61) - 1))
+  for exponent in [5, 7, 13, 35, 67, 101] {
+    expect largest_power(base.pow(exponent), false) == (base, exponent)
+    expect largest_power(base.pow(2 * exponent), true) == (base.pow(2), exponent)
+    expect largest_power(base.pow(exponent).add(Nat.from_u64(2)), false) is none
+  }
+}
+
+test "a long run of factors of 2 is set aside and put back" {
+  expect largest_power(samples.one.shl(192), true) == (samples.one.shl(64), 3)
+  expect largest_power(samples.one.shl(128), true) is none
+  expect largest_power(Nat.from_u64(10).pow(97), false) == (Nat.from_u64(10), 97)
+  expect largest_power(Nat.from_u64(9).shl(200), false) == (Nat.from_u64(3).shl(100), 2)
+}

@@ -14,3 +14,17 @@ pub fn up_to(limit: Size) -> List<Size> {
 
   found
 }
+
+// Returns the smallest prime that divides `n`.
+pub inline fn least_factor(n: Size) -> Size {
+  require n >= 2
+
+  if n % 2 == 0 { return 2 }
+  var divisor = 3
+  while divisor * divisor <= n {
+    if n % divisor == 0 { return divisor }
+    divisor += 2
+  }
+
+  n
+}

@@ -7,3 +7,9 @@ test "the sieve finds what trial division does, up to every small limit" {
 }
 
 expect up_to(100_000).size == 9592
+
+test "a least factor is the first prime that divides the number" {
+  for n in 2..400 {
+    expect least_factor(n) == up_to(n).first_where(prime => n % prime == 0)
+  }
+}

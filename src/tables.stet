@@ -147,7 +147,7 @@ proof fn Table.passes_powers(self, n: Int, reduced: u64) {
   }
 }
 
-fn power_modulo(base: Int, exponent: Int, modulus: Int) -> Int {
+pub fn power_modulo(base: Int, exponent: Int, modulus: Int) -> Int {
   require base >= 0, exponent >= 0, modulus > 0
 
   claim result == power(base, exponent) % modulus and 0 <= result < modulus
