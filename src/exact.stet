@@ -4,6 +4,7 @@
 import big { Nat, power }
 import ./estimate
 import ./limbs
+import ./multiply
 import ./newton_sqrt
 import ./short_cbrt
 import ./small_root
@@ -20,15 +21,15 @@ pub inline fn root(n: Nat, degree: Int) -> Nat? {
     1 => n
     2 => if ends_like_square(n) { square_root(n) } else { none }
     // A power has `degree` times as many factors of 2 as its root.
-    3 => if count_twos(n) % 3 == 0 { cube_root(n) } else { none }
+    3 => if limbs.count_twos(n.limbs) % 3 == 0 { cube_root(n) } else { none }
     else => higher_root(n, degree)
   }
 }
 
 // A square has an even count of factors of 2, and what's left of it is 1 modulo 8.
 inline fn ends_like_square(n: Nat) -> Bool {
-  twos = count_twos(n)
-  ending = if twos <= 61 { n.limbs[0] >> twos } else { limbs.word_at(n, twos) }
+  twos = limbs.count_twos(n.limbs)
+  ending = if twos <= 61 { n.limbs[0] >> twos } else { limbs.word_at(n.limbs, twos) }
   (u64(twos) & 1) | ((ending & 7) ^ 1) == 0
 }
 
@@ -50,7 +51,7 @@ fn higher_root(n: Nat, degree: Int) -> Nat? {
   if bits == 1 { return n }
 
   // Any other root is at least 2, and its power has more than `degree` bits.
-  if degree >= bits or count_twos(n) % degree != 0 { return none }
+  if degree >= bits or limbs.count_twos(n.limbs) % degree != 0 { return none }
   if tables.could_be_power(n, degree) { guessed(n, degree) } else { none }
 }
 
@@ -59,9 +60,9 @@ pub fn guessed(n: Nat, degree: Int) -> Nat? {
   require 3 <= degree < n.bit_length()
 
   guess = estimate.guess_root(n, degree)
-  if not ends_like_root(guess, degree, n, count_twos(n)) { return none }
+  if not ends_like_root(guess, degree, n, limbs.count_twos(n.limbs)) { return none }
   if small_root.can_take(n, degree) { return if_exact(small_root.root(n, degree)) }
-  if guess.pow(degree) == n { guess } else { none }
+  if multiply.power(guess, degree) == n { guess } else { none }
 }
 
 inline fn if_exact(take found: (Nat, Nat)) -> Nat? {
@@ -72,16 +73,10 @@ inline fn if_exact(take found: (Nat, Nat)) -> Nat? {
 // this is what saves computing the whole power. It skips the factors of 2, since a low word of
 // zeros would match any other.
 fn ends_like_root(guess: Nat, degree: Int, n: Nat, twos: Size) -> Bool {
-  guess_twos = count_twos(guess)
+  guess_twos = limbs.count_twos(guess.limbs)
   guess_twos * degree == twos
-    and wrapping_power(limbs.word_at(guess, guess_twos), degree) == limbs.word_at(n, twos)
-}
-
-// Returns how many times 2 divides a positive number.
-pub inline fn count_twos(n: Nat) -> Size {
-  var at = 0
-  while n.limbs[at] == 0 { at += 1 }
-  64 * at + n.limbs[at].trailing_zeros()
+    and wrapping_power(limbs.word_at(guess.limbs, guess_twos), degree)
+      == limbs.word_at(n.limbs, twos)
 }
 
 // Returns the low word of `base` to the power `exponent`.

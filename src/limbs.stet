@@ -114,11 +114,11 @@ pub fn subtract_word(edit total: [u64], word: u64) {
 }
 
 // Returns the 64 bits of `n` that start at bit `start`.
-pub inline fn word_at(n: Nat, start: Size) -> u64 {
+pub inline fn word_at(n: [u64], start: Size) -> u64 {
   at = start / 64
 
   // A number goes on with zeros above its top limb.
-  straddling_word(n.limbs.get(at) else 0, n.limbs.get(at + 1) else 0, start % 64)
+  straddling_word(n.get(at) else 0, n.get(at + 1) else 0, start % 64)
 }
 
 pub inline fn straddling_word(low: u64, high: u64, shift: Int) -> u64 {
@@ -140,8 +140,21 @@ pub fn into_shifted_nat(take limbs: List<u64>, bits: Size) -> Nat {
   }
 
   limbs[last] = limbs[last + skipped] >> shift
-  var size = last + 1
+  limbs.truncate(last + 1)
+  into_nat(limbs)
+}
+
+// Returns the number in `limbs`, which may have zeros at the top. It reuses the list's memory.
+pub inline fn into_nat(take limbs: List<u64>) -> Nat {
+  var size = limbs.size
   while size > 0 and limbs[size - 1] == 0 { size -= 1 }
   limbs.truncate(size)
   Nat { limbs }
+}
+
+// Returns how many times 2 divides a positive number.
+pub inline fn count_twos(n: [u64]) -> Size {
+  var at = 0
+  while n[at] == 0 { at += 1 }
+  64 * at + n[at].trailing_zeros()
 }

@@ -2,8 +2,9 @@
 // that's very near a power of the base needs that power computed.
 
 import big { Nat }
-import ./exact
 import ./leading { Leading }
+import ./limbs
+import ./multiply
 
 // The ratio of two float logarithms is off by less than 1e-15 of itself. This allows 100 times
 // that.
@@ -18,14 +19,14 @@ pub fn log(n: Nat, base: Nat) -> Int {
 
   // For a power of two, the answer is in the number's length.
   base_log = base_top.bits - 1
-  if base_top.word == 1 << 63 and exact.count_twos(base) == base_log {
+  if base_top.word == 1 << 63 and limbs.count_twos(base.limbs) == base_log {
     return (top.bits - 1) / base_log
   }
 
   ratio = log2(top) / log2(base_top)
   lowest = Int(ratio * (1.0 - tolerance))
   var exponent = Int(ratio * (1.0 + tolerance))
-  while exponent > lowest and base.pow(exponent).compare(n) > 0 { exponent -= 1 }
+  while exponent > lowest and multiply.power(base, exponent).compare(n) > 0 { exponent -= 1 }
   exponent
 }
 

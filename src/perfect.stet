@@ -6,6 +6,7 @@ import big { Nat, power }
 import ./exact
 import ./exponent_limit
 import ./leading
+import ./limbs
 import ./primes
 import ./witnesses
 
@@ -27,7 +28,7 @@ pub fn largest_power(n: Nat, is_odd_only: Bool) -> (Nat, Int)? {
     exponent >= 2 and power(base.value(), exponent) == n.value()
   }
 
-  twos = exact.count_twos(n)
+  twos = limbs.count_twos(n.limbs)
   if twos == 1 { return none }
   if twos == 0 { return largest_odd_power(n, is_odd_only) }
   if twos < 64 { return largest_dividing(n, twos, is_odd_only) }

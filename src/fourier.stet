@@ -1,0 +1,199 @@
+// Multiplies two polynomials modulo X^length - i by a fast Fourier transform, in vectors of floats.
+//
+// A product modulo X^2m - w^2 follows from the products modulo X^m - w and X^m + w. Splitting like
+// that makes a tree, whose *node* k has the w that `twiddle(k)` returns, and the children 2k and
+// 2k + 1. The splitting stops at one row of coefficients, which is multiplied out directly, so no
+// step has to move values between a vector's lanes.
+
+import arrays
+import math { pi }
+import cpu/simd512
+
+pub const lanes = 8
+
+// Consecutive complex coefficients, with the lowest first.
+pub data Row { real: [F64; lanes], imaginary: [F64; lanes] }
+
+pub const zero_row = Row { real: [0.0; lanes], imaginary: [0.0; lanes] }
+
+data Complex { real: F64, imaginary: F64 }
+
+// The node for X^length - i.
+const top_node = 2
+
+// A node's twiddle is the product of an entry for each group of this many bits in its number.
+const group_bits = 7
+const group_size = 1 << group_bits
+
+// Enough groups for any list that fits in memory.
+const twiddle_factors: [[Complex; group_size]; 7] = arrays.filled_by(group => {
+  arrays.filled_by(bits => exact_twiddle(bits << (group * group_bits)))
+})
+
+// The angle is half a turn times the node's bits, read backward as a binary fraction.
+fn exact_twiddle(node: Size) -> Complex {
+  angle = pi * F64(u64(node).reverse_bits() >> 1) / 9_223_372_036_854_775_808.0
+  Complex { real: angle.cos(), imaginary: angle.sin() }
+}
+
+inline fn twiddle(node: Size) -> Complex {
+  var product = twiddle_factors[0][node % group_size], left = node >> group_bits, group = 1
+  while left > 0 {
+    factor = twiddle_factors[group][left % group_size]
+    product = Complex {
+      real: product.real * factor.real - product.imaginary * factor.imaginary,
+      imaginary: product.real * factor.imaginary + product.imaginary * factor.real,
+    }
+
+    left = left >> group_bits
+    group += 1
+  }
+
+  product
+}
+
+inline fn Complex.times_i(self) -> Complex { Complex { real: -@imaginary, imaginary: @real } }
+
+inline fn Complex.negated(self) -> Complex { Complex { real: -@real, imaginary: -@imaginary } }
+
+// Returns how far a coefficient of a product can be off, as a share of the product of the two
+// factors' Euclidean lengths. This is Percival's bound: each level of each of the three transforms
+// adds its own rounding, which is under 4 units of 2^-53, and its twiddle's error, which is under 6
+// units, and 4 more for each further group of bits. A row's direct product counts as one level.
+pub fn error_bound(rows: Size) -> F64 {
+  levels = rows.bit_width()
+  F64(3 * levels * (10 + 4 * (levels / group_bits))) / F64(1 << 53)
+}
+
+// Sets `a` to its product with `b`, times the count of rows, and overwrites `b`. If `b` is empty,
+// it squares `a`.
+pub simd fn multiply(edit a: [Row], edit b: [Row]) {
+  require a.size >= 4, a.size.is_power_of_two(), b.size == a.size or b.size == 0
+
+  simd512.enable()
+  if a.size.trailing_zeros() % 2 == 0 {
+    multiply_at(edit a, edit b, top_node)
+    return
+  }
+
+  // One split in two leaves a power of four.
+  w = twiddle(top_node)
+  half = a.size / 2
+  for i in 0..half { (a[i], a[half + i]) = split(a[i], a[half + i], w) }
+  for i in 0..b.size / 2 { (b[i], b[half + i]) = split(b[i], b[half + i], w) }
+  multiply_at(edit a[..half], edit b[..b.size / 2], 2 * top_node)
+  multiply_at(edit a[half..], edit b[b.size / 2..], 2 * top_node + 1)
+  for i in 0..half { (a[i], a[half + i]) = join(a[i], a[half + i], w) }
+}
+
+// Goes down two levels at a time, and finishes each part while it's still in the cache.
+simd fn multiply_at(edit a: [Row], edit b: [Row], node: Size) {
+  require a.size >= 4, b.size == a.size or b.size == 0
+
+  simd512.enable()
+  outer = twiddle(node)
+  inner = twiddle(2 * node)
+  if a.size == 4 {
+    split_in_four(edit a, outer, inner)
+    if b.size == 4 { split_in_four(edit b, outer, inner) }
+    roots = [inner, inner.negated(), inner.times_i(), inner.times_i().negated()]
+    for i in 0..4 {
+      a[i] = row_product(a[i], if b.size == 4 { b[i] } else { a[i] }, roots[i])
+    }
+
+    join_four(edit a, outer, inner)
+    return
+  }
+
+  split_in_four(edit a, outer, inner)
+  split_in_four(edit b, outer, inner)
+  for part in 0..4 {
+    // allow(may-not-terminate): each call has a quarter of the rows.
+    multiply_at(edit a.chunk(part, a.size / 4), edit b.chunk(part, b.size / 4), 4 * node + part)
+  }
+
+  join_four(edit a, outer, inner)
+}
+
+inline fn split_in_four(edit rows: [Row], outer: Complex, inner: Complex) {
+  quarter = rows.size / 4
+  for i in 0..quarter {
+    (first, third) = split(rows[i], rows[2 * quarter + i], outer)
+    (second, fourth) = split(rows[quarter + i], rows[3 * quarter + i], outer)
+    (rows[i], rows[quarter + i]) = split(first, second, inner)
+    (rows[2 * quarter + i], rows[3 * quarter + i]) = split(third, fourth, inner.times_i())
+  }
+}
+
+inline fn join_four(edit rows: [Row], outer: Complex, inner: Complex) {
+  quarter = rows.size / 4
+  for i in 0..quarter {
+    (first, second) = join(rows[i], rows[quarter + i], inner)
+    (third, fourth) = join(rows[2 * quarter + i], rows[3 * quarter + i], inner.times_i())
+    (rows[i], rows[2 * quarter + i]) = join(first, third, outer)
+    (rows[quarter + i], rows[3 * quarter + i]) = join(second, fourth, outer)
+  }
+}
+
+// Returns `low + w * high` and `low - w * high`.
+inline fn split(low: Row, high: Row, w: Complex) -> (Row, Row) {
+  var plus = zero_row, minus = zero_row
+  for k in 0..lanes {
+    plus.real[k] =
+      high.real[k].mul_add(w.real, high.imaginary[k].mul_add(-w.imaginary, low.real[k]))
+    plus.imaginary[k] =
+      high.imaginary[k].mul_add(w.real, high.real[k].mul_add(w.imaginary, low.imaginary[k]))
+    minus.real[k] = low.real[k].mul_add(2.0, -plus.real[k])
+    minus.imaginary[k] = low.imaginary[k].mul_add(2.0, -plus.imaginary[k])
+  }
+
+  (plus, minus)
+}
+
+// Undoes `split`, except that the results are doubled.
+inline fn join(plus: Row, minus: Row, w: Complex) -> (Row, Row) {
+  var low = zero_row, high = zero_row
+  for k in 0..lanes {
+    low.real[k] = plus.real[k] + minus.real[k]
+    low.imaginary[k] = plus.imaginary[k] + minus.imaginary[k]
+    real = plus.real[k] - minus.real[k]
+    imaginary = plus.imaginary[k] - minus.imaginary[k]
+    high.real[k] = real.mul_add(w.real, imaginary * w.imaginary)
+    high.imaginary[k] = imaginary.mul_add(w.real, real * -w.imaginary)
+  }
+
+  (low, high)
+}
+
+// Returns the product modulo X^lanes - root.
+inline fn row_product(a: Row, b: Row, root: Complex) -> Row {
+  // Each window of these is `b` times a power of X.
+  var real = [0.0; 2 * lanes], imaginary = [0.0; 2 * lanes]
+  for k in 0..lanes {
+    real[k] = b.real[k].mul_add(root.real, b.imaginary[k] * -root.imaginary)
+    imaginary[k] = b.imaginary[k].mul_add(root.real, b.real[k] * root.imaginary)
+  }
+
+  for k in 0..lanes {
+    (real[lanes + k], imaginary[lanes + k]) = (b.real[k], b.imaginary[k])
+  }
+
+  // Four separate sums keep the processor from waiting on any one.
+  var by_real = zero_row, by_imaginary = zero_row
+  for i in 0..lanes {
+    for k in 0..lanes {
+      at = lanes - i + k
+      by_real.real[k] = real[at].mul_add(a.real[i], by_real.real[k])
+      by_real.imaginary[k] = imaginary[at].mul_add(a.real[i], by_real.imaginary[k])
+      by_imaginary.real[k] = real[at].mul_add(a.imaginary[i], by_imaginary.real[k])
+      by_imaginary.imaginary[k] = imaginary[at].mul_add(a.imaginary[i], by_imaginary.imaginary[k])
+    }
+  }
+
+  for k in 0..lanes {
+    by_real.real[k] -= by_imaginary.imaginary[k]
+    by_real.imaginary[k] += by_imaginary.real[k]
+  }
+
+  by_real
+}
