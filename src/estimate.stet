@@ -1,14 +1,15 @@
-// Estimates a cube root or a higher one by Newton's method. A float gives the first 50 bits, and
+// Estimates a root by Newton's method. A float gives the first 50 bits, and
 // each step nearly doubles them. A step reads only as many of the input's bits as it needs, so the
 // whole estimate costs a few multiplications of the root's length, however long the input is.
 //
 // A root *at precision p* is the real root, scaled by a power of two to have p bits before its
 // point. Each function here returns a whole number that is less than 2 away from that.
 
-import big { Nat }
+import big { Integer, Nat }
 import ./leading
-import ./limbs
 import ./meaning { is_root_or_next }
+import ./multiply
+import ./quotient
 
 const float_precision = 50
 
@@ -27,7 +28,7 @@ data Scaled { mantissa: Nat, shift: Int }
 // Returns the whole part of the root. If the root is within 1/500 of the next integer, it may
 // return that integer instead. So if `n` is an exact power, it returns the exact root.
 pub fn guess_root(n: Nat, degree: Int) -> Nat {
-  require 3 <= degree < n.bit_length()
+  require 2 <= degree < n.bit_length()
 
   tested claim is_root_or_next(n.value(), degree, result.value())
 
@@ -63,46 +64,36 @@ fn float_root(n: Nat, degree: Int, precision: Int) -> u64 {
 // (n - x^degree) / (degree * x^(degree - 1)).
 fn newton_step(n: Nat, degree: Int, x: Nat, from: Int, to: Int) -> Nat {
   slope = leading_power(x, degree - 1, to + spare_bits)
-  raised = slope.mantissa.mul(x)
-  target = shifted(n, (from - root_bits(n, degree)) * degree - slope.shift)
-  (is_low, gap) = match target.checked_sub(raised) {
-    some(missing) => (true, missing)
-    none => (false, raised.checked_sub(target) else panic("one of two numbers is the larger"))
-  }
+  length = slope.mantissa.bit_length()
 
   // The correction only has the bits that are being added, so its divisor needs no more than that.
+  // And since `x` is less than 2 off, the top of its power is the same as that of `n`.
   added = to - from
-  dropped = max(slope.mantissa.bit_length() - added - spare_bits, 0)
+  dropped = max(length - added - spare_bits, 0)
+  shift = (from - root_bits(n, degree)) * degree - slope.shift
+  gap = multiply.shortfall(n, shift, slope.mantissa, x, dropped, length + degree.bit_width() + 3)
   divisor = slope.mantissa.shr(dropped).mul(Nat.from_u64(u64(degree)))
-  division = shifted(gap, added - dropped).div_rem(divisor) else panic("the root isn't zero")
-
-  widened = x.shl(added)
-  if is_low { return widened.add(division.quotient) }
-  widened.checked_sub(division.quotient) else panic("a correction is smaller than the root")
+  step = quotient.of(gap.magnitude, added, divisor)
+  multiply.corrected(x, added, Integer.from_sign_and_magnitude(gap.negative, step))
 }
 
 // Raises `base` to a power, and keeps only the first `bits` bits of each product.
 fn leading_power(base: Nat, exponent: Int, bits: Int) -> Scaled {
-  require exponent >= 2
+  require exponent >= 1
 
   var raised = Scaled { mantissa: base, shift: 0 }
   for bit in reverse 0..exponent.bit_width() - 1 {
-    raised = truncated(raised.mantissa.mul(raised.mantissa), 2 * raised.shift, bits)
+    raised = leading_product(raised.mantissa, raised.mantissa, 2 * raised.shift, bits)
     if (exponent >> bit) & 1 == 1 {
-      raised = truncated(raised.mantissa.mul(base), raised.shift, bits)
+      raised = leading_product(raised.mantissa, base, raised.shift, bits)
     }
   }
 
   raised
 }
 
-fn truncated(take mantissa: Nat, shift: Int, bits: Int) -> Scaled {
-  extra = mantissa.bit_length() - bits
-  if extra <= 0 { return Scaled { mantissa, shift } }
-  Scaled { mantissa: limbs.into_shifted_nat(take mantissa.limbs, extra), shift: shift + extra }
-}
-
-// Returns `n * 2^bits`, rounded down.
-fn shifted(n: Nat, bits: Int) -> Nat {
-  if bits >= 0 { n.shl(bits) } else { n.shr(-bits) }
+// Returns `a * b * 2^shift`, to at least `bits` bits.
+fn leading_product(a: Nat, b: Nat, shift: Int, bits: Int) -> Scaled {
+  dropped = max(a.bit_length() + b.bit_length() - 1 - bits, 0)
+  Scaled { mantissa: multiply.shifted_product(a, b, dropped), shift: shift + dropped }
 }

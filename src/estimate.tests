@@ -11,14 +11,14 @@ fn is_within_two(n: Nat, degree: Int, precision: Int) -> Bool {
 }
 
 test "an estimate is within 2 at every precision" (size: u8, choice: u8, extra: u8, seed: u64) {
-  degree = 3 + Int(choice) % 40
+  degree = 2 + Int(choice) % 41
   n = samples.number(degree + 1 + 8 * Int(size), seed)
   expect is_within_two(n, degree, float_precision)
   expect is_within_two(n, degree, 13 + Int(extra))
 }
 
 test "an estimate is within 2 beside a power of two, where the root's length changes" {
-  degree = each(3, 4, 7, 64, 255)
+  degree = each(2, 3, 4, 7, 64, 255)
   for n in samples.around(samples.one.shl(degree * each(2, 38, 39, 64))) {
     for precision in [float_precision, float_precision + 1, 90, 200] {
       expect is_within_two(n, degree, precision)
@@ -27,7 +27,7 @@ test "an estimate is within 2 beside a power of two, where the root's length cha
 }
 
 test "the guess for an exact power is its root" (size: u8, choice: u8, seed: u64) {
-  degree = 3 + Int(choice) % 40
+  degree = 2 + Int(choice) % 41
   root = samples.number(2 + Int(size), seed)
   expect guess_root(root.pow(degree), degree) == root
 }

@@ -113,12 +113,12 @@ pub fn subtract_word(edit total: [u64], word: u64) {
   }
 }
 
-// Returns the 64 bits of `n` that start at bit `start`.
-pub inline fn word_at(n: [u64], start: Size) -> u64 {
-  at = start / 64
+// Returns the 64 bits of `n` that start at bit `start`, which may be negative.
+pub inline fn word_at(n: [u64], start: Int) -> u64 {
+  at = start >> 6
 
-  // A number goes on with zeros above its top limb.
-  straddling_word(n.get(at) else 0, n.get(at + 1) else 0, start % 64)
+  // A number goes on with zeros at both ends.
+  straddling_word(n.get(at) else 0, n.get(at + 1) else 0, start & 63)
 }
 
 pub inline fn straddling_word(low: u64, high: u64, shift: Int) -> u64 {

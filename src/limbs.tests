@@ -31,4 +31,5 @@ test "shifting in place agrees with a Nat's shift" (limbs: List<u64>, bits: u8) 
 test "a word can be read from any bit, even past the top" (limbs: List<u64>, start: u8) {
   n = Nat.from_limbs(limbs)
   expect word_at(n.limbs, start) == n.shr(start).low_bits(64).to_u64()
+  expect word_at(n.limbs, -Int(start)) == n.shl(start).low_bits(64).to_u64()
 }

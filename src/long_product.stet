@@ -67,7 +67,7 @@ simd fn digits_of(n: [u64], shape: Shape) -> List<Row> {
 inline fn digits_at(n: [u64], row: Size, bits: DigitBits) -> [F64; lanes] {
   // Each digit is read with the bit below it.
   start = row * lanes * bits - 1
-  first = if start < 0 { n[0] <<% 1 } else { limbs.word_at(n, start) }
+  first = limbs.word_at(n, start)
   second = limbs.word_at(n, start + 4 * bits)
 
   var digits = [0.0; lanes]
