@@ -12,7 +12,8 @@ import ./limbs
 // Digits are moved four at a time, in a *pack* that has to fit in a word with a bit to spare.
 type DigitBits = Int where 1 <= it <= 15
 
-const packs_per_row = lanes / 4
+const rows_per_block = 8
+const packs_per_block = rows_per_block * lanes / 4
 
 // Adding this to a float of up to 51 bits rounds it, and leaves that integer in its low bits.
 const rounder = 6_755_399_441_055_744.0
@@ -34,7 +35,7 @@ pub fn window(a: [u64], b: [u64], start: Size, end: Size) -> List<u64> {
 
 // Returns the shortest transform that holds `size` limbs, and is exact for factors of these sizes.
 fn shape_for(a_size: Size, b_size: Size, size: Size) -> Shape {
-  var rows = 4, digit_bits = 15
+  var rows = rows_per_block, digit_bits = 15
   loop {
     while not is_exact(a_size, b_size, Shape { rows, digit_bits }) { digit_bits -= 1 }
 
@@ -54,11 +55,11 @@ fn is_exact(a_size: Size, b_size: Size, shape: Shape) -> Bool {
 // digit whose top bit is set has the radix taken off it, and the next one is 1 more.
 simd fn digits_of(n: [u64], shape: Shape) -> List<Row> {
   simd512.enable()
-  var rows = List.filled(shape.rows, fourier.zero_row)
-  used = (64 * n.size + 1).ceil_div(lanes * shape.digit_bits)
-  for i in 0..min(used, rows.size) { rows[i].real = digits_at(n, i, shape.digit_bits) }
-  for i in rows.size..used {
-    rows[i - rows.size].imaginary = digits_at(n, i, shape.digit_bits)
+  var rows = List<Row>()
+  rows.reserve_exact(shape.rows)
+  for i in 0..shape.rows {
+    real = digits_at(n, i, shape.digit_bits)
+    rows.push(Row { real, imaginary: digits_at(n, shape.rows + i, shape.digit_bits) })
   }
 
   rows
@@ -67,8 +68,19 @@ simd fn digits_of(n: [u64], shape: Shape) -> List<Row> {
 inline fn digits_at(n: [u64], row: Size, bits: DigitBits) -> [F64; lanes] {
   // Each digit is read with the bit below it.
   start = row * lanes * bits - 1
-  first = limbs.word_at(n, start)
-  second = limbs.word_at(n, start + 4 * bits)
+  if start >= 64 * n.size { return [0.0; lanes] }
+
+  // This is the same word as `limbs.word_at` gives, with one test for both packs.
+  at = start >> 6
+  next = start + 4 * bits
+  (first, second) = if 0 <= at < n.size - 2 {
+    (
+      limbs.straddling_word(n[at], n[at + 1], start & 63),
+      limbs.straddling_word(n[next >> 6], n[(next >> 6) + 1], next & 63),
+    )
+  } else {
+    (limbs.word_at(n, start), limbs.word_at(n, next))
+  }
 
   var digits = [0.0; lanes]
   for k in 0..lanes {
@@ -87,32 +99,73 @@ simd fn limbs_of(rows: [Row], bits: DigitBits, start: Size, end: Size) -> List<u
 
   simd512.enable()
 
-  // What's carried out of the rows below this one is too small to reach the first limb.
-  first_row = max(64 * start - 64, 0) / (lanes * bits)
-  end_row = (64 * end).ceil_div(lanes * bits)
-  scale = 1.0 / F64(rows.size)
-  mask = (1 << (2 * bits)) - 1
+  // A block has 64 digits, so it makes exactly `bits` limbs. What's carried out of the blocks below
+  // the first is too small to reach limb `start`.
+  first_block = max(start - 1, 0) / bits
+  end_block = end.ceil_div(bits)
+  var found = List<u64>.filled((end_block - first_block) * bits + 1, 0), carry = 0
+  for block in first_block..end_block {
+    (lows, highs) = packs_in(rows, block, bits)
+    at = (block - first_block) * bits
+    edit out = found[at..at + bits + 1]
+    var place: Size = 0, limb: u64 = 0
+    for i in 0..packs_per_block {
+      sum = carry + lows[i]
+      carry = (sum >> (4 * bits)) + highs[i]
+      pack = u64(sum & ((1 << (4 * bits)) - 1))
 
-  var found = List<u64>.filled(end - start, 0), carry = 0, limb: u64 = 0
-  for row in first_row..end_row {
-    floats = if row < rows.size { rows[row].real } else { rows[row - rows.size].imaginary }
-    var whole = [0; lanes]
-    for k in 0..lanes {
-      whole[k] = Int.wrap(floats[k].mul_add(scale, rounder).bits() -% rounder_bits)
-    }
-
-    for half in 0..packs_per_row {
-      low = carry + whole[4 * half] + (whole[4 * half + 1] << bits)
-      high = (low >> (2 * bits)) + whole[4 * half + 2] + (whole[4 * half + 3] << bits)
-      carry = high >> (2 * bits)
-      pack = u64(low & mask) | (u64(high & mask) << (2 * bits))
-
-      at = (packs_per_row * row + half) * 4 * bits
-      limb |= pack <<% (at % 64)
-      if start <= at / 64 < end { found[at / 64 - start] = limb }
-      limb = if at % 64 + 4 * bits >= 64 { (pack >> 1) >> (63 - at % 64) } else { limb }
+      limb |= pack <<% (place % 64)
+      out[place / 64] = limb
+      place += 4 * bits
+      limb = if place % 64 < 4 * bits { pack >> (4 * bits - place % 64) } else { limb }
     }
   }
 
+  found.remove_range(0, start - first_block * bits)
+  found.truncate(end - start)
   found
+}
+
+// Adds up each four coefficients of a block. A sum is too long for a word, so it comes in two
+// parts, of which the high one belongs with the next sum.
+inline fn packs_in(
+  rows: [Row],
+  block: Size,
+  bits: DigitBits,
+) -> ([Int; packs_per_block], [Int; packs_per_block]) {
+  scale = 1.0 / F64(rows.size)
+  first = block * rows_per_block
+  var whole = [[0; lanes]; rows_per_block]
+  if first < rows.size {
+    for i in 0..rows_per_block { whole[i] = rounded(rows[first + i].real, scale) }
+  } else {
+    for i in 0..rows_per_block {
+      whole[i] = rounded(rows[first - rows.size + i].imaginary, scale)
+    }
+  }
+
+  var lows = [0; packs_per_block], highs = [0; packs_per_block]
+  for half in 0..2 {
+    for k in 0..lanes {
+      row = 4 * half + k / 2
+      at = 4 * (k % 2)
+      low = whole[row][at] + (whole[row][at + 1] << bits)
+      high = whole[row][at + 2] + (whole[row][at + 3] << bits)
+      lows[lanes * half + k] = low + ((high & ((1 << (2 * bits)) - 1)) << (2 * bits))
+      highs[lanes * half + k] = high >> (2 * bits)
+    }
+  }
+
+  (lows, highs)
+}
+
+// Rounds coefficients, which have at most 46 bits and a sign whenever `is_exact` holds.
+inline fn rounded(floats: [F64; lanes], scale: F64) -> [Int; lanes] {
+  var whole = [0; lanes]
+  for k in 0..lanes {
+    raised = floats[k].mul_add(scale, rounder + F64(1 << 46))
+    whole[k] = Int(raised.bits() % (1 << 47)) - (1 << 46)
+  }
+
+  whole
 }
