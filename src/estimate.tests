@@ -14,13 +14,14 @@ test "an estimate is within 2 at every precision" (size: u8, choice: u8, extra: 
   degree = 2 + Int(choice) % 41
   n = samples.number(degree + 1 + 8 * Int(size), seed)
   expect is_within_two(n, degree, float_precision)
+  expect is_within_two(n, degree, wide_precision)
   expect is_within_two(n, degree, 13 + Int(extra))
 }
 
 test "an estimate is within 2 beside a power of two, where the root's length changes" {
   degree = each(2, 3, 4, 7, 64, 255)
   for n in samples.around(samples.one.shl(degree * each(2, 38, 39, 64))) {
-    for precision in [float_precision, float_precision + 1, 90, 200] {
+    for precision in [float_precision, float_precision + 1, 90, 96, 97, 200, 372, 373] {
       expect is_within_two(n, degree, precision)
     }
   }
