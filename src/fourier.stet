@@ -26,31 +26,47 @@ const group_bits = 7
 const group_size = 1 << group_bits
 
 // Enough groups for any list that fits in memory.
-const twiddle_factors: [[Complex; group_size]; 7] = arrays.filled_by(group => {
-  arrays.filled_by(bits => exact_twiddle(bits << (group * group_bits)))
-})
+type Factors = [[Complex; group_size]; 7]
 
-// The angle is half a turn times the node's bits, read backward as a binary fraction.
-fn exact_twiddle(node: Size) -> Complex {
-  angle = pi * F64(u64(node).reverse_bits() >> 1) / 9_223_372_036_854_775_808.0
+const twiddle_factors = factors_for(pi)
+
+// These give a cube root of the twiddle's square, for a node that's split in three.
+const third_factors = factors_for(2.0 * pi / 3.0)
+
+// A third of a turn.
+const omega = Complex { real: -0.5, imaginary: F64(0.75).sqrt() }
+
+fn factors_for(whole_angle: F64) -> Factors {
+  arrays.filled_by(group => {
+    arrays.filled_by(bits => exact_twiddle(bits << (group * group_bits), whole_angle))
+  })
+}
+
+// The node's bits, read backward as a binary fraction, give its share of the whole angle.
+fn exact_twiddle(node: Size, whole_angle: F64) -> Complex {
+  angle = whole_angle * F64(u64(node).reverse_bits() >> 1) / 9_223_372_036_854_775_808.0
   Complex { real: angle.cos(), imaginary: angle.sin() }
 }
 
-inline fn twiddle(node: Size) -> Complex {
-  var product = twiddle_factors[0][node % group_size], left = node >> group_bits, group = 1
+inline fn twiddle(node: Size, factors: Factors = twiddle_factors) -> Complex {
+  var product = factors[0][node % group_size], left = node >> group_bits, group = 1
   while left > 0 {
-    factor = twiddle_factors[group][left % group_size]
-    product = Complex {
-      real: product.real * factor.real - product.imaginary * factor.imaginary,
-      imaginary: product.real * factor.imaginary + product.imaginary * factor.real,
-    }
-
+    product = product.times(factors[group][left % group_size])
     left = left >> group_bits
     group += 1
   }
 
   product
 }
+
+inline fn Complex.times(self, other: Complex) -> Complex {
+  Complex {
+    real: @real.mul_add(other.real, @imaginary * -other.imaginary),
+    imaginary: @real.mul_add(other.imaginary, @imaginary * other.real),
+  }
+}
+
+inline fn Complex.conjugate(self) -> Complex { Complex { real: @real, imaginary: -@imaginary } }
 
 inline fn Complex.times_i(self) -> Complex { Complex { real: -@imaginary, imaginary: @real } }
 
@@ -59,16 +75,19 @@ inline fn Complex.negated(self) -> Complex { Complex { real: -@real, imaginary: 
 // Returns how far a coefficient of a product can be off, as a share of the product of the two
 // factors' Euclidean lengths. This is Percival's bound: each level of each of the three transforms
 // adds its own rounding, which is under 4 units of 2^-53, and its twiddle's error, which is under 6
-// units, and 4 more for each further group of bits. A row's direct product counts as one level.
+// units, and 4 more for each further group of bits. A row's direct product counts as one level,
+// and a split in three as three.
 pub fn error_bound(rows: Size) -> F64 {
-  levels = rows.bit_width()
+  levels = rows.trailing_zeros() + if rows % 3 == 0 { 4 } else { 1 }
   F64(3 * levels * (10 + 4 * (levels / group_bits))) / F64(1 << 53)
 }
 
 // Sets `a` to its product with `b`, times the count of rows, and overwrites `b`. If `b` is empty,
-// it squares `a`.
+// it squares `a`. The count is a power of two from 4 up, or three times any power of two.
 pub simd fn multiply(edit a: [Row], edit b: [Row]) {
-  require a.size >= 4, a.size.is_power_of_two(), b.size == a.size or b.size == 0
+  require a.size >= 3,
+    a.size.is_power_of_two() or (a.size % 3 == 0 and (a.size / 3).is_power_of_two())
+  require b.size == a.size or b.size == 0
 
   simd512.enable()
   if a.size.trailing_zeros() % 2 == 0 {
@@ -76,7 +95,7 @@ pub simd fn multiply(edit a: [Row], edit b: [Row]) {
     return
   }
 
-  // One split in two leaves a power of four.
+  // One split in two leaves a power of four, or three times one.
   w = twiddle(top_node)
   half = a.size / 2
   for i in 0..half { (a[i], a[half + i]) = split(a[i], a[half + i], w) }
@@ -88,9 +107,14 @@ pub simd fn multiply(edit a: [Row], edit b: [Row]) {
 
 // Goes down two levels at a time, and finishes each part while it's still in the cache.
 simd fn multiply_at(edit a: [Row], edit b: [Row], node: Size) {
-  require a.size >= 4, b.size == a.size or b.size == 0
+  require a.size >= 3, b.size == a.size or b.size == 0
 
   simd512.enable()
+  if a.size == 3 {
+    multiply_three(edit a, b, node)
+    return
+  }
+
   outer = twiddle(node)
   inner = twiddle(2 * node)
   if a.size == 4 {
@@ -113,6 +137,57 @@ simd fn multiply_at(edit a: [Row], edit b: [Row], node: Size) {
   }
 
   join_four(edit a, outer, inner)
+}
+
+// X^3m - t^3 is the product of X^m - t and the same for t turned by a third, either way.
+inline fn multiply_three(edit a: [Row], b: [Row], node: Size) {
+  require a.size == 3, b.size == 3 or b.size == 0
+
+  t = twiddle(node, third_factors)
+  square = t.times(t)
+  left = by_thirds(a[0], times(a[1], t), times(a[2], square))
+  right = if b.size == 3 { by_thirds(b[0], times(b[1], t), times(b[2], square)) } else { left }
+  joined = by_thirds(
+    row_product(left[0], right[0], t),
+    row_product(left[1], right[1], t.times(omega)),
+    row_product(left[2], right[2], t.times(omega.conjugate())),
+  )
+
+  a[0] = joined[0]
+  a[1] = times(joined[2], t.conjugate())
+  a[2] = times(joined[1], square.conjugate())
+}
+
+// Returns `a + b * w + c * w^2`, for a `w` of 1, omega and omega^2.
+inline fn by_thirds(a: Row, b: Row, c: Row) -> [Row; 3] {
+  var sums = [zero_row; 3]
+  for k in 0..lanes {
+    real = b.real[k] + c.real[k]
+    imaginary = b.imaginary[k] + c.imaginary[k]
+    sums[0].real[k] = a.real[k] + real
+    sums[0].imaginary[k] = a.imaginary[k] + imaginary
+
+    middle_real = real.mul_add(omega.real, a.real[k])
+    middle_imaginary = imaginary.mul_add(omega.real, a.imaginary[k])
+    real_gap = b.real[k] - c.real[k]
+    imaginary_gap = b.imaginary[k] - c.imaginary[k]
+    sums[1].real[k] = imaginary_gap.mul_add(-omega.imaginary, middle_real)
+    sums[1].imaginary[k] = real_gap.mul_add(omega.imaginary, middle_imaginary)
+    sums[2].real[k] = imaginary_gap.mul_add(omega.imaginary, middle_real)
+    sums[2].imaginary[k] = real_gap.mul_add(-omega.imaginary, middle_imaginary)
+  }
+
+  sums
+}
+
+inline fn times(row: Row, w: Complex) -> Row {
+  var product = zero_row
+  for k in 0..lanes {
+    product.real[k] = row.real[k].mul_add(w.real, row.imaginary[k] * -w.imaginary)
+    product.imaginary[k] = row.imaginary[k].mul_add(w.real, row.real[k] * w.imaginary)
+  }
+
+  product
 }
 
 inline fn split_in_four(edit rows: [Row], outer: Complex, inner: Complex) {
@@ -156,22 +231,20 @@ inline fn join(plus: Row, minus: Row, w: Complex) -> (Row, Row) {
   for k in 0..lanes {
     low.real[k] = plus.real[k] + minus.real[k]
     low.imaginary[k] = plus.imaginary[k] + minus.imaginary[k]
-    real = plus.real[k] - minus.real[k]
-    imaginary = plus.imaginary[k] - minus.imaginary[k]
-    high.real[k] = real.mul_add(w.real, imaginary * w.imaginary)
-    high.imaginary[k] = imaginary.mul_add(w.real, real * -w.imaginary)
+    high.real[k] = plus.real[k] - minus.real[k]
+    high.imaginary[k] = plus.imaginary[k] - minus.imaginary[k]
   }
 
-  (low, high)
+  (low, times(high, w.conjugate()))
 }
 
 // Returns the product modulo X^lanes - root.
 inline fn row_product(a: Row, b: Row, root: Complex) -> Row {
   // Each window of these is `b` times a power of X.
   var real = [0.0; 2 * lanes], imaginary = [0.0; 2 * lanes]
+  wrapped = times(b, root)
   for k in 0..lanes {
-    real[k] = b.real[k].mul_add(root.real, b.imaginary[k] * -root.imaginary)
-    imaginary[k] = b.imaginary[k].mul_add(root.real, b.real[k] * root.imaginary)
+    (real[k], imaginary[k]) = (wrapped.real[k], wrapped.imaginary[k])
   }
 
   for k in 0..lanes {

@@ -38,7 +38,7 @@ fn length_of(rows: [Row]) -> F64 {
 }
 
 test "a product is the plain one, within its bound" {
-  count = each(4, 8, 16, 32, 256, 512)
+  count = each(3, 4, 6, 8, 12, 16, 24, 32, 256, 384, 512)
   var rng = random.new(count)
   a = random_rows(edit rng, count)
   b = random_rows(edit rng, count)
@@ -56,6 +56,6 @@ test "a product is the plain one, within its bound" {
 test "a twiddle is close to its sine and cosine, in every group of bits" (bits: u64, shift: u8) {
   node = Int((bits >> 15) >> (shift % 49))
   allowed = F64(6 + 4 * (node.bit_width() / group_bits)) / F64(1 << 53)
-  (found, expected) = (twiddle(node), exact_twiddle(node))
+  (found, expected) = (twiddle(node), exact_twiddle(node, pi))
   expect (found.real - expected.real).hypot(found.imaginary - expected.imaginary) < allowed
 }

@@ -9,7 +9,7 @@ import cpu/simd512
 import ./fourier { Row, lanes }
 import ./limbs
 
-// Digits are moved four at a time, in a *pack* that has to fit in a word with a bit to spare.
+// Four digits make a *pack*, which has to fit in an Int with room for a carry.
 type DigitBits = Int where 1 <= it <= 15
 
 const rows_per_block = 8
@@ -41,7 +41,9 @@ fn shape_for(a_size: Size, b_size: Size, size: Size) -> Shape {
 
     // Balancing can give each factor one more digit.
     if (2 * lanes * rows - 2) * digit_bits >= 64 * size { return Shape { rows, digit_bits } }
-    rows *= 2
+
+    // The sizes are powers of two and three times those, in whole blocks.
+    rows += if rows % 3 == 0 { rows / 3 } else { max(rows / 2, rows_per_block) }
   }
 }
 
@@ -70,22 +72,20 @@ inline fn digits_at(n: [u64], row: Size, bits: DigitBits) -> [F64; lanes] {
   start = row * lanes * bits - 1
   if start >= 64 * n.size { return [0.0; lanes] }
 
-  // This is the same word as `limbs.word_at` gives, with one test for both packs.
+  // The row lies within these limbs. Only the first and last rows need tests for the number's ends.
   at = start >> 6
-  next = start + 4 * bits
-  (first, second) = if 0 <= at < n.size - 2 {
-    (
-      limbs.straddling_word(n[at], n[at + 1], start & 63),
-      limbs.straddling_word(n[next >> 6], n[(next >> 6) + 1], next & 63),
-    )
+  (bottom, middle, top) = if 0 <= at < n.size - 2 {
+    (n[at], n[at + 1], n[at + 2])
   } else {
-    (limbs.word_at(n, start), limbs.word_at(n, next))
+    (n.get(at) else 0, n.get(at + 1) else 0, n.get(at + 2) else 0)
   }
 
   var digits = [0.0; lanes]
   for k in 0..lanes {
-    pack = if k < 4 { first } else { second }
-    field = (pack >> ((k % 4) * bits)) & ((u64(2) << bits) - 1)
+    place = (start & 63) + k * bits
+    low = if place < 64 { bottom } else if place < 128 { middle } else { top }
+    high = if place < 64 { middle } else { top }
+    field = limbs.straddling_word(low, high, place & 63) & ((u64(2) << bits) - 1)
     balanced = ((field +% 1) >> 1) -% (field & (u64(1) << bits))
     digits[k] = F64.from_bits(rounder_bits +% balanced) - rounder
   }
