@@ -7,6 +7,7 @@
 pub module
 
 import big { Nat, power }
+import ./src/cube_root
 import ./src/estimate
 import ./src/exact
 import ./src/logarithm
@@ -14,7 +15,6 @@ import ./src/meaning { is_root }
 import ./src/newton_sqrt
 import ./src/perfect
 import ./src/settle
-import ./src/short_cbrt
 import ./src/small_root
 import ./src/tables
 
@@ -48,8 +48,8 @@ pub fn root(n: Nat, degree: Degree) -> Root {
     return Root { root: one, remainder: n.checked_sub(one) else panic("n isn't zero") }
   }
 
-  (found, remainder) = if degree == 3 and n.limbs.size <= short_cbrt.longest_limbs {
-    short_cbrt.cbrt(n)
+  (found, remainder) = if degree == 3 {
+    cube_root.of(n)
   } else if small_root.can_take(n, degree) {
     small_root.root(n, degree)
   } else {

@@ -2,11 +2,11 @@
 // arithmetic is left for numbers that are nearly certain to be powers.
 
 import big { Nat, power }
+import ./cube_root
 import ./estimate
 import ./limbs
 import ./multiply
 import ./newton_sqrt
-import ./short_cbrt
 import ./small_root
 import ./tables
 
@@ -19,9 +19,9 @@ pub inline fn root(n: Nat, degree: Int) -> Nat? {
   if n.is_zero() { return n }
   match degree {
     1 => n
-    2 => if ends_like_square(n) { square_root(n) } else { none }
+    2 => if ends_like_square(n) { as_square(n) } else { none }
     // A power has `degree` times as many factors of 2 as its root.
-    3 => if limbs.count_twos(n.limbs) % 3 == 0 { cube_root(n) } else { none }
+    3 => if limbs.count_twos(n.limbs) % 3 == 0 { as_cube(n) } else { none }
     else => higher_root(n, degree)
   }
 }
@@ -33,17 +33,13 @@ inline fn ends_like_square(n: Nat) -> Bool {
   (u64(twos) & 1) | ((ending & 7) ^ 1) == 0
 }
 
-fn square_root(n: Nat) -> Nat? {
+fn as_square(n: Nat) -> Nat? {
   if tables.could_be_prime_power(n, 2) { if_exact(newton_sqrt.sqrt(n)) } else { none }
 }
 
-fn cube_root(n: Nat) -> Nat? {
+fn as_cube(n: Nat) -> Nat? {
   if not tables.could_be_prime_power(n, 3) { return none }
-  if n.limbs.size <= short_cbrt.longest_limbs {
-    if_exact(short_cbrt.cbrt(n))
-  } else {
-    guessed(n, 3)
-  }
+  if_exact(cube_root.of(n))
 }
 
 fn higher_root(n: Nat, degree: Int) -> Nat? {
@@ -56,7 +52,7 @@ fn higher_root(n: Nat, degree: Int) -> Nat? {
 }
 
 // Returns the root if the estimate of it turns out to be exact.
-pub fn guessed(n: Nat, degree: Int) -> Nat? {
+fn guessed(n: Nat, degree: Int) -> Nat? {
   require 3 <= degree < n.bit_length()
 
   guess = estimate.guess_root(n, degree)

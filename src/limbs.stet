@@ -90,6 +90,30 @@ pub inline fn subtract_multiple(edit total: [u64], other: [u64], factor: u64) ->
   combine(edit total, other, factor, is_subtracted: true)
 }
 
+// Adds a number that's no longer than `total`, and returns the carry out of the top limb.
+pub fn add(edit total: [u64], other: [u64]) -> Int {
+  require other.size <= total.size
+
+  var carry: u64 = 0
+  for i, edit limb in total {
+    (limb, carry) = add_carrying(limb, other.get(i) else 0, carry)
+  }
+
+  Int(carry)
+}
+
+// Subtracts a number that's no longer than `total`, and returns what the top limb has to borrow.
+pub fn subtract(edit total: [u64], other: [u64]) -> Int {
+  require other.size <= total.size
+
+  var borrow: u64 = 0
+  for i, edit limb in total {
+    (limb, borrow) = subtract_borrowing(limb, other.get(i) else 0, borrow)
+  }
+
+  Int(borrow)
+}
+
 // Adds a word to a number that has room for the sum.
 pub inline fn add_word(edit total: [u64], word: u64) {
   require total.size >= 2
@@ -100,15 +124,6 @@ pub inline fn add_word(edit total: [u64], word: u64) {
   (total[1], carry) = add_carrying(total[1], 0, carry)
   while carry != 0 {
     (total[at], carry) = add_carrying(total[at], 0, carry)
-    at += 1
-  }
-}
-
-// Subtracts a word from a number that's at least as large.
-pub fn subtract_word(edit total: [u64], word: u64) {
-  var borrow = word, at = 0
-  while borrow != 0 {
-    (total[at], borrow) = subtract_borrowing(total[at], borrow, 0)
     at += 1
   }
 }

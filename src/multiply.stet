@@ -84,6 +84,32 @@ pub fn shortfall(target: Nat, shift: Int, a: Nat, b: Nat, low: Size, high: Size)
   Integer.from_sign_and_magnitude(is_negative, limbs.into_shifted_nat(gap, low - 64 * start))
 }
 
+// Returns `target - a * b` exactly, where the caller knows that it's below 2^bits either way.
+pub fn difference(target: Nat, a: Nat, b: Nat, bits: Size) -> Integer {
+  if not are_long(a, b) { return target.to_integer().sub(a.mul(b).to_integer()) }
+
+  // With W for the range of these limbs, everything is modulo W + 1, where W counts as -1. There's
+  // a limb to spare, so the difference has a top limb of all zeros or all ones.
+  (found, carry) = long_product.wrapped(a.limbs, b.limbs, bits / 64 + 2)
+
+  // Flipping a number's bits gives W - 1 minus it, which is 2 less than its negative.
+  var gap = found, wraps = carry + 2
+  for edit limb in gap { limb = ~limb }
+  for part in 0..target.limbs.size.ceil_div(gap.size) {
+    piece = target.limbs.chunk_up_to(part, gap.size)
+    wraps += if part % 2 == 0 {
+      -limbs.add(edit gap, piece)
+    } else {
+      limbs.subtract(edit gap, piece)
+    }
+  }
+
+  // The limbs are now within `wraps` of the difference, or of W + 1 more than it.
+  if gap[gap.size - 1] >> 63 == 0 { return limbs.into_nat(gap).to_integer().add_int(wraps) }
+  for edit limb in gap { limb = ~limb }
+  Integer.from_sign_and_magnitude(true, limbs.into_nat(gap)).add_int(wraps - 2)
+}
+
 // Returns `n * 2^bits + step`, where the caller knows that's not negative.
 pub fn corrected(n: Nat, bits: Size, step: Integer) -> Nat {
   if not step.negative { return n.shl(bits).add(step.magnitude) }

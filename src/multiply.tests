@@ -44,3 +44,16 @@ test "a shortfall is the difference's top, whichever its sign" (
   found = shortfall(target.shl(70), -70, a, b, low, high)
   expect found.shl(low).sub(gap).magnitude.compare(Nat.from_u64(3).shl(low)) < 0
 }
+
+test "a difference is exact, however small it is and whichever its sign" (
+  is_long: Bool,
+  negative: Bool,
+  size: u16,
+  seed: u64,
+) {
+  (a, b) = (factor(is_long, seed), factor(is_long, ~seed))
+  for bits in [0, 1, 2, Int(size) % (a.bit_length() + b.bit_length() - 2)] {
+    gap = Integer.from_sign_and_magnitude(negative, samples.number(bits, seed))
+    expect difference(a.mul(b).to_integer().add(gap).magnitude, a, b, bits) == gap
+  }
+}

@@ -3,9 +3,8 @@
 // division and one squaring of numbers that are half that long.
 
 import big { Nat }
-import ./estimate
+import ./long_root
 import ./meaning { is_root }
-import ./settle
 import ./short_sqrt
 
 // Up to this many bits, finding the root a limb at a time was measured to be faster.
@@ -23,7 +22,7 @@ pub fn sqrt(n: Nat, short_bits: Size = longest_short_bits) -> (Nat, Nat) {
 
   bits = n.bit_length()
   if bits <= short_bits { return short_sqrt.sqrt(n) }
-  if bits >= shortest_estimated_bits { return settle.root_near(n, 2, estimate.guess_root(n, 2)) }
+  if bits >= shortest_estimated_bits { return long_root.sqrt(n) }
 
   // A step may add as many bits as the root already has. Whole limbs make the shifts cheap.
   added_bits = 64 * (bits / 256)

@@ -13,9 +13,6 @@ import ./leading
 import ./limbs
 import ./meaning { is_root }
 
-// Up to this many limbs, this way was measured to be faster than an estimate.
-pub const longest_limbs = 200
-
 // Returns the cube root of `n`, rounded down, and its remainder.
 pub fn cbrt(n: Nat) -> (Nat, Nat) {
   require n.limbs.size > 0
@@ -182,7 +179,7 @@ fn retry(edit rest: [u64], edit slope: [u64], edit tripled: [u64], unit: u64) ->
     // The carry from undoing it cancels the borrow.
     _ = limbs.add_multiple(edit rest[..size], slope, tripled[0])
     owed = limbs.subtract_multiple(edit slope[..tripled.size], tripled, tripled[0])
-    limbs.subtract_word(edit slope[tripled.size..], owed)
+    _ = limbs.subtract(edit slope[tripled.size..], [owed])
 
     tripled[0] -= unit
     raise_slope(edit slope, tripled, tripled[0])
