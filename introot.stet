@@ -7,11 +7,11 @@
 pub module
 
 import big { Nat, power }
-import ./src/cube_root
 import ./src/estimate
 import ./src/exact
 import ./src/logarithm
 import ./src/meaning { is_root }
+import ./src/newton_cbrt
 import ./src/newton_sqrt
 import ./src/perfect
 import ./src/settle
@@ -49,7 +49,7 @@ pub fn root(n: Nat, degree: Degree) -> Root {
   }
 
   (found, remainder) = if degree == 3 {
-    cube_root.of(n)
+    newton_cbrt.cbrt(n)
   } else if small_root.can_take(n, degree) {
     small_root.root(n, degree)
   } else {

@@ -2,10 +2,10 @@
 // arithmetic is left for numbers that are nearly certain to be powers.
 
 import big { Nat, power }
-import ./cube_root
 import ./estimate
 import ./limbs
 import ./multiply
+import ./newton_cbrt
 import ./newton_sqrt
 import ./small_root
 import ./tables
@@ -39,7 +39,7 @@ fn as_square(n: Nat) -> Nat? {
 
 fn as_cube(n: Nat) -> Nat? {
   if not tables.could_be_prime_power(n, 3) { return none }
-  if_exact(cube_root.of(n))
+  if_exact(newton_cbrt.cbrt(n))
 }
 
 fn higher_root(n: Nat, degree: Int) -> Nat? {

@@ -167,6 +167,15 @@ pub inline fn into_nat(take limbs: List<u64>) -> Nat {
   Nat { limbs }
 }
 
+// Returns `high` with the limbs `low` written after it.
+pub fn joined(high: Nat, low: [u64]) -> Nat {
+  var limbs = List<u64>()
+  limbs.reserve_exact(low.size + high.limbs.size)
+  limbs.extend(low)
+  limbs.extend(high.limbs)
+  into_nat(limbs)
+}
+
 // Returns how many times 2 divides a positive number.
 pub inline fn count_twos(n: [u64]) -> Size {
   var at = 0

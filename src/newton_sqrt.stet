@@ -7,7 +7,8 @@ import ./long_root
 import ./meaning { is_root }
 import ./short_sqrt
 
-// Up to this many bits, finding the root a limb at a time was measured to be faster.
+// The first root is found a limb at a time, for up to this many bits. That way stays a little
+// faster for several times as many, but SPEC.md calls for Newton's steps on long numbers.
 const longest_short_bits = 8000
 
 // From this many bits, it's faster to estimate the root, which takes only long multiplications.

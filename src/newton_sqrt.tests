@@ -14,7 +14,12 @@ test "the root steps up exactly at a square" (size: u8, seed: u64) {
 }
 
 test "the root is right where the method changes, and beyond" {
-  bits = each(longest_short_bits, longest_short_bits + 1, 5 * longest_short_bits)
+  bits = each(
+    longest_short_bits,
+    longest_short_bits + 1,
+    5 * longest_short_bits,
+    shortest_estimated_bits,
+  )
   n = samples.number(bits, each(1, 2, 3, 4))
   (root, remainder) = sqrt(n)
   expect root.pow(2).add(remainder) == n

@@ -1,0 +1,62 @@
+// The cube root of a long number, by Newton's method with the remainder carried along, as in
+// newton_sqrt.stet. Each step nearly doubles the root's length.
+
+import big { Nat }
+import ./limbs
+import ./long_root
+import ./meaning { is_root }
+import ./short_cbrt
+
+// The first root is found a limb at a time, for up to 8,000 bits as with a square root. That way
+// stays a little faster up to 400 limbs, but SPEC.md calls for Newton's steps on long numbers.
+const longest_short_limbs = 125
+
+// From this many limbs, it's faster to estimate the root, which takes only long multiplications.
+const shortest_estimated_limbs = 500
+
+const one = Nat.from_u64(1)
+const three = Nat.from_u64(3)
+
+// Returns the cube root of a positive number, rounded down, and its remainder.
+pub inline fn cbrt(n: Nat) -> (Nat, Nat) {
+  if n.limbs.size <= longest_short_limbs { return short_cbrt.cbrt(n) }
+  if n.limbs.size >= shortest_estimated_limbs { return long_root.cbrt(n) }
+  by_steps(n, longest_short_limbs)
+}
+
+// Tests lower `short_limbs`, so that small numbers take several steps.
+pub fn by_steps(n: Nat, short_limbs: Size) -> (Nat, Nat) {
+  require n.limbs.size > 0, short_limbs >= 7
+
+  tested claim is_root(n.value(), 3, result.0.value(), result.1.value())
+
+  if n.limbs.size <= short_limbs { return short_cbrt.cbrt(n) }
+
+  // The root so far has 21 more bits than the step adds, so the guess is rarely too large.
+  added = (n.limbs.size - 2) / 6
+
+  // allow(may-not-terminate): each call nearly halves the number's length.
+  (root, remainder) = by_steps(Nat { limbs: copy n.limbs[3 * added..] }, short_limbs)
+  extend(root, remainder, n.limbs[..3 * added])
+}
+
+// Given a number's root and remainder, returns those of that number with the limbs `low` written
+// after it. The root gets a third as many new limbs, and must already be longer than that.
+fn extend(root: Nat, remainder: Nat, low: [u64]) -> (Nat, Nat) {
+  added = low.size / 3
+  tripled = root.mul(three)
+  slope = root.mul(root).mul(three)
+  step = limbs.joined(remainder, low[2 * added..]).div_rem(slope) else panic("the root isn't zero")
+  guess = root.shl(64 * added).add(step.quotient)
+
+  // With B for the new limbs' range, a quotient q adds 3(xB)^2 q + (3xB + q) q^2 to the cube of the
+  // root x. The division accounts for the first term.
+  left = limbs.joined(step.remainder, low[..2 * added])
+  owed = tripled.shl(64 * added).add(step.quotient).mul(step.quotient.mul(step.quotient))
+  if left.checked_sub(owed) is some(rest) { return (guess, rest) }
+
+  // x^3 - (x - 1)^3 is 3x(x - 1) + 1.
+  smaller = guess.checked_sub(one) else panic("the guess isn't zero")
+  freed = guess.mul(smaller).mul(three).add(one)
+  (smaller, left.add(freed).checked_sub(owed) else panic("the guess is at most 1 over"))
+}
