@@ -120,7 +120,7 @@ pub fn log(n: Nat, base: Nat) -> Int fails LogError {
     power(base.value(), result) <= n.value() < power(base.value(), result + 1)
   }
 
-  if base.bit_length() < 2 { fail :base_below_two }
+  if base.to_u64() is some(small) and small < 2 { fail :base_below_two }
   if n.is_zero() { fail :number_is_zero }
   logarithm.log(n, base)
 }

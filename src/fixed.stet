@@ -2,6 +2,7 @@
 // branches on a number's real length, which a processor can't predict.
 
 import big { Nat }
+import u128
 import ./limbs
 
 // Returns the limbs of a positive number, with zeros above them.
@@ -82,15 +83,50 @@ pub inline fn product<left, right>(a: [u64; left], b: [u64; right]) -> [u64; lef
   total
 }
 
+// Each product of two different limbs is needed twice, so this finds those once and doubles them.
+inline fn square<size>(n: [u64; size]) -> [u64; 2 * size] {
+  require size <= 4
+
+  var total = [u64(0); 2 * size]
+  if size > 1 { add_cross_products<0, size>(edit total, n) }
+  if size > 2 { add_cross_products<1, size>(edit total, n) }
+  if size > 3 { add_cross_products<2, size>(edit total, n) }
+
+  var carry: u64 = 0
+  for i in 1..2 * size {
+    (total[i], carry) = limbs.add_carrying(total[i], total[i], carry)
+  }
+
+  var own = [u64(0); 2 * size]
+  for i in 0..size {
+    limb_square = u128.mul_wide(n[i], n[i])
+    (own[2 * i], own[2 * i + 1]) = (limb_square.low, limb_square.high)
+  }
+
+  total[0] = own[0]
+  carry = 0
+  for i in 1..2 * size {
+    (total[i], carry) = limbs.add_carrying(total[i], own[i], carry)
+  }
+
+  total
+}
+
+// Adds the products of limb `at` with the limbs above it.
+inline fn add_cross_products<at, size>(edit total: [u64; 2 * size], n: [u64; size]) {
+  edit place = total[2 * at + 1..at + size]
+  total[at + size] = limbs.combine_block<size - at - 1>(edit place, n[at + 1..], n[at], 0, false)
+}
+
 // Returns a power that is known to fit in four limbs.
 pub inline fn power_in_four(base: u64, exponent: Size) -> [u64; 4] {
   require exponent < 256
 
   // Each half of the exponent has a power that fits in half of the limbs.
-  var low: u64 = 1, square = base
+  var low: u64 = 1, factor = base
   for bit in 2..8 {
-    low = low *% base_or_one(square, exponent >> bit)
-    square = square *% square
+    low = low *% base_or_one(factor, exponent >> bit)
+    factor = factor *% factor
   }
 
   double_exponent(double_exponent([low], base, exponent / 2), base, exponent)
@@ -105,7 +141,7 @@ pub inline fn power_in_eight(base: u64, exponent: Size) -> [u64; 8] {
 
 // Given the power of half the exponent, rounded down, returns the whole power.
 inline fn double_exponent<size>(half: [u64; size], base: u64, exponent: Size) -> [u64; 2 * size] {
-  whole = product(product(half, half), [base_or_one(base, exponent)])
+  whole = product(square(half), [base_or_one(base, exponent)])
   var raised = [u64(0); 2 * size]
   for i in 0..2 * size { raised[i] = whole[i] }
   raised

@@ -24,3 +24,13 @@ test "a number on either side of a power is placed right, at every distance from
     expect log(raised.checked_sub(gap) else panic("the gap is smaller"), base) == 199
   }
 }
+
+test "every base with a table entry steps up exactly at its powers" {
+  for small in 2..=inverse_logs.size {
+    base = Nat.from_u64(u64(small))
+    for exponent in 1..=25 {
+      expect log(base.pow(exponent), base) == exponent
+      expect log(samples.before(base.pow(exponent)), base) == exponent - 1
+    }
+  }
+}

@@ -4,6 +4,7 @@
 import big { Nat }
 import ./fixed
 import ./leading
+import ./settle
 
 pub const longest_limbs = 8
 
@@ -28,16 +29,16 @@ pub inline fn root(n: Nat, degree: Int) -> (Nat, Nat) {
   (mantissa, exponent) = leading.of(n).root(degree)
 
   // With this margin, the guess is never too small.
-  var guess = u64(Int(mantissa * (1.0 + 2.0 * leading.root_error) * leading.power_of_two(exponent)))
-  loop {
-    remainder = if n.limbs.size <= 4 {
-      excess(n, fixed.power_in_four(guess, degree))
-    } else {
-      excess(n, fixed.power_in_eight(guess, degree))
-    }
+  guess = u64(Int(mantissa * (1.0 + 2.0 * leading.root_error) * leading.power_of_two(exponent)))
+  remainder = if n.limbs.size <= 4 {
+    excess(n, fixed.power_in_four(guess, degree))
+  } else {
+    excess(n, fixed.power_in_eight(guess, degree))
+  }
 
-    if take remainder is some(found) { return (Nat { limbs: [guess] }, found) }
-    guess -= 1
+  match take remainder {
+    some(found) => (Nat { limbs: [guess] }, found)
+    none => settle.root_near(n, degree, Nat.from_u64(guess - 1))
   }
 }
 
