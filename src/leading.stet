@@ -84,7 +84,7 @@ pub inline fn Leading.rough_cube_root(self) -> F64 {
 }
 
 // Returns 2 to a power from 0 to 1.
-pub inline fn exp2(fraction: F64) -> F64 {
+inline fn exp2(fraction: F64) -> F64 {
   step = Int(fraction * F64(steps) + 0.5)
   u = (fraction - F64(step) / F64(steps)) * ln_2
   square = u * u

@@ -8,16 +8,12 @@ import ./exponent_limit
 import ./leading
 import ./limbs
 import ./primes
+import ./whole_roots
 import ./witnesses
 
 // Numbers up to several thousand bits need no more exponents than these, so they skip the sieve.
 const listed_limit = 6000
 const listed_primes = primes.up_to(listed_limit)
-
-// A float can usually tell that a root of up to this many bits isn't whole. It's off by less than a
-// quarter of `float_margin` of itself.
-const float_root_bits = 40
-const float_margin = 1.0 / F64(1 << 44)
 
 // Returns the base and the largest exponent, or none if the only exponent that fits is 1. With
 // `is_odd_only`, it returns the largest odd exponent.
@@ -78,7 +74,7 @@ fn first_prime_root(n: Nat, limit: Size, is_odd_only: Bool) -> (Nat, Int)? {
   if not is_odd_only and take exact.root(n, 2) is some(root) { return (root, 2) }
   if take exact.root(n, 3) is some(root) { return (root, 3) }
 
-  witnessed = witnesses.reach(min(limit, n.bit_length() / float_root_bits))
+  witnessed = witnesses.reach(min(limit, n.bit_length() / whole_roots.longest_bits))
   found = witnesses.first_root(n, witnessed, degree => root_with_degree(n, degree))
   if found is not none { return found }
 
@@ -92,23 +88,12 @@ fn first_prime_root(n: Nat, limit: Size, is_odd_only: Bool) -> (Nat, Int)? {
 // Tries the degrees in the ascending list that are above `tried`, and at most `limit`.
 fn first_short_root(n: Nat, degrees: [Size], tried: Size, limit: Size) -> (Nat, Int)? {
   top = leading.of(n)
-  log2 = F64(top.bits - 1) + top.log2_fraction()
-  for degree in degrees {
-    if degree > limit { break }
-    if degree <= tried { continue }
-
-    is_ruled_out = top.bits <= float_root_bits * degree and not is_near_whole(log2 / F64(degree))
-    if not is_ruled_out and take root_with_degree(n, degree) is some(found) { return found }
+  var at = degrees.find_where(degree => degree > tried) else return none
+  loop {
+    at += try whole_roots.first_possible(top, degrees[at..], limit)
+    if take root_with_degree(n, degrees[at]) is some(found) { return found }
+    at += 1
   }
-
-  none
-}
-
-// Returns false only if 2 to this power is certainly not a whole number.
-inline fn is_near_whole(log2: F64) -> Bool {
-  whole = Int(log2)
-  root = leading.exp2(log2 - F64(whole)) * leading.power_of_two(whole)
-  (root - F64(Int(root + 0.5))).abs() <= root * float_margin
 }
 
 fn root_with_degree(n: Nat, degree: Int) -> (Nat, Int)? { (try exact.root(n, degree), degree) }
