@@ -21,11 +21,12 @@ pub inline fn power(base: Nat, exponent: Size) -> Nat {
   tested claim result.value() == big.power(base.value(), exponent)
 
   is_long = exponent >= 2 and base.bit_length() >= 128 * shortest_long_limbs / exponent + 2
+
+  // allow(may-not-terminate): factors of 2 are set aside once, and other calls halve the exponent.
   if is_long { long_power(base, exponent) } else { base.pow(exponent) }
 }
 
 fn long_power(base: Nat, exponent: Size) -> Nat {
-  // allow(may-not-terminate): the factors of 2 are set aside once, and other calls halve the exponent.
   if not base.is_odd() {
     twos = limbs.count_twos(base.limbs)
     return power(base.shr(twos), exponent).shl(twos * exponent)
@@ -33,7 +34,23 @@ fn long_power(base: Nat, exponent: Size) -> Nat {
 
   half = power(base, exponent / 2)
   if exponent % 2 == 0 { return product(half, half) }
-  product(product(half, half), base)
+  lopsided_product(product(half, half), base)
+}
+
+// Multiplies each half of a much longer number separately. That's as fast, and its transforms need
+// half the memory.
+fn lopsided_product(long: Nat, short: Nat) -> Nat {
+  if not are_long(long, short) or long.limbs.size < 6 * short.limbs.size {
+    return product(long, short)
+  }
+
+  middle = long.limbs.size / 2
+  size = long.limbs.size + short.limbs.size
+  var total = long_product.window(long.limbs[..middle], short.limbs, 0, middle + short.limbs.size)
+  upper = long_product.window(long.limbs[middle..], short.limbs, 0, size - middle)
+  total.grow_to(size, 0)
+  _ = limbs.add(edit total[middle..], upper)
+  limbs.into_nat(total)
 }
 
 // Returns `a * b / 2^dropped`, off by less than 1.01.

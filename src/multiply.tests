@@ -7,7 +7,7 @@ test "a product is big's, on both sides of where the method changes" (seed: u64)
 }
 
 test "a long power is big's, with or without factors of 2" {
-  (bits, exponent) = each((7000, 2), (7000, 3), (1500, 11), (3, 9001))
+  (bits, exponent) = each((7000, 2), (7000, 3), (6400, 7), (1500, 11), (3, 9001))
   base = samples.number(bits, u64(exponent)).shl(1).add(samples.one).shl(each(0, 3))
   expect power(base, exponent) == base.pow(exponent)
 }

@@ -58,7 +58,14 @@ pub inline fn could_be_prime_power(n: Nat, prime: Int) -> Bool {
 
   claim if is_power(n.value(), prime) { result }
 
-  filter = filters.get(filter_positions.get(prime) else return true) else return true
+  passes_at(filters, filter_positions.get(prime) else return true, n, prime)
+}
+
+// The list is a parameter so that the prover doesn't have to build the tables.
+inline fn passes_at(all: [Filter], at: Int, n: Nat, prime: Int) -> Bool {
+  claim if is_power(n.value(), prime) { result }
+
+  filter = all.get(at) else return true
   filter.degree != prime or filter.allows(n)
 }
 
