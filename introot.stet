@@ -42,8 +42,6 @@ pub fn root(n: Nat, degree: Degree) -> Root {
 
   // Here 2^degree exceeds `n`, and may be far too large to compute.
   if degree >= n.bit_length() {
-    proof big.power_of_two_is_monotonic(n.bit_length(), degree)
-    prove power(1, degree) == 1
     one = Nat.from_u64(1)
     return Root { root: one, remainder: n.checked_sub(one) else panic("n isn't zero") }
   }

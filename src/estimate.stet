@@ -1,6 +1,6 @@
-// Estimates a root by Newton's method. A float gives the first 50 bits, and
-// each step nearly doubles them. A step reads only as many of the input's bits as it needs, so the
-// whole estimate costs a few multiplications of the root's length, however long the input is.
+// Estimates a root by Newton's method. A float gives the first 50 bits, and each step nearly
+// doubles them. A step reads only as many of the input's bits as it needs, so the whole estimate
+// costs a few multiplications of the root's length, however long the input is.
 //
 // A root *at precision p* is the real root, scaled by a power of two to have p bits before its
 // point. Each function here returns a whole number that is less than 2 away from that.

@@ -5,7 +5,6 @@
 // 2k + 1. The splitting stops at one row of coefficients, which is multiplied out directly, so no
 // step has to move values between a vector's lanes.
 
-import arrays
 import math { pi }
 import cpu/simd512
 
@@ -26,7 +25,9 @@ const group_bits = 7
 const group_size = 1 << group_bits
 
 // Enough groups for any list that fits in memory.
-type Factors = [[Complex; group_size]; 7]
+const groups = 7
+
+type Factors = [[Complex; group_size]; groups]
 
 const twiddle_factors = factors_for(pi)
 
@@ -37,9 +38,14 @@ const third_factors = factors_for(2.0 * pi / 3.0)
 const omega = Complex { real: -0.5, imaginary: F64(0.75).sqrt() }
 
 fn factors_for(whole_angle: F64) -> Factors {
-  arrays.filled_by(group => {
-    arrays.filled_by(bits => exact_twiddle(bits << (group * group_bits), whole_angle))
-  })
+  var factors = [[Complex { real: 1.0, imaginary: 0.0 }; group_size]; groups]
+  for group in 0..groups {
+    for bits in 0..group_size {
+      factors[group][bits] = exact_twiddle(bits << (group * group_bits), whole_angle)
+    }
+  }
+
+  factors
 }
 
 // The node's bits, read backward as a binary fraction, give its share of the whole angle.

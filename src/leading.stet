@@ -1,7 +1,6 @@
 // Logarithms and roots of a number's leading bits, as floats. Each is a table lookup and a short
 // series, which is several times faster than the standard library's functions, and nearly as exact.
 
-import arrays
 import big { Nat }
 
 // A root from here is off by less than this much of itself.
@@ -19,12 +18,23 @@ const cube_roots_of_twos = [1.0, F64(2).cbrt(), F64(4).cbrt()]
 // What's known of the middle of a step.
 data Middle { inverse: F64, log2: F64, cube_root: F64 }
 
-const middles: [Middle; steps] = arrays.filled_by(step => middle_of(step))
-const powers_of_two: [F64; steps + 1] = arrays.filled_by(step => (F64(step) / F64(steps)).exp2())
+const middles = middle_table()
+const powers_of_two = power_table()
 
-fn middle_of(step: Int) -> Middle {
-  value = 1.0 + (F64(step) + 0.5) / F64(steps)
-  Middle { inverse: 1.0 / value, log2: value.log2(), cube_root: value.cbrt() }
+fn middle_table() -> [Middle; steps] {
+  var found = [Middle { inverse: 1.0, log2: 0.0, cube_root: 1.0 }; steps]
+  for step in 0..steps {
+    value = 1.0 + (F64(step) + 0.5) / F64(steps)
+    found[step] = Middle { inverse: 1.0 / value, log2: value.log2(), cube_root: value.cbrt() }
+  }
+
+  found
+}
+
+fn power_table() -> [F64; steps + 1] {
+  var found = [1.0; steps + 1]
+  for step in 1..=steps { found[step] = (F64(step) / F64(steps)).exp2() }
+  found
 }
 
 // A positive number's length, and its first 64 bits, of which the highest is set.

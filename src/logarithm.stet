@@ -1,7 +1,6 @@
 // Whole-number logarithms. The leading bits usually settle one in constant time, and only a number
 // that's very near a power of the base needs that power computed.
 
-import arrays
 import big { Nat }
 import ./leading { Leading }
 import ./limbs
@@ -12,7 +11,7 @@ import ./multiply
 const tolerance = 1e-13
 
 // Item `i` is 1 over the base-2 logarithm of `i`, from 2 up.
-const inverse_logs: [F64; 65] = arrays.filled_by(base => 1.0 / F64(max(base, 2)).log2())
+const inverse_logs = List.filled_by(65, base => 1.0 / F64(max(base, 2)).log2())
 
 // Returns the largest exponent for which the power of `base` is at most `n`.
 pub inline fn log(n: Nat, base: Nat) -> Int {

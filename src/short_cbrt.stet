@@ -6,7 +6,6 @@
 // `rest`, the remainder. Each is lined up with the top of its array, and grows downward.
 
 import big { Nat }
-import hint
 import u128 { U128 }
 import ./fixed
 import ./leading
@@ -173,7 +172,6 @@ inline fn raise_slope(edit slope: [u64], tripled: [u64], limb: u64) {
 fn retry(edit rest: [u64], edit slope: [u64], edit tripled: [u64], unit: u64) -> u64 {
   require tripled.size >= 2, slope.size == 2 * tripled.size, rest.size == slope.size + 1
 
-  hint.no_inline()
   size = slope.size
   loop {
     // The carry from undoing it cancels the borrow.

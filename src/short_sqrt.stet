@@ -2,7 +2,6 @@
 // quadratic, but it works in place, so it's the fastest way up to a few thousand bits.
 
 import big { Nat }
-import hint
 import u128 { U128 }
 import ./fixed
 import ./limbs
@@ -98,7 +97,6 @@ inline fn extend(edit rest: [u64], edit doubled: [u64], unit: u64) {
 fn retry(edit rest: [u64], edit doubled: [u64], unit: u64) -> u64 {
   require doubled.size >= 2, rest.size == doubled.size + 1
 
-  hint.no_inline()
   size = doubled.size
   loop {
     // The carry from undoing it cancels the borrow.

@@ -1,7 +1,6 @@
 // Rules out the degrees whose roots are short, by computing them as floats, eight at a time. A root
 // that isn't very near a whole number can't be exact.
 
-import arrays
 import ./leading { Leading }
 
 // A float can usually tell that a root of up to this many bits isn't whole.
@@ -13,12 +12,15 @@ const margin = 1.0 / F64(1 << 44)
 const lanes = 8
 
 // The series for 2^x, from its highest term. It's good to 2^-47 for an x of up to a half.
-const series: [F64; 12] = arrays.filled_by(i => term(11 - i))
+const series = power_series()
 
-fn term(exponent: Int) -> F64 {
-  var value = 1.0
-  for i in 1..=exponent { value *= F64(2).ln() / F64(i) }
-  value
+fn power_series() -> [F64; 12] {
+  var terms = [1.0; 12]
+  for exponent in 1..12 {
+    terms[11 - exponent] = terms[12 - exponent] * F64(2).ln() / F64(exponent)
+  }
+
+  terms
 }
 
 // Returns the position of the first degree in an ascending list that isn't ruled out, or none if

@@ -42,10 +42,26 @@ fn check_perfect_power(edit rng: random.Rng, exponent: Size) {
   check(introot.perfect_power(raised) == Power { base, exponent }, "exponent {exponent}")
 }
 
+// Long products are taken in floats, and round worst when every digit is half of the radix.
+fn check_worst_digits(digit_bits: Size, length: Size) {
+  ones = before(one.shl(length / digit_bits * digit_bits))
+  spaced = ones.div_rem(before(one.shl(digit_bits))) else panic("the divisor isn't zero")
+  root = spaced.quotient.shl(digit_bits - 1).add(one)
+  for degree in 2..=4 {
+    raised = root.pow(degree)
+    check(introot.exact_root(raised, degree) == root, "root with digits of {digit_bits} bits")
+    check(introot.root(before(raised), degree).root == before(root), "root below such a power")
+  }
+}
+
 fn main() {
   var rng = random.new(1)
   for degree in [2, 3, 4, 17, 1000, 25_013, 300_007] { check_roots(edit rng, degree) }
   for exponent in [2, 61, 67, 720, 10_007, 50_021] { check_perfect_power(edit rng, exponent) }
+
+  for (digit_bits, length) in [(15, 300_000), (14, 900_000), (13, 2_000_000)] {
+    check_worst_digits(digit_bits, length)
+  }
 
   // Only 8 and 9 are neighboring powers. But a float sees these two as the powers of 2 beside them,
   // so they are the likeliest to slip past an estimate.
