@@ -34,11 +34,11 @@ inline fn ends_like_square(n: Nat) -> Bool {
 }
 
 fn as_square(n: Nat) -> Nat? {
-  if tables.could_be_prime_power(n, 2) { if_exact(newton_sqrt.sqrt(n)) } else { none }
+  if tables.could_be_low_power(n, 2) { if_exact(newton_sqrt.sqrt(n)) } else { none }
 }
 
 fn as_cube(n: Nat) -> Nat? {
-  if not tables.could_be_prime_power(n, 3) { return none }
+  if not tables.could_be_low_power(n, 3) { return none }
   if_exact(newton_cbrt.cbrt(n))
 }
 

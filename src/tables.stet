@@ -33,11 +33,6 @@ type Filter { degree: Int, product: Modulus, tables: List<Table> } where degree 
 
 const filters = primes.up_to(largest_degree).map(degree => Filter(degree))
 
-// Where each prime's filter is in that list.
-const filter_positions = List.filled_by(largest_degree + 1, degree => {
-  primes.up_to(degree).count(prime => prime < degree)
-})
-
 // This one needs only the number's lowest limb, and rejects five numbers in six.
 const squares_modulo_256 = Table(2, 256)
 
@@ -52,21 +47,14 @@ pub fn could_be_power(n: Nat, degree: Int) -> Bool {
   passes_all(filters, n, degree)
 }
 
-// The same for a prime degree, which has at most one filter. It skips the table for 256.
-pub inline fn could_be_prime_power(n: Nat, prime: Int) -> Bool {
-  require prime >= 2
+// The same for a square or a cube, whose filters are the first two. It skips the table for 256.
+pub inline fn could_be_low_power(n: Nat, degree: Int) -> Bool {
+  require 2 <= degree <= 3
 
-  claim if is_power(n.value(), prime) { result }
+  claim if is_power(n.value(), degree) { result }
 
-  passes_at(filters, filter_positions.get(prime) else return true, n, prime)
-}
-
-// The list is a parameter so that the prover doesn't have to build the tables.
-inline fn passes_at(all: [Filter], at: Int, n: Nat, prime: Int) -> Bool {
-  claim if is_power(n.value(), prime) { result }
-
-  filter = all.get(at) else return true
-  filter.degree != prime or filter.allows(n)
+  filter = filters[degree - 2]
+  filter.degree != degree or filter.allows(n)
 }
 
 // A sixth power, say, is both a square and a cube, so every filter whose degree divides it applies.

@@ -11,11 +11,12 @@ test "a true power is never rejected" (size: u8, choice: u8, seed: u64) {
   expect could_be_power(samples.number(size, seed).pow(degree), degree)
 }
 
-test "a prime's own tables give the same answer" (limbs: List<u64>, choice: u8) {
-  prime = primes.up_to(80)[1 + Int(choice) % 21]
+test "a square's and a cube's own tables give the same answer" (limbs: List<u64>) {
   n = Nat.from_limbs(limbs.first_items(2))
-  expect could_be_prime_power(n, prime) == could_be_power(n, prime)
-  expect could_be_prime_power(n.pow(prime), prime)
+  for degree in [2, 3] {
+    expect could_be_low_power(n, degree) == passes_all(filters, n, degree)
+    expect could_be_low_power(n.pow(degree), degree)
+  }
 }
 
 test "the powers of every remainder pass every table" {
