@@ -3,6 +3,7 @@
 ## Open questions
 - **Which way does the odd root of a negative number round?** SPEC.md asks for "the whole part", which suggests that the cube root of -9 is -2. It also says that the root's power never exceeds the input, and -8 exceeds -9. We keep the second rule: the root is -3, with a remainder of 18.
 - **Are 0, 1 and -1 perfect powers?** They have no largest exponent. We report them as powers, with the smallest exponent that fits: 0^2, 1^2 and (-1)^3.
+- **Must short numbers use Newton's method too?** SPEC.md says that the precision doubles at each Newton step. We read that as the method for long numbers. A square or cube root of a number of up to 8,000 bits is found a word at a time, which is faster, and Newton's steps start from there.
 
 ## Rules that must always hold
 1. A root raised to its power never exceeds my number, and the next integer's power always does.
