@@ -42,13 +42,6 @@ pub proof fn products_compare_by_leading_parts(
   prove d / unit * unit <= d
 }
 
-// Two numbers with the same remainder still have the same one after adding a third.
-pub proof fn adding_keeps_congruence(a: Int, b: Int, added: Int, modulus: Int) {
-  require a >= 0, b >= 0, added >= 0, modulus > 0, a % modulus == b % modulus
-
-  claim (a + added) % modulus == (b + added) % modulus
-}
-
 // Reducing one factor of a term doesn't change the sum's remainder.
 pub proof fn term_can_be_reduced(rest: Int, factor: Int, n: Int, modulus: Int) {
   require rest >= 0, factor >= 0, n >= 0, modulus > 0
@@ -106,6 +99,4 @@ pub proof fn square_and_multiply(raised: Int, square: Int, left: Int, modulus: I
 
   claim next * power(square * square % modulus, left / 2) % modulus
     == raised * power(square, left) % modulus
-
-  big.power_is_nonnegative(square * square % modulus, left / 2)
 }

@@ -101,9 +101,6 @@ inline fn Modulus.weigh(self, block: [u64], above: U128) -> U128 {
     total = @add_limb(total, limb, i)
   }
 
-  spec low_part = above.low * place_value(2 * block_size)
-  proof laws.adding_keeps_congruence(total.value(), limbs_value(block), low_part, @value)
-
   // These come last, so that a block needn't wait for the one above it.
   total = @add_limb(total, above.low, block_size)
   @add_limb(total, above.high, block_size + 1)
