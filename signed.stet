@@ -6,7 +6,7 @@ pub module
 import big { Integer, Nat, power }
 import ./introot { Degree }
 import ./src/meaning { is_root }
-import ./src/multiply
+import ./src/exact_power
 import ./src/perfect
 
 // A number's root, rounded down, and the amount by which the number exceeds that root's power.
@@ -40,7 +40,7 @@ pub fn root(n: Integer, degree: Degree) -> Root fails EvenRootOfNegative {
 
   next = found.add(Nat.from_u64(1))
   excess =
-    multiply.power(next, degree).checked_sub(n.magnitude) else panic("the next power is larger")
+    exact_power.of(next, degree).checked_sub(n.magnitude) else panic("the next power is larger")
   Root { root: Integer.from_sign_and_magnitude(true, next), remainder: excess }
 }
 

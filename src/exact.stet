@@ -4,7 +4,7 @@
 import big { Nat, power }
 import ./estimate
 import ./limbs
-import ./multiply
+import ./exact_power
 import ./newton_cbrt
 import ./newton_sqrt
 import ./small_root
@@ -58,7 +58,7 @@ fn guessed(n: Nat, degree: Int) -> Nat? {
   guess = estimate.guess_root(n, degree)
   if not ends_like_root(guess, degree, n, limbs.count_twos(n.limbs)) { return none }
   if small_root.can_take(n, degree) { return if_exact(small_root.root(n, degree)) }
-  if multiply.power(guess, degree) == n { guess } else { none }
+  if exact_power.of(guess, degree) == n { guess } else { none }
 }
 
 inline fn if_exact(take found: (Nat, Nat)) -> Nat? {

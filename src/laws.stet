@@ -1,7 +1,7 @@
 // Facts about powers that the package's proofs use. None of this is compiled.
 
 import big { power }
-import ./meaning { Natural, is_power }
+import ./meaning { Natural, has_twos, is_power }
 
 // A power's curve lies above its tangent: (x + 1)^k >= x^k + k * x^(k - 1).
 proof fn curve_is_above_tangent(x: Int, k: Int) {
@@ -99,4 +99,36 @@ pub proof fn square_and_multiply(raised: Int, square: Int, left: Int, modulus: I
 
   claim next * power(square * square % modulus, left / 2) % modulus
     == raised * power(square, left) % modulus
+}
+
+pub proof fn twos_of_odd_multiple(odd: Int, count: Int) {
+  require odd >= 0, odd % 2 == 1, count >= 0
+
+  claim has_twos(odd * power(2, count), count)
+
+  big.division_is_unique(odd * power(2, count), power(2, count), odd, 0)
+}
+
+// Shifting a number up adds to its factors of 2.
+pub proof fn twos_add(n: Int, count: Int, added: Int) {
+  require n >= 0, has_twos(n, count), added >= 0
+
+  claim has_twos(n * power(2, added), count + added)
+
+  big.exponents_add(2, count, added)
+  twos_of_odd_multiple(n / power(2, count), count + added)
+}
+
+pub proof fn bases_multiply(a: Int, b: Int, exponent: Int) {
+  claim power(a * b, exponent) == power(a, exponent) * power(b, exponent)
+}
+
+// The power of `odd * 2^count` is the power of `odd`, shifted up.
+pub proof fn power_of_shifted(odd: Int, count: Int, exponent: Int) {
+  require count >= 0, exponent >= 0
+
+  claim power(odd * power(2, count), exponent) == power(odd, exponent) * power(2, count * exponent)
+
+  bases_multiply(odd, power(2, count), exponent)
+  exponents_multiply(2, count, exponent)
 }

@@ -1,7 +1,9 @@
 // Arithmetic in place on *limbs*, which are a number's digits in base 2^64, with the lowest first.
 
-import big { Nat }
+import big { Nat, limbs_value, place_value, power }
 import u128
+import ./laws
+import ./meaning { has_twos }
 
 // Returns `a + b + carry` and the next carry. Written this way, it becomes one instruction.
 pub inline fn add_carrying(a: u64, b: u64, carry: u64) -> (u64, u64) {
@@ -90,18 +92,6 @@ pub inline fn subtract_multiple(edit total: [u64], other: [u64], factor: u64) ->
   combine(edit total, other, factor, is_subtracted: true)
 }
 
-// Adds a number that's no longer than `total`, and returns the carry out of the top limb.
-pub fn add(edit total: [u64], other: [u64]) -> Int {
-  require other.size <= total.size
-
-  var carry: u64 = 0
-  for i, edit limb in total {
-    (limb, carry) = add_carrying(limb, other.get(i) else 0, carry)
-  }
-
-  Int(carry)
-}
-
 // Subtracts a number that's no longer than `total`, and returns what the top limb has to borrow.
 pub fn subtract(edit total: [u64], other: [u64]) -> Int {
   require other.size <= total.size
@@ -178,7 +168,35 @@ pub fn joined(high: Nat, low: [u64]) -> Nat {
 
 // Returns how many times 2 divides a positive number.
 pub inline fn count_twos(n: [u64]) -> Size {
+  claim has_twos(limbs_value(n), result)
+
   var at = 0
-  while n[at] == 0 { at += 1 }
+  while n[at] == 0 {
+    invariant 0 <= at and every i in 0..at { i < n.size and n[i] == 0 }
+
+    at += 1
+  }
+
+  proof big.value_of_zeros(n[..at])
+  proof big.value_split_at_limb(n, at)
+  proof big.limb_place_value(at)
+  proof twos_of_low_limb(n[at], limbs_value(n[at + 1..]))
+  proof laws.twos_add(limbs_value(n[at..]), n[at].trailing_zeros(), 64 * at)
   64 * at + n[at].trailing_zeros()
+}
+
+// A number whose lowest limb isn't 0 has that limb's factors of 2.
+proof fn twos_of_low_limb(low: u64, above: Int) {
+  require low != 0, above >= 0
+
+  claim has_twos(low + above * (1 << 64), low.trailing_zeros())
+
+  spec twos = low.trailing_zeros()
+  spec odd = low >> twos
+  prove twos < 64 and odd % 2 == 1 and odd <<% twos == low by bits
+  prove low == odd * (1 << twos) by { cases twos }
+  big.power_of_two_is_shift(twos)
+  big.exponents_add(2, 63 - twos, twos)
+  big.power_of_two_is_shift(63)
+  laws.twos_of_odd_multiple(odd + 2 * above * power(2, 63 - twos), twos)
 }

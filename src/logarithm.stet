@@ -4,7 +4,7 @@
 import big { Nat }
 import ./leading { Leading }
 import ./limbs
-import ./multiply
+import ./exact_power
 
 // The ratio of two float logarithms is off by less than 1e-15 of itself. This allows 100 times
 // that.
@@ -42,7 +42,7 @@ fn close_log(n: Nat, top: Leading, base: Nat) -> Int {
   ratio = log2(top) / log2(base_top)
   lowest = Int(ratio * (1.0 - tolerance))
   var exponent = Int(ratio * (1.0 + tolerance))
-  while exponent > lowest and multiply.power(base, exponent).compare(n) > 0 { exponent -= 1 }
+  while exponent > lowest and exact_power.of(base, exponent).compare(n) > 0 { exponent -= 1 }
   exponent
 }
 

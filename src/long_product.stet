@@ -27,17 +27,7 @@ pub fn window(a: [u64], b: [u64], start: Size, end: Size) -> List<u64> {
   require a.size > 0, b.size > 0, start < end
 
   shape = shape_for(a.size, b.size, max(max(a.size, b.size), max(end, a.size + b.size - start)))
-  limbs_of(coefficients(a, b, shape), shape.digit_bits, start, end).0
-}
-
-// Returns limbs and a carry above them, which together are `a * b` modulo 1 more than the limbs'
-// range. There are at least `size` limbs.
-pub fn wrapped(a: [u64], b: [u64], size: Size) -> (List<u64>, Int) {
-  require a.size > 0, b.size > 0
-
-  shape = shape_for(a.size, b.size, max(max(a.size, b.size), size))
-  count = 2 * shape.rows / rows_per_block * shape.digit_bits
-  limbs_of(coefficients(a, b, shape), shape.digit_bits, 0, count)
+  limbs_of(coefficients(a, b, shape), shape.digit_bits, start, end)
 }
 
 fn coefficients(a: [u64], b: [u64], shape: Shape) -> List<Row> {
@@ -106,9 +96,8 @@ inline fn digits_at(n: [u64], row: Size, bits: DigitBits) -> [F64; lanes] {
   digits
 }
 
-// Adds up the coefficients, each at its own place, and returns a range of the sum's limbs, with
-// the carry out of its last block.
-simd fn limbs_of(rows: [Row], bits: DigitBits, start: Size, end: Size) -> (List<u64>, Int) {
+// Adds up the coefficients, each at its own place, and returns a range of the sum's limbs.
+simd fn limbs_of(rows: [Row], bits: DigitBits, start: Size, end: Size) -> List<u64> {
   require start < end
 
   simd512.enable()
@@ -137,7 +126,7 @@ simd fn limbs_of(rows: [Row], bits: DigitBits, start: Size, end: Size) -> (List<
 
   found.remove_range(0, start - first_block * bits)
   found.truncate(end - start)
-  (found, carry)
+  found
 }
 
 // Adds up each four coefficients of a block. A sum is too long for a word, so it comes in two

@@ -1,42 +1,25 @@
-// The square root or cube root of a long number, from an estimate. The remainder is much shorter
-// than the number, so it's found modulo a number that's just longer, by a product that wraps
-// around.
+// The square root or cube root of a long number, from an estimate. The estimate isn't trusted: its
+// exact power gives the remainder, and shows whether it's the root.
 
 import big { Nat }
 import ./estimate
 import ./meaning { is_root }
-import ./multiply
-
-const one = Nat.from_u64(1)
+import ./settle
 
 // Returns the square root of `n`, rounded down, and its remainder.
 pub fn sqrt(n: Nat) -> (Nat, Nat) {
   require n.bit_length() > 2
 
-  tested claim is_root(n.value(), 2, result.0.value(), result.1.value())
+  claim is_root(n.value(), 2, result.0.value(), result.1.value())
 
-  guess = estimate.guess_root(n, 2)
-  gap = multiply.difference(n, guess, guess, guess.bit_length() + 1)
-  if not gap.negative { return (guess, take gap.magnitude) }
-
-  root = less(guess, one)
-  (root, less(root.add(guess), gap.magnitude))
+  settle.root_near(n, 2, estimate.guess_root(n, 2))
 }
 
 // Returns the cube root of `n`, rounded down, and its remainder.
 pub fn cbrt(n: Nat) -> (Nat, Nat) {
   require n.bit_length() > 3
 
-  tested claim is_root(n.value(), 3, result.0.value(), result.1.value())
+  claim is_root(n.value(), 3, result.0.value(), result.1.value())
 
-  guess = estimate.guess_root(n, 3)
-  square = multiply.product(guess, guess)
-  gap = multiply.difference(n, square, guess, square.bit_length() + 3)
-  if not gap.negative { return (guess, take gap.magnitude) }
-
-  // x^3 - (x - 1)^3 is 3 * (x^2 - x) + 1.
-  step = less(square, guess).mul(Nat.from_u64(3)).add(one)
-  (less(guess, one), less(step, gap.magnitude))
+  settle.root_near(n, 3, estimate.guess_root(n, 3))
 }
-
-fn less(n: Nat, other: Nat) -> Nat { n.checked_sub(other) else panic("a guess is at most 1 over") }

@@ -19,3 +19,8 @@ pub spec data Natural { value: Int }
 pub spec fn is_power(n: Int, degree: Int) -> Bool {
   any base: Natural { base.value >= 0 and power(base.value, degree) == n }
 }
+
+// Whether `n` is an odd number times 2^count.
+pub spec fn has_twos(n: Int, count: Int) -> Bool {
+  count >= 0 and n % power(2, count) == 0 and n / power(2, count) % 2 == 1
+}

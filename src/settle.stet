@@ -3,15 +3,21 @@
 
 import big { Nat, power }
 import ./laws
-import ./multiply
+import ./meaning { is_root }
+import ./exact_power
 
 // Returns the root of `n`, rounded down, and its remainder.
 pub fn root_near(n: Nat, degree: Size, take guess: Nat) -> (Nat, Nat) {
   require degree >= 1
 
+  claim is_root(n.value(), degree, result.0.value(), result.1.value())
+
   var root = guess, is_next_too_large = false
   loop {
-    raised = multiply.power(root, degree)
+    // After a step down, the next power is the one that was just found to be too large.
+    invariant if is_next_too_large { n.value() < power(root.value() + 1, degree) }
+
+    raised = exact_power.of(root, degree)
     if n.checked_sub(raised) is some(remainder) {
       if is_next_too_large or is_below_tangent(root, degree, raised, remainder) {
         return (root, remainder)
@@ -21,18 +27,20 @@ pub fn root_near(n: Nat, degree: Size, take guess: Nat) -> (Nat, Nat) {
     }
 
     root = root.checked_sub(Nat.from_u64(1)) else panic("zero's power is never too large")
-
-    // The next power is now the one that was just found to be too large.
     is_next_too_large = true
   }
 }
 
 // Steps up from a `start` whose power is `n - start_remainder`, until the next power is too large.
 fn climb(n: Nat, degree: Size, take start: Nat, take start_remainder: Nat) -> (Nat, Nat) {
+  proved require n.value() == power(start.value(), degree) + start_remainder.value()
+
+  claim is_root(n.value(), degree, result.0.value(), result.1.value())
+
   var root = start, remainder = start_remainder
   loop {
     next = root.add(Nat.from_u64(1))
-    remainder = n.checked_sub(multiply.power(next, degree)) else return (root, remainder)
+    remainder = n.checked_sub(exact_power.of(next, degree)) else return (root, remainder)
     root = next
   }
 }
