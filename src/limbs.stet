@@ -3,10 +3,14 @@
 import big { Nat, limbs_value, place_value, power }
 import u128
 import ./laws
+import ./limb_laws
 import ./meaning { has_twos }
 
 // Returns `a + b + carry` and the next carry. Written this way, it becomes one instruction.
 pub inline fn add_carrying(a: u64, b: u64, carry: u64) -> (u64, u64) {
+  claim result.1 <= 1
+  claim if carry <= 1 { result.0 + result.1 * (1 << 64) == a + b + carry }
+
   partial = a +% b
   sum = partial +% carry
   (sum, u64(partial < a) | u64(sum < partial))
@@ -14,6 +18,9 @@ pub inline fn add_carrying(a: u64, b: u64, carry: u64) -> (u64, u64) {
 
 // Returns `a - b - borrow` and the next borrow, likewise.
 pub inline fn subtract_borrowing(a: u64, b: u64, borrow: u64) -> (u64, u64) {
+  claim result.1 <= 1
+  claim if borrow <= 1 { result.0 - result.1 * (1 << 64) == a - b - borrow }
+
   difference = a -% b
   (difference -% borrow, u64(a < b) | u64(difference < borrow))
 }
@@ -22,14 +29,41 @@ pub inline fn subtract_borrowing(a: u64, b: u64, borrow: u64) -> (u64, u64) {
 pub inline fn multiply_block<size>(block: [u64], factor: u64, carry: u64) -> ([u64; size], u64) {
   require block.size == size
 
+  claim limbs_value(result.0) + place_value(2 * size) * result.1
+    == limbs_value(block) * factor + carry
+
   var low = [u64(0); size], high = carry, bit: u64 = 0
   for i in 0..size {
+    invariant bit <= 1 and high + bit < 1 << 64
+    invariant limbs_value(low[..i]) + place_value(2 * i) * (high + bit)
+      == limbs_value(block[..i]) * factor + carry
+
+    spec before = low
+    spec total = block[i] * factor + high + bit
+    prove block[i] * factor <= ((1 << 64) - 1) * ((1 << 64) - 1)
     product = u128.mul_wide(block[i], factor)
     (low[i], bit) = add_carrying(product.low, high, bit)
     high = product.high
+    prove low[..i] == before[..i]
+    proof big.prefix_value_step(low, i)
+    proof big.prefix_value_step(block, i)
+    proof big.limb_and_carry_value(i, low[i], high + bit, total)
   }
 
   (low, high +% bit)
+}
+
+// Whether `after`, with `carry` above it, is `before` plus `amount`. If the amount was subtracted
+// instead, `carry` is what was borrowed.
+pub spec fn is_combined(
+  before: [u64],
+  after: [u64],
+  carry: Int,
+  amount: Int,
+  is_subtracted: Bool,
+) -> Bool {
+  change = amount - place_value(2 * before.size) * carry
+  limbs_value(after) == limbs_value(before) + if is_subtracted { -change } else { change }
 }
 
 // Adds `block * factor + carry` to `total`, or subtracts it, and returns what's carried or borrowed
@@ -43,44 +77,144 @@ pub inline fn combine_block<size>(
 ) -> u64 {
   require total.size == size, block.size == size
 
+  claim is_combined(old total, total, result, limbs_value(block) * factor + carry, is_subtracted)
+
   (low, high) = multiply_block<size>(block, factor, carry)
-  var bit: u64 = 0
-  if is_subtracted {
-    for i in 0..size { (total[i], bit) = subtract_borrowing(total[i], low[i], bit) }
+  bit = if is_subtracted {
+    subtract_block<size>(edit total, low)
   } else {
-    for i in 0..size { (total[i], bit) = add_carrying(total[i], low[i], bit) }
+    add_block<size>(edit total, low)
   }
 
+  proof big.value_upper_bound(block)
+  proof big.value_upper_bound(total)
+  proof big.value_upper_bound(old total)
+  prove limbs_value(block) * factor <= (place_value(2 * size) - 1) * ((1 << 64) - 1)
+  prove high + bit < 1 << 64
   high +% bit
+}
+
+// Adds `block`, and returns the carry out of the top limb.
+inline fn add_block<size>(edit total: [u64], block: [u64; size]) -> u64 {
+  require total.size == size
+
+  claim limbs_value(total) + place_value(2 * size) * result
+    == limbs_value(old total) + limbs_value(block)
+
+  var bit: u64 = 0
+  for i in 0..size {
+    invariant bit <= 1
+      and limbs_value(total) + place_value(2 * i) * bit
+        == limbs_value(old total) + limbs_value(block[..i])
+
+    spec before = total
+    spec sum = total[i] + block[i] + bit
+    (total[i], bit) = add_carrying(total[i], block[i], bit)
+    proof big.value_after_store(before, i, total[i])
+    proof big.prefix_value_step(block, i)
+    proof big.limb_and_carry_value(i, total[i], bit, sum)
+  }
+
+  bit
+}
+
+// Subtracts `block`, and returns what the top limb has to borrow.
+pub inline fn subtract_block<size>(edit total: [u64], block: [u64; size]) -> u64 {
+  require total.size == size
+
+  claim limbs_value(total) - place_value(2 * size) * result
+    == limbs_value(old total) - limbs_value(block)
+
+  var bit: u64 = 0
+  for i in 0..size {
+    invariant bit <= 1
+      and limbs_value(total) - place_value(2 * i) * bit
+        == limbs_value(old total) - limbs_value(block[..i])
+
+    spec before = total
+    spec difference = total[i] - block[i] - bit
+    (total[i], bit) = subtract_borrowing(total[i], block[i], bit)
+    proof big.value_after_store(before, i, total[i])
+    proof big.prefix_value_step(block, i)
+    proof big.limb_and_carry_value(i, total[i], 0 - bit, difference)
+  }
+
+  bit
 }
 
 inline fn combine(edit total: [u64], other: [u64], factor: u64, is_subtracted: Bool) -> u64 {
   require total.size == other.size
 
+  claim is_combined(old total, total, result, limbs_value(other) * factor, is_subtracted)
+
+  spec sign = if is_subtracted { -1 } else { 1 }
   var carry: u64 = 0, at: Size = 0
   if other.size & 1 != 0 {
-    carry = combine_block<1>(edit total[..1], other[..1], factor, 0, is_subtracted)
+    carry = combine_at<1>(edit total, other, 0, factor, 0, is_subtracted)
     at = 1
   }
 
   if other.size & 2 != 0 {
-    carry =
-      combine_block<2>(edit total[at..at + 2], other[at..at + 2], factor, carry, is_subtracted)
+    carry = combine_at<2>(edit total, other, at, factor, carry, is_subtracted)
     at += 2
   }
 
   while at + 4 <= other.size {
-    carry =
-      combine_block<4>(edit total[at..at + 4], other[at..at + 4], factor, carry, is_subtracted)
+    invariant at <= other.size and (other.size - at) % 4 == 0
+    invariant limbs_value(total)
+      == limbs_value(old total) + sign * combined_so_far(other, at, factor, carry)
+
+    carry = combine_at<4>(edit total, other, at, factor, carry, is_subtracted)
     at += 4
   }
 
+  prove other[..at] == other
   carry
+}
+
+// How much of the product has gone into the total, once `count` limbs are done.
+spec fn combined_so_far(other: [u64], count: Int, factor: Int, carry: Int) -> Int {
+  require 0 <= count <= other.size
+
+  limbs_value(other[..count]) * factor - place_value(2 * count) * carry
+}
+
+// Takes `combine` through the `size` limbs that start at `at`.
+inline fn combine_at<size>(
+  edit total: [u64],
+  other: [u64],
+  at: Size,
+  factor: u64,
+  carry: u64,
+  is_subtracted: Bool,
+) -> u64 {
+  require total.size == other.size, at + size <= other.size
+
+  spec change =
+    combined_so_far(other, at + size, factor, result) - combined_so_far(other, at, factor, carry)
+
+  claim limbs_value(total) == limbs_value(old total) + if is_subtracted { -change } else { change }
+
+  next = combine_block<size>(
+    edit total[at..at + size],
+    other[at..at + size],
+    factor,
+    carry,
+    is_subtracted,
+  )
+  proof limb_laws.window_changed(old total, total, at, at + size)
+  proof limb_laws.split(other[..at + size], at)
+  prove other[..at + size][..at] == other[..at] and other[..at + size][at..] == other[at..at + size]
+  proof big.place_value_of_sum(2 * at, 2 * size)
+  next
 }
 
 // Adds `factor` times `other` to `total`, and returns the carry out of the top limb.
 pub inline fn add_multiple(edit total: [u64], other: [u64], factor: u64) -> u64 {
   require total.size == other.size
+
+  claim limbs_value(total) + place_value(2 * total.size) * result
+    == limbs_value(old total) + limbs_value(other) * factor
 
   combine(edit total, other, factor, is_subtracted: false)
 }
@@ -88,6 +222,9 @@ pub inline fn add_multiple(edit total: [u64], other: [u64], factor: u64) -> u64 
 // Subtracts `factor` times `other` from `total`, and returns what the top limb has to borrow.
 pub inline fn subtract_multiple(edit total: [u64], other: [u64], factor: u64) -> u64 {
   require total.size == other.size
+
+  claim limbs_value(total) - place_value(2 * total.size) * result
+    == limbs_value(old total) - limbs_value(other) * factor
 
   combine(edit total, other, factor, is_subtracted: true)
 }
@@ -108,14 +245,32 @@ pub fn subtract(edit total: [u64], other: [u64]) -> Int {
 pub inline fn add_word(edit total: [u64], word: u64) {
   require total.size >= 2
 
+  claim limbs_value(total) == limbs_value(old total) + word
+
   // The first carry is a toss-up, so it's added without a branch.
-  var carry: u64 = 0, at = 2
-  (total[0], carry) = add_carrying(total[0], word, 0)
-  (total[1], carry) = add_carrying(total[1], 0, carry)
+  first_carry = add_at(edit total, 0, word)
+  var carry = add_at(edit total, 1, first_carry), at = 2
   while carry != 0 {
-    (total[at], carry) = add_carrying(total[at], 0, carry)
+    invariant at >= 0
+      and limbs_value(total) + place_value(2 * at) * carry == limbs_value(old total) + word
+
+    carry = add_at(edit total, at, carry)
     at += 1
   }
+}
+
+// Adds a word to one limb, and returns the carry out of it.
+inline fn add_at(edit total: [u64], at: Int, word: u64) -> u64 {
+  require 0 <= at < total.size
+
+  claim limbs_value(total) + place_value(2 * at + 2) * result
+    == limbs_value(old total) + place_value(2 * at) * word
+
+  (sum, carry) = add_carrying(total[at], word, 0)
+  proof big.value_after_store(total, at, sum)
+  proof big.limb_and_carry_value(at, sum, carry, total[at] + word)
+  total[at] = sum
+  carry
 }
 
 // Returns the 64 bits of `n` that start at bit `start`, which may be negative.
@@ -180,23 +335,7 @@ pub inline fn count_twos(n: [u64]) -> Size {
   proof big.value_of_zeros(n[..at])
   proof big.value_split_at_limb(n, at)
   proof big.limb_place_value(at)
-  proof twos_of_low_limb(n[at], limbs_value(n[at + 1..]))
+  proof limb_laws.twos_of_low_limb(n[at], limbs_value(n[at + 1..]))
   proof laws.twos_add(limbs_value(n[at..]), n[at].trailing_zeros(), 64 * at)
   64 * at + n[at].trailing_zeros()
-}
-
-// A number whose lowest limb isn't 0 has that limb's factors of 2.
-proof fn twos_of_low_limb(low: u64, above: Int) {
-  require low != 0, above >= 0
-
-  claim has_twos(low + above * (1 << 64), low.trailing_zeros())
-
-  spec twos = low.trailing_zeros()
-  spec odd = low >> twos
-  prove twos < 64 and odd % 2 == 1 and odd <<% twos == low by bits
-  prove low == odd * (1 << twos) by { cases twos }
-  big.power_of_two_is_shift(twos)
-  big.exponents_add(2, 63 - twos, twos)
-  big.power_of_two_is_shift(63)
-  laws.twos_of_odd_multiple(odd + 2 * above * power(2, 63 - twos), twos)
 }
