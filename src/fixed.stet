@@ -1,17 +1,22 @@
 // Numbers of a fixed count of limbs, kept in arrays. Every loop here is unrolled, and nothing
 // branches on a number's real length, which a processor can't predict.
 
-import big { Nat }
+import big { Nat, limbs_value, place_value, power }
 import u128
+import ./limb_laws { word }
 import ./limbs
 
 // Returns the limbs of a positive number, with zeros above them.
 pub inline fn from_nat<size>(n: Nat) -> [u64; size] {
   require 0 < n.limbs.size <= size
 
+  claim limbs_value(result) == n.value()
+
   var padded = [u64(0); size]
   for i in 0..size { padded[i] = limb_or_zero(n, i) }
 
+  proof limb_laws.zeros_above(padded, n.limbs.size)
+  prove padded[..n.limbs.size] == n.limbs
   padded
 }
 
@@ -19,19 +24,29 @@ pub inline fn from_nat<size>(n: Nat) -> [u64; size] {
 pub inline fn shifted_up<size>(n: Nat, bits: Size) -> [u64; size] {
   require n.limbs.size > 0, bits < 192
 
+  claim limbs_value(result) == n.value() * power(2, bits) % place_value(2 * size)
+
   var shifted = [u64(0); size], below: u64 = 0
   for i in 0..size {
+    invariant below == limb_laws.limb(n.limbs, i - 1 - bits / 64)
+    invariant every done in 0..i { shifted[done] == word(n.value() * power(2, bits), 64 * done) }
+
     at = i - bits / 64
     limb = if 2 <= i < size - 1 { n.limbs[at] } else { limb_or_zero(n, at) }
+    proof limb_laws.straddled_by_shifts(below, limb, bits % 64)
+    proof limb_laws.word_when_shifted_up(n.limbs, bits, i)
     shifted[i] = (limb <<% (bits % 64)) | ((below >> 1) >> (63 - bits % 64))
     below = limb
   }
 
+  proof limb_laws.value_of_words(shifted, n.value() * power(2, bits), 0)
   shifted
 }
 
 inline fn limb_or_zero(n: Nat, at: Int) -> u64 {
   require n.limbs.size > 0
+
+  claim result == limb_laws.limb(n.limbs, at)
 
   nearest = min(max(at, 0), n.limbs.size - 1)
   n.limbs[nearest] * u64(nearest == at)
@@ -41,21 +56,36 @@ inline fn limb_or_zero(n: Nat, at: Int) -> u64 {
 pub inline fn shifted_down<size>(n: [u64], bits: Size) -> Nat {
   require n.size >= size, bits < 192
 
+  claim result.value() == limbs_value(n[..size]) / power(2, bits)
+
   var padded = [u64(0); size + 3], shifted = [u64(0); size]
   for i in 0..size { padded[i] = n[i] }
+  prove every i in 0..size + 3 { padded[i] == limb_laws.limb(n[..size], i) }
   for i in 0..size {
+    invariant every done in 0..i {
+      shifted[done] == word(limbs_value(n[..size]), bits + 64 * done)
+    }
+
+    proof limb_laws.straddled_is_word(n[..size], i + bits / 64, bits % 64)
     shifted[i] = limbs.straddling_word(padded[i + bits / 64], padded[i + bits / 64 + 1], bits % 64)
   }
 
+  proof limb_laws.fits_when_shifted(n[..size], size, bits)
+  proof limb_laws.value_of_all_words(shifted, limbs_value(n[..size]), bits)
   to_nat(shifted)
 }
 
 pub inline fn to_nat<size>(n: [u64; size]) -> Nat {
+  claim result.value() == limbs_value(n)
+
   var used = 0
   for i in 0..size {
+    invariant 0 <= used <= i and every above in used..i { n[above] == 0 }
+
     used = if n[i] != 0 { i + 1 } else { used }
   }
 
+  proof limb_laws.zeros_above(n, used)
   var list = n.list()
   list.truncate(used)
   Nat { limbs: list }
@@ -63,11 +93,13 @@ pub inline fn to_nat<size>(n: [u64; size]) -> Nat {
 
 // Subtracts `other`, and returns 1 if that wrapped around, or else 0.
 pub inline fn subtract<size>(edit total: [u64; size], other: [u64; size]) -> u64 {
-  var borrow: u64 = 0
-  for i in 0..size {
-    (total[i], borrow) = limbs.subtract_borrowing(total[i], other[i], borrow)
+  claim (result == 0) == (limbs_value(old total) >= limbs_value(other))
+  claim if result == 0 {
+    limbs_value(total) == limbs_value(old total) - limbs_value(other)
   }
 
+  borrow = limbs.subtract_block<size>(edit total, other)
+  proof big.value_upper_bound(total)
   borrow
 }
 

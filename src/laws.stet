@@ -132,3 +132,11 @@ pub proof fn power_of_shifted(odd: Int, count: Int, exponent: Int) {
   bases_multiply(odd, power(2, count), exponent)
   exponents_multiply(2, count, exponent)
 }
+
+pub proof fn remainder_by_product(n: Int, first: Int, second: Int) {
+  require n >= 0, first > 0, second > 0
+
+  claim n % (first * second) == n % first + first * (n / first % second)
+
+  big.division_by_product(n, first, second)
+}

@@ -57,3 +57,166 @@ pub proof fn twos_of_low_limb(low: u64, above: Int) {
   big.power_of_two_is_shift(63)
   laws.twos_of_odd_multiple(odd + 2 * above * power(2, 63 - twos), twos)
 }
+
+// A number goes on with zeros at both ends.
+pub spec fn limb(limbs: [u64], at: Int) -> u64 {
+  if 0 <= at < limbs.size { limbs[at] } else { 0 }
+}
+
+// The 64 bits of `n` that start at bit `start`.
+pub spec fn word(n: Int, start: Int) -> Int { n / power(2, start) % (1 << 64) }
+
+// The 64 bits of two limbs that start at bit `shift`.
+pub spec fn straddled(low: u64, high: u64, shift: Int) -> Int {
+  opaque
+
+  word(low + high * (1 << 64), shift)
+}
+
+pub proof fn straddled_by_shifts(low: u64, high: u64, shift: Int) {
+  require 0 <= shift < 64
+
+  claim straddled(low, high, shift) == (low >> shift) | ((high <<% 1) <<% (63 - shift))
+  claim straddled(low, high, 64 - shift) == (high <<% shift) | ((low >> 1) >> (63 - shift))
+
+  spec both = low + high * (1 << 64)
+  big.power_of_two_is_shift(shift)
+  big.power_of_two_is_shift(64 - shift)
+  prove both / (1 << shift) % (1 << 64) == (low >> shift) | ((high <<% 1) <<% (63 - shift)) by {
+    cases shift
+  }
+
+  prove both / (1 << (64 - shift)) % (1 << 64)
+      == (high <<% shift) | ((low >> 1) >> (63 - shift)) by {
+    cases shift
+  }
+}
+
+// Two neighboring limbs hold any word that starts in the lower one.
+pub proof fn straddled_is_word(limbs: [u64], at: Int, shift: Int) {
+  require at >= 0, 0 <= shift <= 64
+
+  claim straddled(limb(limbs, at), limb(limbs, at + 1), shift)
+    == word(limbs_value(limbs), 64 * at + shift)
+
+  spec both = limb(limbs, at) + limb(limbs, at + 1) * (1 << 64)
+  spec above = limbs_value(limbs) / place_value(2 * at + 4)
+  limb_of_quotient(limbs, at)
+  limb_of_quotient(limbs, at + 1)
+  big.limb_place_value(at)
+  big.exponents_add(2, 64 * at, shift)
+  big.division_by_product(limbs_value(limbs), power(2, 64 * at), power(2, shift))
+  word_ignores_the_top(both, above, shift)
+}
+
+proof fn limb_of_quotient(limbs: [u64], at: Int) {
+  require at >= 0
+
+  spec n = limbs_value(limbs)
+
+  claim n / place_value(2 * at) == limb(limbs, at) + (1 << 64) * (n / place_value(2 * at + 2))
+
+  big.limb_place_value(at)
+  big.division_by_product(n, place_value(2 * at), 1 << 64)
+  if at < limbs.size {
+    big.value_split_at_limb(limbs, at)
+    big.division_is_unique(
+      n,
+      place_value(2 * at),
+      limbs_value(limbs[at..]),
+      limbs_value(limbs[..at]),
+    )
+  } else {
+    big.value_upper_bound(limbs)
+    places_grow(limbs.size, at)
+  }
+}
+
+pub proof fn places_grow(low: Int, high: Int) {
+  require 0 <= low <= high
+
+  claim place_value(2 * low) <= place_value(2 * high)
+
+  big.place_value_of_sum(2 * low, 2 * (high - low))
+}
+
+proof fn word_ignores_the_top(low: Int, above: Int, shift: Int) {
+  require low >= 0, above >= 0, 0 <= shift <= 64
+
+  claim word(low + above * (1 << 128), shift) == word(low, shift)
+
+  spec unit = power(2, shift)
+  spec moved = above * power(2, 64 - shift)
+  big.exponents_add(2, shift, 64 - shift)
+  big.power_of_two_is_shift(64)
+  big.division_is_unique(low + above * (1 << 128), unit, low / unit + moved * (1 << 64), low % unit)
+}
+
+// Consecutive words of a number are its limbs, once it's shifted down and cut off.
+pub proof fn value_of_words(words: [u64], n: Int, start: Int) {
+  require n >= 0, start >= 0, every i in 0..words.size { words[i] == word(n, start + 64 * i) }
+
+  claim limbs_value(words) == n / power(2, start) % place_value(2 * words.size)
+  decreases words.size
+
+  if words.size > 0 {
+    spec last = words.size - 1
+    value_of_words(words[..last], n, start)
+    big.prefix_value_step(words, last)
+    prove words[..last + 1] == words
+    big.limb_place_value(last)
+    big.exponents_add(2, start, 64 * last)
+    big.division_by_product(n, power(2, start), power(2, 64 * last))
+    laws.remainder_by_product(n / power(2, start), place_value(2 * last), 1 << 64)
+  }
+}
+
+// The same, where the words cover all of the number.
+pub proof fn value_of_all_words(words: [u64], n: Int, start: Int) {
+  require n >= 0, start >= 0, every i in 0..words.size { words[i] == word(n, start + 64 * i) }
+  require n < place_value(2 * words.size) * power(2, start)
+
+  claim limbs_value(words) == n / power(2, start)
+
+  value_of_words(words, n, start)
+  big.at_most_quotient(place_value(2 * words.size), n, power(2, start))
+  big.division_is_unique(n / power(2, start), place_value(2 * words.size), 0, n / power(2, start))
+}
+
+// Shifting a number down by whole limbs leaves it that many fewer.
+pub proof fn fits_when_shifted(limbs: [u64], size: Int, bits: Int) {
+  require size >= 0, bits >= 0, limbs.size <= size + bits / 64
+
+  claim limbs_value(limbs) < place_value(2 * size) * power(2, bits)
+
+  big.value_upper_bound(limbs)
+  big.limb_place_value(limbs.size)
+  big.limb_place_value(size)
+  big.exponents_add(2, 64 * size, bits)
+  big.power_of_two_is_monotonic(64 * limbs.size, 64 * size + bits)
+}
+
+// Shifting up by `bits` is the same as adding three zero limbs, and shifting down by the rest.
+pub proof fn word_when_shifted_up(limbs: [u64], bits: Int, i: Int) {
+  require 0 <= bits < 192, i >= 0
+
+  spec at = i - bits / 64
+
+  claim straddled(limb(limbs, at - 1), limb(limbs, at), 64 - bits % 64)
+    == word(limbs_value(limbs) * power(2, bits), 64 * i)
+
+  spec zeros: [u64] = [0, 0, 0]
+  spec shifted = limbs_value(limbs) * power(2, bits)
+  spec unit = power(2, 192 - bits)
+  straddled_is_word(zeros + limbs, at + 2, 64 - bits % 64)
+  prove limb(zeros + limbs, at + 2) == limb(limbs, at - 1)
+    and limb(zeros + limbs, at + 3) == limb(limbs, at)
+  big.value_of_concat(zeros, limbs)
+  big.value_of_zeros(zeros)
+  big.limb_place_value(3)
+  big.exponents_add(2, bits, 192 - bits)
+  prove limbs_value(zeros + limbs) == shifted * unit
+  big.exponents_add(2, 192 - bits, 64 * i)
+  big.division_by_product(shifted * unit, unit, power(2, 64 * i))
+  big.division_is_unique(shifted * unit, unit, shifted, 0)
+}

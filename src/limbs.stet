@@ -3,7 +3,7 @@
 import big { Nat, limbs_value, place_value, power }
 import u128
 import ./laws
-import ./limb_laws
+import ./limb_laws { straddled }
 import ./meaning { has_twos }
 
 // Returns `a + b + carry` and the next carry. Written this way, it becomes one instruction.
@@ -275,7 +275,10 @@ inline fn add_at(edit total: [u64], at: Int, word: u64) -> u64 {
 
 // Returns the 64 bits of `n` that start at bit `start`, which may be negative.
 pub inline fn word_at(n: [u64], start: Int) -> u64 {
+  claim if start >= 0 { result == limb_laws.word(limbs_value(n), start) }
+
   at = start >> 6
+  proof if start >= 0 { limb_laws.straddled_is_word(n, at, start & 63) }
 
   // A number goes on with zeros at both ends.
   straddling_word(n.get(at) else 0, n.get(at + 1) else 0, start & 63)
@@ -284,36 +287,65 @@ pub inline fn word_at(n: [u64], start: Int) -> u64 {
 pub inline fn straddling_word(low: u64, high: u64, shift: Int) -> u64 {
   require 0 <= shift < 64
 
+  claim result == straddled(low, high, shift)
+
+  proof limb_laws.straddled_by_shifts(low, high, shift)
+
   // A shift by 64 isn't allowed, so `high` moves in two steps.
   (low >> shift) | ((high <<% 1) <<% (63 - shift))
 }
 
 // Returns the number in `limbs` divided by 2^bits, rounded down. It reuses the list's memory.
 pub fn into_shifted_nat(take limbs: List<u64>, bits: Size) -> Nat {
+  claim result.value() == limbs_value(old limbs) / power(2, bits)
+
+  spec given = limbs
   skipped = bits / 64
   shift = bits % 64
-  if skipped >= limbs.size { return Nat.zero() }
+  size = max(limbs.size - skipped, 0)
+  proof limb_laws.fits_when_shifted(given, size, bits)
+  if size == 0 { return Nat.zero() }
 
-  last = limbs.size - skipped - 1
+  last = size - 1
   for i in 0..last {
+    invariant every done in 0..i {
+      limbs[done] == limb_laws.word(limbs_value(given), bits + 64 * done)
+    }
+
+    invariant every left in i..limbs.size { limbs[left] == given[left] }
+
+    proof limb_laws.straddled_is_word(given, i + skipped, shift)
     limbs[i] = straddling_word(limbs[i + skipped], limbs[i + skipped + 1], shift)
   }
 
-  limbs[last] = limbs[last + skipped] >> shift
-  limbs.truncate(last + 1)
+  proof limb_laws.straddled_is_word(given, last + skipped, shift)
+  limbs[last] = straddling_word(limbs[last + skipped], 0, shift)
+  limbs.truncate(size)
+  proof limb_laws.value_of_all_words(limbs, limbs_value(given), bits)
   into_nat(limbs)
 }
 
 // Returns the number in `limbs`, which may have zeros at the top. It reuses the list's memory.
 pub inline fn into_nat(take limbs: List<u64>) -> Nat {
+  claim result.value() == limbs_value(old limbs)
+
   var size = limbs.size
-  while size > 0 and limbs[size - 1] == 0 { size -= 1 }
+  while size > 0 and limbs[size - 1] == 0 {
+    invariant 0 <= size <= limbs.size and every i in size..limbs.size { limbs[i] == 0 }
+
+    size -= 1
+  }
+
+  proof limb_laws.zeros_above(limbs, size)
   limbs.truncate(size)
   Nat { limbs }
 }
 
 // Returns `high` with the limbs `low` written after it.
 pub fn joined(high: Nat, low: [u64]) -> Nat {
+  claim result.value() == high.value() * place_value(2 * low.size) + limbs_value(low)
+
+  proof big.value_of_concat(low, high.limbs)
   var limbs = List<u64>()
   limbs.reserve_exact(low.size + high.limbs.size)
   limbs.extend(low)
