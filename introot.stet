@@ -27,7 +27,7 @@ pub data Root { root: Nat, remainder: Nat }
 
 // Returns the largest number whose square is at most `n`, with the remainder.
 pub fn sqrt(n: Nat) -> Root {
-  tested claim is_root(n.value(), 2, result.root.value(), result.remainder.value())
+  claim is_root(n.value(), 2, result.root.value(), result.remainder.value())
 
   (root, remainder) = newton_sqrt.sqrt(n)
   Root { root, remainder }

@@ -1,7 +1,7 @@
 // Facts about powers that the package's proofs use. None of this is compiled.
 
 import big { power }
-import ./meaning { Natural, has_twos, is_power }
+import ./meaning { Natural, has_twos, is_power, is_root }
 
 // A power's curve lies above its tangent: (x + 1)^k >= x^k + k * x^(k - 1).
 proof fn curve_is_above_tangent(x: Int, k: Int) {
@@ -139,4 +139,24 @@ pub proof fn remainder_by_product(n: Int, first: Int, second: Int) {
   claim n % (first * second) == n % first + first * (n / first % second)
 
   big.division_by_product(n, first, second)
+}
+
+pub proof fn square_and_cube(x: Int) {
+  claim power(x, 1) == x and power(x, 2) == x * x and power(x, 3) == x * x * x
+}
+
+// If a number was scaled by 2^(scale * degree) to find its root, that root can be scaled back.
+pub proof fn root_scales_back(n: Int, degree: Int, scale: Int, root: Int, rest: Int) {
+  require n >= 0, degree >= 1, scale >= 0, root >= 0, rest >= 0, root % power(2, scale) == 0
+  require power(root, degree) + rest == n * power(2, scale * degree)
+  require n * power(2, scale * degree) < power(root + power(2, scale), degree)
+
+  claim is_root(n, degree, root / power(2, scale), rest / power(2, scale * degree))
+
+  spec whole = root / power(2, scale)
+  spec unit = power(2, scale * degree)
+  power_of_shifted(whole, scale, degree)
+  power_of_shifted(whole + 1, scale, degree)
+  prove root == whole * power(2, scale) and root + power(2, scale) == (whole + 1) * power(2, scale)
+  big.division_is_unique(rest, unit, n - power(whole, degree), 0)
 }

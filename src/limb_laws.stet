@@ -2,7 +2,7 @@
 //
 // `place_value(2 * i)` is `big`'s name for the weight of limb `i`, which is 2^(64 i).
 
-import big { limbs_value, place_value, power }
+import big { Nat, bit_size, limbs_value, place_value, power }
 import ./laws
 import ./meaning { has_twos }
 
@@ -56,6 +56,15 @@ pub proof fn twos_of_low_limb(low: u64, above: Int) {
   big.exponents_add(2, 63 - twos, twos)
   big.power_of_two_is_shift(63)
   laws.twos_of_odd_multiple(odd + 2 * above * power(2, 63 - twos), twos)
+}
+
+pub proof fn zeros_below(limbs: [u64], at: Int) {
+  require 0 <= at <= limbs.size, every i in 0..at { limbs[i] == 0 }
+
+  claim limbs_value(limbs) == place_value(2 * at) * limbs_value(limbs[at..])
+
+  split(limbs, at)
+  big.value_of_zeros(limbs[..at])
 }
 
 // A number goes on with zeros at both ends.
@@ -219,4 +228,48 @@ pub proof fn word_when_shifted_up(limbs: [u64], bits: Int, i: Int) {
   big.exponents_add(2, 192 - bits, 64 * i)
   big.division_by_product(shifted * unit, unit, power(2, 64 * i))
   big.division_is_unique(shifted * unit, unit, shifted, 0)
+}
+
+// A number has just the limbs that its bits need.
+pub proof fn size_from_bits(n: Nat) {
+  claim n.limbs.size == (bit_size(n.value()) + 63) / 64
+
+  spec size = n.limbs.size
+  if size > 0 {
+    big.value_upper_bound(n.limbs)
+    big.limb_place_value(size)
+    big.bit_size_at_most(n.value(), 64 * size)
+    big.value_split_at_limb(n.limbs, size - 1)
+    big.limb_place_value(size - 1)
+    big.bit_size_upper_bound(n.value())
+    if bit_size(n.value()) <= 64 * (size - 1) {
+      big.power_of_two_is_monotonic(bit_size(n.value()), 64 * (size - 1))
+    }
+  }
+}
+
+// A number that's shifted up loses nothing if the limbs have room for its bits.
+pub proof fn fits_when_shifted_up(n: Int, bits: Int, size: Int) {
+  require n >= 0, bits >= 0, bit_size(n) + bits <= 64 * size
+
+  claim n * power(2, bits) % place_value(2 * size) == n * power(2, bits)
+
+  big.bit_size_upper_bound(n)
+  big.exponents_add(2, bit_size(n), bits)
+  big.power_of_two_is_monotonic(bit_size(n) + bits, 64 * size)
+  big.limb_place_value(size)
+  big.division_is_unique(n * power(2, bits), place_value(2 * size), 0, n * power(2, bits))
+}
+
+// A number ends in as many zero bits as its lowest limb does.
+pub proof fn low_zeros(limbs: [u64], count: Int) {
+  require limbs.size > 0, 0 <= count <= 64, limbs[0] % (1 << count) == 0
+
+  claim limbs_value(limbs) % power(2, count) == 0
+
+  big.power_of_two_is_shift(count)
+  big.power_of_two_is_shift(64)
+  big.exponents_add(2, count, 64 - count)
+  spec quotient = limbs[0] / power(2, count) + power(2, 64 - count) * limbs_value(limbs[1..])
+  big.division_is_unique(limbs_value(limbs), power(2, count), quotient, 0)
 }

@@ -1,7 +1,7 @@
 // Arithmetic in place on *limbs*, which are a number's digits in base 2^64, with the lowest first.
 
 import big { Nat, limbs_value, place_value, power }
-import u128
+import u128 { U128 }
 import ./laws
 import ./limb_laws { straddled }
 import ./meaning { has_twos }
@@ -271,6 +271,62 @@ inline fn add_at(edit total: [u64], at: Int, word: u64) -> u64 {
   proof big.limb_and_carry_value(at, sum, carry, total[at] + word)
   total[at] = sum
   carry
+}
+
+// Subtracts from the top limb what the limbs below it had to borrow.
+pub inline fn take_from_top(edit total: [u64], borrow: u64) {
+  require total.size > 0
+
+  spec last = total.size - 1
+
+  claim limbs_value(total)
+    == limbs_value((old total)[..last]) + place_value(2 * last) * ((old total)[last] - borrow)
+
+  total[total.size - 1] -= borrow
+  proof big.prefix_value_step(total, last)
+  prove total[..last + 1] == total and total[..last] == (old total)[..last]
+}
+
+// Rounds a word down to a multiple of 2^count.
+pub inline fn without_low_bits(word: u64, count: Size) -> u64 {
+  require count < 64
+
+  claim result % (1 << count) == 0
+
+  word & ~((u64(1) << count) - 1)
+}
+
+// Returns true if the top limbs show that `n` is less than `limit * factor`, which has one limb
+// more than `limit`. So false may only mean that it's close.
+pub inline fn is_plainly_below(n: [u64], limit: [u64], factor: u64) -> Bool {
+  require 0 < limit.size < n.size
+
+  claim if result { limbs_value(n) < limbs_value(limit) * factor }
+  claim if result { limbs_value(n[..limit.size + 1]) == limbs_value(n) }
+
+  last = limit.size - 1
+  var above: u64 = 0
+  for i in last + 2..n.size {
+    invariant if above == 0 {
+      every done in last + 2..i { n[done] == 0 }
+    }
+
+    above |= n[i]
+  }
+
+  proof if above == 0 { limb_laws.zeros_above(n, last + 2) }
+  proof big.value_split_at_limb(n[..last + 2], last)
+  proof big.value_split_at_limb(n[..last + 2], last + 1)
+  proof big.value_split_at_limb(limit, last)
+  top = U128 { high: n[last + 1], low: n[last] }
+  prove limbs_value(n[..last + 2]) < place_value(2 * last) * (top.value() + 1)
+  prove limbs_value(limit) >= place_value(2 * last) * limit[last]
+  prove if top.value() < limit[last] * factor {
+    place_value(2 * last) * (top.value() + 1) <= place_value(2 * last) * limit[last] * factor
+  }
+
+  prove place_value(2 * last) * limit[last] * factor <= limbs_value(limit) * factor
+  above == 0 and top.less(u128.mul_wide(limit[last], factor))
 }
 
 // Returns the 64 bits of `n` that start at bit `start`, which may be negative.

@@ -33,3 +33,9 @@ test "a word can be read from any bit, even past the top" (limbs: List<u64>, sta
   expect word_at(n.limbs, start) == n.shr(start).low_bits(64).to_u64()
   expect word_at(n.limbs, -Int(start)) == n.shl(start).low_bits(64).to_u64()
 }
+
+test "the top limbs settle a comparison, unless it's close" {
+  expect is_plainly_below([9, 14, 0], [9, 5], 3) and is_plainly_below([9, 14, 0, 0], [0, 5], 3)
+  expect not is_plainly_below([0, 15, 0], [9, 5], 3) and not is_plainly_below([0, 0, 1], [9, 5], 3)
+  expect not is_plainly_below([0, 0, 0, 1], [9, 5], 3)
+}

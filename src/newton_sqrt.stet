@@ -2,7 +2,8 @@
 // with the remainder carried along: each step doubles the root's length, for the price of one
 // division and one squaring of numbers that are half that long.
 
-import big { Nat }
+import big { Nat, power }
+import ./laws
 import ./long_root
 import ./meaning { is_root }
 import ./short_sqrt
@@ -19,7 +20,7 @@ const shortest_estimated_bits = 60_000
 pub fn sqrt(n: Nat, short_bits: Size = longest_short_bits) -> (Nat, Nat) {
   require short_bits >= 256
 
-  tested claim is_root(n.value(), 2, result.0.value(), result.1.value())
+  claim is_root(n.value(), 2, result.0.value(), result.1.value())
 
   bits = n.bit_length()
   if bits <= short_bits { return short_sqrt.sqrt(n) }
@@ -36,6 +37,10 @@ pub fn sqrt(n: Nat, short_bits: Size = longest_short_bits) -> (Nat, Nat) {
 // Given a number's root and remainder, returns those of that number with the `2 * added_bits` bits
 // of `low` written after it. The root must already have `added_bits` bits or more.
 fn extend(root: Nat, remainder: Nat, low: Nat, added_bits: Size) -> (Nat, Nat) {
+  spec n = (power(root.value(), 2) + remainder.value()) * power(2, 2 * added_bits) + low.value()
+
+  claim is_root(n, 2, result.0.value(), result.1.value())
+
   dividend = remainder.shl(added_bits).add(low.shr(added_bits))
   step = dividend.div_rem(root.shl(1)) else panic("the root so far isn't zero")
   guess = root.shl(added_bits).add(step.quotient)
@@ -43,6 +48,18 @@ fn extend(root: Nat, remainder: Nat, low: Nat, added_bits: Size) -> (Nat, Nat) {
   // The division accounts for all of the guess's square but the quotient's own square.
   left = step.remainder.shl(added_bits).add(low.low_bits(added_bits))
   owed = step.quotient.mul(step.quotient)
+
+  spec unit = power(2, added_bits)
+  proof big.exponents_add(2, added_bits, added_bits)
+  proof laws.square_and_cube(2)
+  proof laws.square_and_cube(root.value())
+  proof laws.square_and_cube(guess.value() - 1)
+  proof laws.square_and_cube(guess.value())
+  proof laws.square_and_cube(guess.value() + 1)
+  prove dividend.value() == 2 * root.value() * step.quotient.value() + step.remainder.value()
+  prove low.value() == low.value() / unit * unit + low.value() % unit
+  prove n == guess.value() * guess.value() + left.value() - owed.value()
+  prove left.value() < (step.remainder.value() + 1) * unit <= 2 * root.value() * unit
   if left.checked_sub(owed) is some(rest) { return (guess, rest) }
 
   smaller = guess.checked_sub(Nat.from_u64(1)) else panic("the guess isn't zero")

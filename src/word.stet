@@ -2,15 +2,21 @@
 // nearly right, and exact arithmetic corrects it.
 
 import u128 { U128 }
+import ./laws
 import ./meaning { is_root }
 
 // Returns the square root of `n`, rounded down, and its remainder.
 pub inline fn sqrt(n: u64) -> (u64, u64) {
-  tested claim is_root(n, 2, result.0, result.1)
+  claim is_root(n, 2, result.0, result.1)
 
-  // Rounding `n` to a float can raise the root to the next integer, but never lowers it past one.
+  // Rounding `n` to a float can raise the root to the next integer. It shouldn't ever lower it past
+  // one, but the loop makes sure.
   guess = min(u64(Int(F64(n).sqrt())), 0xffff_ffff)
-  root = guess - u64(guess * guess > n)
+  var root = guess - u64(guess * guess > n)
+  while n - root * root > 2 * root { root += 1 }
+
+  proof laws.square_and_cube(root)
+  proof laws.square_and_cube(root + 1)
   (root, n - root * root)
 }
 
@@ -19,15 +25,24 @@ pub inline fn sqrt(n: u64) -> (u64, u64) {
 pub inline fn wide_sqrt(high: u64, low: u64) -> (u64, u64) {
   require 0 < high < 1 << 62
 
-  tested claim is_root(high * (1 << 64) + low, 2, result.0, result.1)
+  claim is_root(high * (1 << 64) + low, 2, result.0, result.1)
 
   // The float's root may round up to 2^63, so it's halved on its way through an Int.
   half = (F64(Int(high)) * F64(1 << 62) + F64(Int(low >> 2))).sqrt()
   guess = 2 * u64(Int(half))
 
-  // One Newton step fills in the bits that the float lacks, and never lands below the root.
+  // One Newton step fills in the bits that the float lacks. The loops then make sure of it.
   (quotient, _) = high.div_wide(low, guess)
   var root = (guess >> 1) + (quotient >> 1)
   while U128 { high, low }.less(u128.mul_wide(root, root)) { root -= 1 }
-  (root, low -% root *% root)
+  while not U128 { high, low }.less(u128.mul_wide(root + 1, root + 1)) {
+    invariant root * root <= high * (1 << 64) + low
+
+    root += 1
+  }
+
+  proof laws.square_and_cube(root)
+  proof laws.square_and_cube(root + 1)
+  prove root < 1 << 63
+  (root, low -% u128.mul_wide(root, root).low)
 }
