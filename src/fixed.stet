@@ -104,15 +104,36 @@ pub inline fn subtract<size>(edit total: [u64; size], other: [u64; size]) -> u64
 }
 
 pub inline fn product<left, right>(a: [u64; left], b: [u64; right]) -> [u64; left + right] {
+  claim limbs_value(result) == limbs_value(a) * limbs_value(b)
+
   var total = [u64(0); left + right]
-  (low, high) = limbs.multiply_block<left>(a, b[0], 0)
-  for i in 0..left { total[i] = low[i] }
-  total[left] = high
-  for j in 1..right {
-    total[left + j] = limbs.combine_block<left>(edit total[j..j + left], a, b[j], 0, false)
+  proof big.value_of_zeros(total)
+  for j in 0..right {
+    invariant limbs_value(total) == limbs_value(a) * limbs_value(b[..j])
+    invariant every above in left + j..left + right { total[above] == 0 }
+
+    add_row<left>(edit total, j, a, b[j])
+    proof big.prefix_value_step(b, j)
   }
 
+  prove b[..right] == b[..]
   total
+}
+
+// Adds `block * factor` to the limbs from `at` up. Its top limb lands where there's still a zero.
+inline fn add_row<size>(edit total: [u64], at: Size, block: [u64], factor: u64) {
+  require block.size == size, at + size < total.size
+  proved require total[at + size] == 0
+
+  claim limbs_value(total)
+    == limbs_value(old total) + place_value(2 * at) * limbs_value(block) * factor
+  claim every above in at + size + 1..total.size { total[above] == (old total)[above] }
+
+  top = limbs.combine_block<size>(edit total[at..at + size], block, factor, 0, false)
+  proof limb_laws.window_changed(old total, total, at, at + size)
+  proof big.value_after_store(total, at + size, top)
+  proof big.place_value_of_sum(2 * at, 2 * size)
+  total[at + size] = top
 }
 
 // Each product of two different limbs is needed twice, so this finds those once and doubles them.

@@ -2,6 +2,7 @@
 // series, which is several times faster than the standard library's functions, and nearly as exact.
 
 import big { Nat }
+import ./limb_laws
 
 // A root from here is off by less than this much of itself.
 pub const root_error = 1.0 / F64(1 << 50)
@@ -43,6 +44,9 @@ pub data Leading { bits: Size, word: u64 }
 pub inline fn of(n: Nat) -> Leading {
   require n.limbs.size > 0
 
+  claim result.bits == big.bit_size(n.value())
+
+  proof limb_laws.bits_from_top_limb(n)
   size = n.limbs.size
   top = n.limbs[size - 1]
   unused = top.leading_zeros()

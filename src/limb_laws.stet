@@ -67,6 +67,12 @@ pub proof fn zeros_below(limbs: [u64], at: Int) {
   big.value_of_zeros(limbs[..at])
 }
 
+pub proof fn three_limbs(limbs: [u64]) {
+  require limbs.size == 3
+
+  claim limbs_value(limbs) == limbs[0] + limbs[1] * (1 << 64) + limbs[2] * (1 << 128)
+}
+
 // A number goes on with zeros at both ends.
 pub spec fn limb(limbs: [u64], at: Int) -> u64 {
   if 0 <= at < limbs.size { limbs[at] } else { 0 }
@@ -246,6 +252,24 @@ pub proof fn size_from_bits(n: Nat) {
       big.power_of_two_is_monotonic(bit_size(n.value()), 64 * (size - 1))
     }
   }
+}
+
+pub proof fn bits_from_top_limb(n: Nat) {
+  require n.limbs.size > 0
+
+  spec last = n.limbs.size - 1
+  spec width = 64 - n.limbs[last].leading_zeros()
+
+  claim bit_size(n.value()) == 64 * last + width
+
+  prove 1 << (width - 1) <= n.limbs[last] < 1 << width by { cases width }
+  big.power_of_two_is_shift(width - 1)
+  big.power_of_two_is_shift(width)
+  big.value_split_at_limb(n.limbs, last)
+  big.limb_place_value(last)
+  big.exponents_add(2, 64 * last, width - 1)
+  big.exponents_add(2, 64 * last, width)
+  big.bit_size_from_bounds(n.value(), 64 * last + width)
 }
 
 // A number that's shifted up loses nothing if the limbs have room for its bits.

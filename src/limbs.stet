@@ -229,18 +229,6 @@ pub inline fn subtract_multiple(edit total: [u64], other: [u64], factor: u64) ->
   combine(edit total, other, factor, is_subtracted: true)
 }
 
-// Subtracts a number that's no longer than `total`, and returns what the top limb has to borrow.
-pub fn subtract(edit total: [u64], other: [u64]) -> Int {
-  require other.size <= total.size
-
-  var borrow: u64 = 0
-  for i, edit limb in total {
-    (limb, borrow) = subtract_borrowing(limb, other.get(i) else 0, borrow)
-  }
-
-  Int(borrow)
-}
-
 // Adds a word to a number that has room for the sum.
 pub inline fn add_word(edit total: [u64], word: u64) {
   require total.size >= 2
@@ -271,6 +259,23 @@ inline fn add_at(edit total: [u64], at: Int, word: u64) -> u64 {
   proof big.limb_and_carry_value(at, sum, carry, total[at] + word)
   total[at] = sum
   carry
+}
+
+// Subtracts a word from a number that's at least as large.
+pub fn subtract_word(edit total: [u64], word: u64) {
+  claim limbs_value(total) == limbs_value(old total) - word
+
+  var borrow = word, at = 0
+  while borrow != 0 {
+    invariant at >= 0
+      and limbs_value(total) - place_value(2 * at) * borrow == limbs_value(old total) - word
+
+    (difference, next) = subtract_borrowing(total[at], borrow, 0)
+    proof big.value_after_store(total, at, difference)
+    proof big.limb_and_carry_value(at, difference, 0 - next, total[at] - borrow)
+    (total[at], borrow) = (difference, next)
+    at += 1
+  }
 }
 
 // Subtracts from the top limb what the limbs below it had to borrow.

@@ -20,7 +20,7 @@ test "a word's carry and borrow run as far as they need to" (word: u64, ones: u8
   var total = copy before
   add_word(edit total, word)
   expect Nat.from_limbs(total) == Nat.from_limbs(before).add(Nat.from_u64(word))
-  expect subtract(edit total, [word]) == 0
+  subtract_word(edit total, word)
   expect total == before
 }
 
