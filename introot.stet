@@ -9,6 +9,7 @@ pub module
 import big { Nat, power }
 import ./src/estimate
 import ./src/exact
+import ./src/laws
 import ./src/logarithm
 import ./src/meaning { is_root }
 import ./src/newton_cbrt
@@ -35,13 +36,17 @@ pub fn sqrt(n: Nat) -> Root {
 
 // Returns the largest number whose power of this degree is at most `n`, with the remainder.
 pub fn root(n: Nat, degree: Degree) -> Root {
-  tested claim is_root(n.value(), degree, result.root.value(), result.remainder.value())
+  claim is_root(n.value(), degree, result.root.value(), result.remainder.value())
 
+  proof laws.square_and_cube(n.value())
+  proof laws.square_and_cube(n.value() + 1)
+  proof laws.powers_of_zero_and_one(degree)
   if degree == 1 or n.is_zero() { return Root { root: n, remainder: Nat.zero() } }
   if degree == 2 { return sqrt(n) }
 
   // Here 2^degree exceeds `n`, and may be far too large to compute.
   if degree >= n.bit_length() {
+    proof big.power_of_two_is_monotonic(n.bit_length(), degree)
     one = Nat.from_u64(1)
     return Root { root: one, remainder: n.checked_sub(one) else panic("n isn't zero") }
   }

@@ -25,6 +25,13 @@ test "products and differences are a Nat's" (a: [u64; 3], b: [u64; 3]) {
 test "a power that fits is a Nat's" (bits: u64, choice: u8) {
   base = max(bits >> (choice % 64), 2)
   for exponent in [0, 1, Int(choice) % (512 / base.bit_width()), 512 / base.bit_width()] {
-    expect to_nat(power_in_eight(base, exponent)) == Nat.from_u64(base).pow(exponent)
+    raised = power_in_eight(base, exponent)
+    expect raised.spill == 0 and to_nat(raised.limbs) == Nat.from_u64(base).pow(exponent)
   }
+}
+
+test "a power spills just when it doesn't fit" {
+  expect power_in_four(2, 255).spill == 0 and power_in_four(4, 128).spill != 0
+  expect power_in_eight(3, 323).spill == 0 and power_in_eight(3, 324).spill != 0
+  expect power_in_eight(1 << 63, 511).spill != 0
 }

@@ -160,3 +160,17 @@ pub proof fn root_scales_back(n: Int, degree: Int, scale: Int, root: Int, rest: 
   prove root == whole * power(2, scale) and root + power(2, scale) == (whole + 1) * power(2, scale)
   big.division_is_unique(rest, unit, n - power(whole, degree), 0)
 }
+
+pub proof fn halve_exponent(base: Int, exponent: Int) {
+  require exponent >= 0
+
+  claim power(base, exponent)
+    == power(base * base, exponent / 2) * if exponent % 2 == 1 { base } else { 1 }
+
+  bases_multiply(base, base, exponent / 2)
+  big.exponents_add(base, exponent / 2, exponent / 2)
+}
+
+pub proof fn powers_of_zero_and_one(exponent: Int) {
+  claim power(1, exponent) == 1 and (exponent <= 0 or power(0, exponent) == 0)
+}

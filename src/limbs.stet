@@ -95,7 +95,7 @@ pub inline fn combine_block<size>(
 }
 
 // Adds `block`, and returns the carry out of the top limb.
-inline fn add_block<size>(edit total: [u64], block: [u64; size]) -> u64 {
+pub inline fn add_block<size>(edit total: [u64], block: [u64; size]) -> u64 {
   require total.size == size
 
   claim limbs_value(total) + place_value(2 * size) * result

@@ -18,9 +18,23 @@ test "a small root steps up exactly at a power" (size: u8, choice: u8, seed: u64
   for n in samples.around(base.pow(degree)) { expect_plain_root(n, degree) }
 }
 
-test "the largest numbers that are taken don't overflow their limbs" {
+test "the largest numbers have their root, though a guess's power may overflow the limbs" {
   bits = 64 * each(4, 8)
-  n = samples.before(Nat.from_u64(0xffff_ffff).shl(bits - 32))
-  expect can_take(n, 16) and not can_take(n.add(samples.one), 16)
-  for degree in [2, 8, 16, 32, 64, 128, 255, 256, 511] { expect_plain_root(n, degree) }
+  for n in [
+    samples.before(Nat.from_u64(0xffff_ffff).shl(bits - 32)),
+    samples.before(samples.one.shl(bits)),
+  ] {
+    expect can_take(n, 16)
+    for degree in [2, 8, 16, 32, 64, 128, 255, 256, 511] { expect_plain_root(n, degree) }
+  }
+}
+
+test "only the root itself passes the check of a guess" (size: u8, choice: u8, seed: u64) {
+  n = samples.number(20 + Int(size) * 490 / 255, seed)
+  degree = 9 + Int(choice) % (n.bit_length() - 9)
+  (found, remainder) = plain.root(n, degree)
+  right = found.limbs[0]
+  for guess in [1, max(right - 1, 1), right, right + 1, 2 * right, u64.max_value() - 1] {
+    expect remainder_if_root(n, degree, guess) == if guess == right { remainder } else { none }
+  }
 }
