@@ -3,12 +3,17 @@
 
 import big { Nat, power }
 import ./estimate
+import ./factor_laws
+import ./laws
+import ./limb_laws
 import ./limbs
+import ./meaning { has_twos, is_power }
 import ./exact_power
 import ./newton_cbrt
 import ./newton_sqrt
 import ./small_root
 import ./tables
+import ./word
 
 // Returns the number whose power of this degree is `n`, if there is one.
 pub inline fn root(n: Nat, degree: Int) -> Nat? {
@@ -28,8 +33,16 @@ pub inline fn root(n: Nat, degree: Int) -> Nat? {
 
 // A square has an even count of factors of 2, and what's left of it is 1 modulo 8.
 inline fn ends_like_square(n: Nat) -> Bool {
+  claim if is_power(n.value(), 2) { result }
+
   twos = limbs.count_twos(n.limbs)
   ending = if twos <= 61 { n.limbs[0] >> twos } else { limbs.word_at(n.limbs, twos) }
+
+  spec odd = n.value() / power(2, twos)
+  proof factor_laws.degree_divides_count(n.value(), 2, 2, twos)
+  proof if is_power(odd, 2) { factor_laws.odd_square_is_one_modulo_8(odd) }
+  proof if twos <= 61 { limb_laws.three_bits_of_low_limb(n.limbs, twos) }
+  prove ending % 8 == odd % 8
   (u64(twos) & 1) | ((ending & 7) ^ 1) == 0
 }
 
@@ -69,19 +82,18 @@ inline fn if_exact(take found: (Nat, Nat)) -> Nat? {
 // this is what saves computing the whole power. It skips the factors of 2, since a low word of
 // zeros would match any other.
 fn ends_like_root(guess: Nat, degree: Int, n: Nat, twos: Size) -> Bool {
-  guess_twos = limbs.count_twos(guess.limbs)
-  guess_twos * degree == twos
-    and wrapping_power(limbs.word_at(guess.limbs, guess_twos), degree)
-      == limbs.word_at(n.limbs, twos)
-}
+  proved require degree >= 1, has_twos(n.value(), twos)
 
-// Returns the low word of `base` to the power `exponent`.
-fn wrapping_power(base: u64, exponent: Int) -> u64 {
-  var raised: u64 = 1, square = base
-  for bit in 0..exponent.bit_width() {
-    raised = raised *% if (exponent >> bit) & 1 == 1 { square } else { 1 }
-    square = square *% square
+  claim if power(guess.value(), degree) == n.value() { result }
+
+  guess_twos = limbs.count_twos(guess.limbs)
+  proof if power(guess.value(), degree) == n.value() {
+    factor_laws.factors_of_power(guess.value(), degree, 2, guess_twos)
+    factor_laws.count_is_unique(n.value(), 2, twos, guess_twos * degree)
+    laws.base_can_be_reduced(guess.value() / power(2, guess_twos), degree, 1 << 64)
   }
 
-  raised
+  guess_twos * degree == twos
+    and word.wrapping_power(limbs.word_at(guess.limbs, guess_twos), degree)
+      == limbs.word_at(n.limbs, twos)
 }

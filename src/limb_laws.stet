@@ -297,3 +297,15 @@ pub proof fn low_zeros(limbs: [u64], count: Int) {
   spec quotient = limbs[0] / power(2, count) + power(2, 64 - count) * limbs_value(limbs[1..])
   big.division_is_unique(limbs_value(limbs), power(2, count), quotient, 0)
 }
+
+pub proof fn three_bits_of_low_limb(limbs: [u64], start: Int) {
+  require limbs.size > 0, 0 <= start <= 61
+
+  claim (limbs[0] >> start) % 8 == limbs_value(limbs) / power(2, start) % 8
+
+  big.power_of_two_is_shift(start)
+  spec above = limbs_value(limbs[1..])
+  prove (limbs[0] >> start) % 8 == (limbs[0] + above * (1 << 64)) / (1 << start) % 8 by {
+    cases start
+  }
+}

@@ -20,7 +20,17 @@ pub spec fn is_power(n: Int, degree: Int) -> Bool {
   any base: Natural { base.value >= 0 and power(base.value, degree) == n }
 }
 
-// Whether `n` is an odd number times 2^count.
-pub spec fn has_twos(n: Int, count: Int) -> Bool {
-  count >= 0 and n % power(2, count) == 0 and n / power(2, count) % 2 == 1
+pub spec fn is_prime(n: Int) -> Bool {
+  n >= 2 and every divisor in 2..n { n % divisor != 0 }
 }
+
+// Whether `prime` divides `n` exactly `count` times.
+pub spec fn has_factors(n: Int, prime: Int, count: Int) -> Bool {
+  prime >= 2
+    and count >= 0
+    and n % power(prime, count) == 0
+    and n / power(prime, count) % prime != 0
+}
+
+// Whether `n` is an odd number times 2^count.
+pub spec fn has_twos(n: Int, count: Int) -> Bool { has_factors(n, 2, count) }

@@ -1,6 +1,7 @@
-// Square roots of numbers that fit in one or two machine words. A float gives a guess that is
+// Square roots and powers in one or two machine words. For a root, a float gives a guess that is
 // nearly right, and exact arithmetic corrects it.
 
+import big { power }
 import u128 { U128 }
 import ./laws
 import ./meaning { is_root }
@@ -45,4 +46,24 @@ pub inline fn wide_sqrt(high: u64, low: u64) -> (u64, u64) {
   proof laws.square_and_cube(root + 1)
   prove root < 1 << 63
   (root, low -% u128.mul_wide(root, root).low)
+}
+
+// Returns the low word of `base` to the power `exponent`.
+pub fn wrapping_power(base: u64, exponent: Int) -> u64 {
+  require exponent >= 0
+
+  claim result == power(base, exponent) % (1 << 64)
+
+  var raised: u64 = 1, square = base, left = exponent
+  while left > 0 {
+    invariant left >= 0
+      and raised * power(square, left) % (1 << 64) == power(base, exponent) % (1 << 64)
+
+    proof laws.square_and_multiply(raised, square, left, 1 << 64)
+    raised = raised *% if left % 2 == 1 { square } else { 1 }
+    square = square *% square
+    left /= 2
+  }
+
+  raised
 }

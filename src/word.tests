@@ -20,3 +20,7 @@ test "the square root of two words is right at the ends of its range" {
   low: u64 = each(0, 1, u64.max_value())
   expect as_nats(wide_sqrt(high, low)) == plain.root(Nat.from_limbs([low, high]), 2)
 }
+
+test "a wrapping power is the low word of the whole one" (base: u64, exponent: u8) {
+  expect wrapping_power(base, exponent) == Nat.from_u64(base).pow(exponent).low_limbs(1)[0]
+}

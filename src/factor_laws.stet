@@ -1,0 +1,159 @@
+// Facts about prime factors. None of this is compiled.
+
+import big { power }
+import ./laws
+import ./meaning { has_factors, is_power, is_prime }
+import ./root_laws { root_of }
+
+pub proof fn multiple_divides(factor: Int, quotient: Int) {
+  require factor > 0, quotient >= 0
+
+  claim factor * quotient % factor == 0 and factor * quotient / factor == quotient
+
+  big.division_is_unique(factor * quotient, factor, quotient, 0)
+}
+
+// A divisor of a divisor is a divisor.
+pub proof fn divisors_chain(small: Int, middle: Int, n: Int) {
+  require small > 0, middle > 0, n >= 0
+
+  claim if middle % small == 0 and n % middle == 0 { n % small == 0 }
+
+  multiple_divides(small, middle / small * (n / middle))
+}
+
+// Euclid's lemma: a prime that divides a product divides one of its factors.
+pub proof fn prime_divides_a_factor(prime: Int, a: Int, b: Int) {
+  require is_prime(prime), a >= 0, b >= 0, a * b % prime == 0
+
+  claim a % prime == 0 or b % prime == 0
+  decreases a
+
+  spec quotient = a * b / prime
+  if a >= prime {
+    big.division_is_unique(a % prime * b, prime, quotient - a / prime * b, 0)
+    prime_divides_a_factor(prime, a % prime, b)
+  } else if a >= 2 {
+    // The prime's remainder by `a` is smaller, and isn't 0.
+    prove prime % a != 0
+    big.multiply_both_sides(b, prime, prime / a * a + prime % a)
+    big.multiply_both_sides(prime / a, a * b, prime * quotient)
+    big.division_is_unique(prime % a * b, prime, b - prime / a * quotient, 0)
+    prime_divides_a_factor(prime, prime % a, b)
+  }
+}
+
+pub proof fn prime_divides_base(prime: Int, base: Int, exponent: Int) {
+  require is_prime(prime), base >= 0, exponent >= 0
+
+  claim if power(base, exponent) % prime == 0 { base % prime == 0 }
+  decreases exponent
+
+  if exponent > 0 and power(base, exponent) % prime == 0 {
+    big.power_is_nonnegative(base, exponent - 1)
+    prime_divides_a_factor(prime, base, power(base, exponent - 1))
+    prime_divides_base(prime, base, exponent - 1)
+  }
+}
+
+pub proof fn has_factors_of_product(rest: Int, prime: Int, count: Int) {
+  require prime >= 2, rest >= 0, rest % prime != 0, count >= 0
+
+  claim has_factors(power(prime, count) * rest, prime, count)
+  claim power(prime, count) * rest / power(prime, count) == rest
+
+  multiple_divides(power(prime, count), rest)
+}
+
+// Only one count is right.
+pub proof fn count_is_unique(n: Int, prime: Int, a: Int, b: Int) {
+  require n >= 0, prime >= 2, has_factors(n, prime, a), has_factors(n, prime, b)
+
+  claim a == b
+
+  if a != b {
+    spec low = min(a, b)
+    spec high = max(a, b)
+    spec extra = power(prime, high - low - 1) * (n / power(prime, high))
+    big.exponents_add(prime, low, high - low)
+    prove n == power(prime, low) * (prime * extra)
+    multiple_divides(power(prime, low), prime * extra)
+    multiple_divides(prime, extra)
+  }
+}
+
+// How many times a prime divides a positive number.
+spec fn count_of(n: Int, prime: Int) -> Int {
+  opaque
+
+  claim result >= 0
+  decreases n
+
+  if prime >= 2 and n > 0 and n % prime == 0 { 1 + count_of(n / prime, prime) } else { 0 }
+}
+
+proof fn count_of_is_right(n: Int, prime: Int) {
+  require n > 0, prime >= 2
+
+  claim has_factors(n, prime, count_of(n, prime))
+  decreases n
+
+  if n % prime == 0 {
+    spec fewer = count_of(n / prime, prime)
+    count_of_is_right(n / prime, prime)
+    prove n == power(prime, fewer + 1) * (n / prime / power(prime, fewer))
+    has_factors_of_product(n / prime / power(prime, fewer), prime, fewer + 1)
+  }
+}
+
+// A power has `degree` times as many of each prime as its base, and without them it's still the
+// power of the base without them.
+pub proof fn factors_of_power(base: Int, degree: Int, prime: Int, count: Int) {
+  require base >= 0, degree >= 1, is_prime(prime), has_factors(base, prime, count)
+
+  spec n = power(base, degree)
+
+  claim has_factors(n, prime, count * degree)
+  claim n / power(prime, count * degree) == power(base / power(prime, count), degree)
+
+  spec rest = base / power(prime, count)
+  prove base == power(prime, count) * rest
+  laws.bases_multiply(power(prime, count), rest, degree)
+  laws.exponents_multiply(prime, count, degree)
+  big.power_is_nonnegative(rest, degree)
+  prime_divides_base(prime, rest, degree)
+  has_factors_of_product(power(rest, degree), prime, count * degree)
+}
+
+// So a power's degree divides the count of each of its primes.
+pub proof fn degree_divides_count(n: Int, degree: Int, prime: Int, count: Int) {
+  require n >= 0, degree >= 1, is_prime(prime), has_factors(n, prime, count)
+
+  claim if is_power(n, degree) {
+    count % degree == 0 and is_power(n / power(prime, count), degree)
+  }
+
+  if is_power(n, degree) {
+    spec base = root_of(n, degree)
+    root_laws.power_of_root(n, degree)
+    laws.powers_of_zero_and_one(degree)
+    count_of_is_right(base, prime)
+    factors_of_power(base, degree, prime, count_of(base, prime))
+    count_is_unique(n, prime, count, count_of(base, prime) * degree)
+    multiple_divides(degree, count_of(base, prime))
+    root_laws.power_is_power(base / power(prime, count_of(base, prime)), degree)
+  }
+}
+
+pub proof fn odd_square_is_one_modulo_8(n: Int) {
+  require n % 2 == 1, is_power(n, 2)
+
+  claim n % 8 == 1
+
+  spec root = root_of(n, 2)
+  root_laws.power_of_root(n, 2)
+  laws.square_and_cube(root)
+  laws.base_can_be_reduced(root, 2, 8)
+  laws.square_and_cube(root % 8)
+  prove n % 8 == 1 by { cases root % 8 }
+}
