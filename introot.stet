@@ -15,6 +15,7 @@ import ./src/meaning { is_root }
 import ./src/newton_cbrt
 import ./src/newton_sqrt
 import ./src/perfect
+import ./src/root_laws
 import ./src/settle
 import ./src/small_root
 import ./src/tables
@@ -74,20 +75,34 @@ pub fn could_be_power(n: Nat, degree: Degree) -> Bool {
 // Returns the number whose power of this degree is exactly `n`, or none if there isn't one. Where
 // there isn't, it's usually far faster than `root`.
 pub fn exact_root(n: Nat, degree: Degree) -> Nat? {
-  tested claim if result is some(found) { power(found.value(), degree) == n.value() }
-  tested claim (result is not none) == root(n, degree).remainder.is_zero()
+  claim if result is some(base) { power(base.value(), degree) == n.value() }
+  claim (result is not none) == meaning.is_power(n.value(), degree)
 
-  exact.root(n, degree)
+  found = exact.root(n, degree)
+  proof if found is some(base) { root_laws.power_is_power(base.value(), degree) }
+  found
 }
 
 // Returns true if `n` is some number's power of this degree. 0 and 1 are powers of every degree.
-pub fn is_power(n: Nat, degree: Degree) -> Bool { exact_root(n, degree) is not none }
+pub fn is_power(n: Nat, degree: Degree) -> Bool {
+  claim result == meaning.is_power(n.value(), degree)
+
+  exact_root(n, degree) is not none
+}
 
 // Returns true if `n` is some number's square.
-pub fn is_square(n: Nat) -> Bool { exact.root(n, 2) is not none }
+pub fn is_square(n: Nat) -> Bool {
+  claim result == meaning.is_power(n.value(), 2)
+
+  exact.root(n, 2) is not none
+}
 
 // Returns true if `n` is some number's cube.
-pub fn is_cube(n: Nat) -> Bool { exact.root(n, 3) is not none }
+pub fn is_cube(n: Nat) -> Bool {
+  claim result == meaning.is_power(n.value(), 3)
+
+  exact.root(n, 3) is not none
+}
 
 // The number `base` to the power `exponent`.
 pub data Power { base: Nat, exponent: Int }

@@ -2,33 +2,54 @@
 // arithmetic is left for numbers that are nearly certain to be powers.
 
 import big { Nat, power }
+import ./bounds
 import ./estimate
 import ./factor_laws
 import ./laws
 import ./limb_laws
 import ./limbs
-import ./meaning { has_twos, is_power }
-import ./exact_power
+import ./meaning { has_twos, is_power, is_root }
 import ./newton_cbrt
 import ./newton_sqrt
+import ./root_laws
+import ./settle
 import ./small_root
 import ./tables
 import ./word
+
+const one = Nat.from_u64(1)
+
+// Whether `found` is the exact root of `n`, or is none because there isn't one.
+pub spec fn is_exact_root(n: Int, degree: Int, found: Nat?) -> Bool {
+  if found is some(root) { power(root.value(), degree) == n } else { not is_power(n, degree) }
+}
 
 // Returns the number whose power of this degree is `n`, if there is one.
 pub inline fn root(n: Nat, degree: Int) -> Nat? {
   require degree >= 1
 
-  tested claim if result is some(found) { power(found.value(), degree) == n.value() }
+  claim is_exact_root(n.value(), degree, result)
 
+  proof laws.powers_of_zero_and_one(degree)
+  proof laws.square_and_cube(n.value())
   if n.is_zero() { return n }
   match degree {
     1 => n
     2 => if ends_like_square(n) { as_square(n) } else { none }
-    // A power has `degree` times as many factors of 2 as its root.
-    3 => if limbs.count_twos(n.limbs) % 3 == 0 { as_cube(n) } else { none }
+    3 => if has_twos_of_power(n, 3) { as_cube(n) } else { none }
     else => higher_root(n, degree)
   }
+}
+
+// A power has `degree` times as many factors of 2 as its root.
+inline fn has_twos_of_power(n: Nat, degree: Int) -> Bool {
+  require degree >= 1
+
+  claim if is_power(n.value(), degree) { result }
+
+  twos = limbs.count_twos(n.limbs)
+  proof factor_laws.degree_divides_count(n.value(), degree, 2, twos)
+  twos % degree == 0
 }
 
 // A square has an even count of factors of 2, and what's left of it is 1 modulo 8.
@@ -47,34 +68,72 @@ inline fn ends_like_square(n: Nat) -> Bool {
 }
 
 fn as_square(n: Nat) -> Nat? {
-  if tables.could_be_low_power(n, 2) { if_exact(newton_sqrt.sqrt(n)) } else { none }
+  claim is_exact_root(n.value(), 2, result)
+
+  if tables.could_be_low_power(n, 2) { if_exact(n, 2, newton_sqrt.sqrt(n)) } else { none }
 }
 
 fn as_cube(n: Nat) -> Nat? {
-  if not tables.could_be_low_power(n, 3) { return none }
-  if_exact(newton_cbrt.cbrt(n))
+  claim is_exact_root(n.value(), 3, result)
+
+  if tables.could_be_low_power(n, 3) { if_exact(n, 3, newton_cbrt.cbrt(n)) } else { none }
 }
 
 fn higher_root(n: Nat, degree: Int) -> Nat? {
+  proved require n.value() >= 1, degree >= 2
+
+  claim is_exact_root(n.value(), degree, result)
+
   bits = n.bit_length()
+  proof laws.powers_of_zero_and_one(degree)
   if bits == 1 { return n }
 
   // Any other root is at least 2, and its power has more than `degree` bits.
-  if degree >= bits or limbs.count_twos(n.limbs) % degree != 0 { return none }
-  if tables.could_be_power(n, degree) { guessed(n, degree) } else { none }
+  proof if is_power(n.value(), degree) { root_laws.degree_is_below_length(n.value(), degree) }
+  if degree >= bits or not has_twos_of_power(n, degree) { return none }
+  if not tables.could_be_power(n, degree) { return none }
+  if small_root.can_take(n, degree) { return if_exact(n, degree, small_root.root(n, degree)) }
+  root_from_guess(n, degree, estimate.guess_root(n, degree))
 }
 
-// Returns the root if the estimate of it turns out to be exact.
-fn guessed(n: Nat, degree: Int) -> Nat? {
-  require 3 <= degree < n.bit_length()
+// Returns the exact root, if there is one. A good guess usually shows that there isn't, without a
+// long power, and a bad one only costs time.
+fn root_from_guess(n: Nat, degree: Size, take guess: Nat) -> Nat? {
+  require degree >= 1, not guess.is_zero()
 
-  guess = estimate.guess_root(n, degree)
-  if not ends_like_root(guess, degree, n, limbs.count_twos(n.limbs)) { return none }
-  if small_root.can_take(n, degree) { return if_exact(small_root.root(n, degree)) }
-  if exact_power.of(guess, degree) == n { guess } else { none }
+  claim is_exact_root(n.value(), degree, result)
+
+  if not ends_like_root(guess, degree, n, limbs.count_twos(n.limbs))
+      and is_only_candidate(guess, degree, n) {
+    return none
+  }
+
+  if_exact(n, degree, settle.root_near(n, degree, guess))
 }
 
-inline fn if_exact(take found: (Nat, Nat)) -> Nat? {
+// Returns true if leading limbs show that `n` lies between the powers of the guess's two neighbors.
+fn is_only_candidate(guess: Nat, degree: Size, n: Nat) -> Bool {
+  require degree >= 1
+
+  claim if result and is_power(n.value(), degree) { power(guess.value(), degree) == n.value() }
+
+  // The top limb may hold only one bit, and the others keep 16 more than the guess has.
+  size = (guess.bit_length() + 16).ceil_div(64) + 1
+  below = guess.checked_sub(one) else return false
+  proof if is_power(n.value(), degree) {
+    root_laws.root_is_between(n.value(), degree, guess.value() - 1, guess.value() + 1)
+  }
+
+  bounds.is_power_below(below, degree, n, size)
+    and bounds.is_power_above(guess.add(one), degree, n, size)
+}
+
+inline fn if_exact(n: Nat, degree: Int, take found: (Nat, Nat)) -> Nat? {
+  proved require degree >= 1, is_root(n.value(), degree, found.0.value(), found.1.value())
+
+  claim is_exact_root(n.value(), degree, result)
+
+  proof root_laws.remainder_decides(n.value(), degree, found.0.value(), found.1.value())
   if found.1.is_zero() { take found.0 } else { none }
 }
 

@@ -38,3 +38,24 @@ test "a number that passes every cheap test is still checked in full" {
   expect tables.could_be_power(n, degree) and ends_like_root(base, degree, n, 0)
   expect root(n, degree) is none
 }
+
+test "a guess that is off either way still gives the plain answer" (
+  size: u8,
+  choice: u8,
+  seed: u64,
+) {
+  degree = 2 + Int(choice) % 20
+  base = samples.number(3 + Int(size) / 2, seed)
+  for n in samples.around(base.pow(degree)) {
+    for guess in samples.around(samples.before(base)) + [base.add(one), base.add(one).add(one)] {
+      expect root_from_guess(n, degree, guess) == if n == base.pow(degree) { base } else { none }
+    }
+  }
+}
+
+// Otherwise a number that isn't a power would cost a whole root.
+test "the estimate is shown to be the only candidate" (size: u8, choice: u8, seed: u64) {
+  degree = 4 + Int(choice) % 70
+  n = samples.number(degree + 1 + 30 * Int(size), seed)
+  expect is_only_candidate(estimate.guess_root(n, degree), degree, n)
+}
