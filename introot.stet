@@ -11,7 +11,7 @@ import ./src/estimate
 import ./src/exact
 import ./src/laws
 import ./src/logarithm
-import ./src/meaning { is_root }
+import ./src/meaning { is_log, is_root }
 import ./src/newton_cbrt
 import ./src/newton_sqrt
 import ./src/perfect
@@ -134,9 +134,7 @@ pub LogError is Shown {
 // Returns the largest exponent for which the power of `base` is at most `n`.
 pub fn log(n: Nat, base: Nat) -> Int fails LogError {
   claim fails == (n.value() == 0 or base.value() < 2)
-  tested claim if succeeds {
-    power(base.value(), result) <= n.value() < power(base.value(), result + 1)
-  }
+  claim if succeeds { is_log(n.value(), base.value(), result) }
 
   if base.to_u64() is some(small) and small < 2 { fail :base_below_two }
   if n.is_zero() { fail :number_is_zero }

@@ -16,6 +16,19 @@ pub spec fn Bound.value(self) -> Int {
   @mantissa.value() * place_value(2 * @shift)
 }
 
+pub fn Bound.bit_length(self) -> Int {
+  claim result >= 0
+    and @value() < power(2, result)
+    and (result == 0 or power(2, result - 1) <= @value())
+
+  bits = @mantissa.bit_length()
+  if bits == 0 { return 0 }
+  proof big.limb_place_value(@shift)
+  proof big.exponents_add(2, bits - 1, 64 * @shift)
+  proof big.exponents_add(2, bits, 64 * @shift)
+  bits + 64 * @shift
+}
+
 // Whether `bound` is what `exact` might be rounded to.
 pub spec fn is_rounded(bound: Int, exact: Int, rounding: Rounding) -> Bool {
   0 <= exact and match rounding {

@@ -7,8 +7,6 @@ import ./limb_laws
 // A root from here is off by less than this much of itself.
 pub const root_error = 1.0 / F64(1 << 50)
 
-pub const rough_log2_error = 0.006
-
 // The tables divide the numbers from 1 to 2 into this many steps, so each series only has to cover
 // 1/256 on either side of a step's middle.
 const steps = 128
@@ -66,9 +64,6 @@ pub inline fn Leading.log2_fraction(self) -> F64 {
     u + square * ((u * (1.0 / 3.0) - 0.5) + square * ((u * 0.2 - 0.25) - square * (1.0 / 6.0)))
   middle.log2 + series * (1.0 / ln_2)
 }
-
-// The same, off by less than `rough_log2_error`.
-pub inline fn Leading.rough_log2_fraction(self) -> F64 { middles[Int(@word >> 56) % steps].log2 }
 
 // Returns the `u` for which the leading bits are `1 + u` times the middle of their step.
 inline fn Leading.offset_from(self, middle: Middle) -> F64 {

@@ -10,7 +10,6 @@ test "a logarithm is the standard library's, at both ends of every step" {
   for step in steps..2 * steps {
     for word in [u64(step) << 56, (u64(step) << 56) + ((1 << 56) - 2048)] {
       expected = (F64(word) * power_of_two(-63)).log2()
-      expect (Leading { bits: 64, word }.rough_log2_fraction() - expected).abs() < rough_log2_error
       expect (Leading { bits: 64, word }.log2_fraction() - expected).abs() < power_of_two(-52)
     }
   }

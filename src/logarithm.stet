@@ -1,49 +1,97 @@
-// Whole-number logarithms. The leading bits usually settle one in constant time, and only a number
-// that's very near a power of the base needs that power computed.
+// Whole-number logarithms. A table usually settles one in constant time. Failing that, floats
+// propose one and a few limbs of its powers confirm it, so only a number that's very near a power
+// of the base needs that power computed.
 
-import big { Nat }
+import big { Nat, power }
+import ./bounds
+import ./exact_power
+import ./laws
 import ./leading { Leading }
 import ./limbs
-import ./exact_power
+import ./meaning { is_log }
+import ./rough_log
 
-// The ratio of two float logarithms is off by less than 1e-15 of itself. This allows 100 times
-// that.
-const tolerance = 1e-13
-
-// Item `i` is 1 over the base-2 logarithm of `i`, from 2 up.
-const inverse_logs = List.filled_by(65, base => 1.0 / F64(max(base, 2)).log2())
+// Enough to tell a power from a number that shares its first 64 bits, whatever the exponent.
+const compared_limbs = 3
 
 // Returns the largest exponent for which the power of `base` is at most `n`.
 pub inline fn log(n: Nat, base: Nat) -> Int {
   require not n.is_zero(), base.limbs.size > 1 or base.limbs[0] >= 2
 
-  // For a small base, a table's rough logarithm settles all but one number in a hundred.
-  top = leading.of(n)
-  if base.limbs is [small] and small < u64(inverse_logs.size) {
-    ratio = (F64(top.bits - 1) + top.rough_log2_fraction()) * inverse_logs[Int(small)]
-    error = leading.rough_log2_error + ratio * tolerance
-    if Int(ratio - error) == Int(ratio + error) { return Int(ratio + error) }
+  claim is_log(n.value(), base.value(), result)
+
+  // For a small base, the table settles all but one number in a hundred.
+  if max(n.bit_length(), base.bit_length()) <= rough_log.longest_bits {
+    (n_log, base_log) = (rough_log.of(n), rough_log.of(base))
+    exponent = base_log.exponent_within(n_log)
+    if base_log.is_power_above(exponent + 1, n_log) { return exponent }
   }
 
-  close_log(n, top, base)
+  close_log(n, base)
 }
 
-fn close_log(n: Nat, top: Leading, base: Nat) -> Int {
-  require base.bit_length() >= 2
+fn close_log(n: Nat, base: Nat) -> Int {
+  require not n.is_zero(), base.bit_length() >= 2
 
-  base_top = leading.of(base)
+  claim is_log(n.value(), base.value(), result)
 
   // For a power of two, the answer is in the number's length.
-  base_log = base_top.bits - 1
-  if base_top.word == 1 << 63 and limbs.count_twos(base.limbs) == base_log {
-    return (top.bits - 1) / base_log
+  base_log = base.bit_length() - 1
+  if limbs.count_twos(base.limbs) == base_log {
+    proof log_of_power_of_two(n.value(), base.value(), base_log)
+    return (n.bit_length() - 1) / base_log
   }
 
-  ratio = log2(top) / log2(base_top)
-  lowest = Int(ratio * (1.0 - tolerance))
-  var exponent = Int(ratio * (1.0 + tolerance))
-  while exponent > lowest and exact_power.of(base, exponent).compare(n) > 0 { exponent -= 1 }
-  exponent
+  log_near(n, base, Int(log2(leading.of(n)) / log2(leading.of(base))))
 }
 
 inline fn log2(top: Leading) -> F64 { F64(top.bits - 1) + top.log2_fraction() }
+
+// Steps from a guess to the logarithm. A bad guess only costs time.
+fn log_near(n: Nat, base: Nat, guess: Size) -> Size {
+  claim is_log(n.value(), base.value(), result)
+
+  var exponent = guess
+  if is_power_above(base, exponent, n) {
+    loop {
+      invariant power(base.value(), exponent) > n.value()
+
+      exponent -= 1
+      if not is_power_above(base, exponent, n) { return exponent }
+    }
+  }
+
+  while not is_power_above(base, exponent + 1, n) {
+    invariant power(base.value(), exponent) <= n.value()
+
+    exponent += 1
+  }
+
+  exponent
+}
+
+fn is_power_above(base: Nat, exponent: Size, n: Nat) -> Bool {
+  claim result == (power(base.value(), exponent) > n.value())
+
+  if bounds.is_power_above(base, exponent, n, compared_limbs) { return true }
+  if bounds.is_power_below(base, exponent, n, compared_limbs) { return false }
+  exact_power.of(base, exponent).compare(n) > 0
+}
+
+proof fn log_of_power_of_two(n: Int, base: Int, twos: Int) {
+  require n >= 1, twos >= 1, 0 < base < power(2, twos + 1), meaning.has_twos(base, twos)
+
+  spec exponent = (big.bit_size(n) - 1) / twos
+
+  claim is_log(n, base, exponent)
+
+  big.at_most_quotient(2, base, power(2, twos))
+  prove base / power(2, twos) == 1
+  prove base == power(2, twos)
+  big.bit_size_lower_bound(n)
+  big.bit_size_upper_bound(n)
+  laws.exponents_multiply(2, twos, exponent)
+  laws.exponents_multiply(2, twos, exponent + 1)
+  big.power_of_two_is_monotonic(twos * exponent, big.bit_size(n) - 1)
+  big.power_of_two_is_monotonic(big.bit_size(n), twos * (exponent + 1))
+}

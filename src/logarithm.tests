@@ -26,11 +26,22 @@ test "a number on either side of a power is placed right, at every distance from
 }
 
 test "every base with a table entry steps up exactly at its powers" {
-  for small in 2..=inverse_logs.size {
+  for small in 2..=257 {
     base = Nat.from_u64(u64(small))
     for exponent in 1..=25 {
       expect log(base.pow(exponent), base) == exponent
       expect log(samples.before(base.pow(exponent)), base) == exponent - 1
     }
   }
+}
+
+test "a guess that is off either way still gives the plain logarithm" (
+  size: u8,
+  base_size: u8,
+  guess: u8,
+  seed: u64,
+) {
+  n = samples.number(1 + 2 * Int(size), seed)
+  base = samples.number(2 + Int(base_size) / 4, ~seed)
+  expect log_near(n, base, guess % 32) == plain.log(n, base)
 }

@@ -12,6 +12,11 @@ pub spec fn is_root_or_next(n: Int, degree: Int, guess: Int) -> Bool {
   guess >= 1 and power(guess - 1, degree) <= n < power(guess + 1, degree)
 }
 
+// Whether `exponent` is the whole part of the logarithm of `n`.
+pub spec fn is_log(n: Int, base: Int, exponent: Int) -> Bool {
+  exponent >= 0 and power(base, exponent) <= n < power(base, exponent + 1)
+}
+
 // A number for `any` and `every` to range over. A plain Int there would stop at 64 bits.
 pub spec data Natural { value: Int }
 
