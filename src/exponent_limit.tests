@@ -29,3 +29,10 @@ test "a prime that divides a number a few times gives the exponent's multiple" {
   expect of(Nat.from_u64(3).pow(12).mul(Nat.from_u64(1009))) == :divides(12)
   expect of(Nat.from_u64(3).pow(60).mul(Nat.from_u64(23).pow(5))) == :divides(5)
 }
+
+// A looser limit would be right too, but each exponent under it costs time.
+test "the limit is tight for the least prime that may divide a number" {
+  for prime in [u64(3), 5, 23, 29] {
+    expect of(Nat.from_u64(prime).pow(200)) is :at_most(limit) and limit <= 202
+  }
+}

@@ -157,3 +157,62 @@ pub proof fn odd_square_is_one_modulo_8(n: Int) {
   laws.square_and_cube(root % 8)
   prove n % 8 == 1 by { cases root % 8 }
 }
+
+// The smallest divisor of `n` from `start` up.
+spec fn least_divisor(n: Int, start: Int) -> Int {
+  require start >= 2
+  decreases n - start
+
+  claim if n >= start { start <= result <= n and n % result == 0 }
+  claim every divisor in start..result { n % divisor != 0 }
+
+  if start >= n { n } else if n % start == 0 { start } else { least_divisor(n, start + 1) }
+}
+
+pub spec fn least_prime(n: Int) -> Int {
+  opaque
+
+  least_divisor(n, 2)
+}
+
+pub proof fn least_prime_divides(n: Int) {
+  require n >= 2
+
+  spec prime = least_prime(n)
+
+  claim is_prime(prime) and prime <= n and n % prime == 0
+
+  prove every divisor in 2..prime { prime % divisor != 0 } by { divisors_chain(divisor, prime, n) }
+}
+
+// A number has as many of a prime as its remainder by a higher power of that prime does.
+pub proof fn count_from_remainder(n: Int, modulus: Int, prime: Int, count: Int) {
+  require n >= 0, modulus > 0, has_factors(n % modulus, prime, count)
+  require modulus % power(prime, count + 1) == 0
+
+  claim has_factors(n, prime, count)
+
+  spec unit = power(prime, count)
+  spec multiple = n / modulus * (modulus / (prime * unit))
+  spec rest = n % modulus / unit
+  big.multiply_both_sides(n / modulus, modulus, modulus / (prime * unit) * (prime * unit))
+  prove n == unit * (rest + prime * multiple)
+  big.division_is_unique(rest + prime * multiple, prime, rest / prime + multiple, rest % prime)
+  has_factors_of_product(rest + prime * multiple, prime, count)
+}
+
+// A power's base is at least the power's least prime.
+pub proof fn base_is_at_least(n: Int, degree: Int, least: Int) {
+  require n >= 2, degree >= 1, least >= 0, is_power(n, degree)
+  require every prime in 2..least { not is_prime(prime) or n % prime != 0 }
+
+  claim power(least, degree) <= n
+
+  spec base = root_of(n, degree)
+  root_laws.power_of_root(n, degree)
+  root_laws.degree_is_below_length(n, degree)
+  least_prime_divides(base)
+  multiple_divides(base, power(base, degree - 1))
+  divisors_chain(least_prime(base), base, n)
+  root_laws.powers_grow(least, base, degree)
+}

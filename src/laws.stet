@@ -57,7 +57,7 @@ pub proof fn term_can_be_replaced(rest: Int, factor: Int, a: Int, b: Int, modulu
 }
 
 // `big` and the standard library each define powers, and the second has more lemmas.
-proof fn powers_agree(base: Int, exponent: Int) {
+pub proof fn powers_agree(base: Int, exponent: Int) {
   claim power(base, exponent) == base.power(exponent)
 }
 

@@ -29,6 +29,10 @@ pub spec fn is_prime(n: Int) -> Bool {
   n >= 2 and every divisor in 2..n { n % divisor != 0 }
 }
 
+pub spec fn has_no_prime(start: Int, end: Int) -> Bool {
+  every n in start..end { not is_prime(n) }
+}
+
 // Whether `prime` divides `n` exactly `count` times.
 pub spec fn has_factors(n: Int, prime: Int, count: Int) -> Bool {
   prime >= 2

@@ -13,3 +13,10 @@ test "a least factor is the first prime that divides the number" {
     expect least_factor(n) == up_to(n).first_where(prime => n % prime == 0)
   }
 }
+
+test after {
+  1   => 2
+  2   => 3
+  23  => 29
+  997 => 1009
+}

@@ -179,3 +179,19 @@ pub inline fn Log.exponent_within(self, other: Log) -> Size {
   proof scaling_keeps_order(power(@number.value, exponent), other.number.value)
   exponent
 }
+
+// Returns an exponent past which this number's powers have more than `bits` bits.
+pub inline fn Log.exponent_limit(self, bits: Size) -> Size {
+  claim power(@number.value, result + 1) >= power(2, bits)
+
+  // Whole 64ths are close enough, and keep the dividend within an Int.
+  coarse = @range.low / (scale / 64)
+  limit = 64 * bits / coarse
+  prove coarse * (limit + 1) >= 64 * bits
+  prove @range.low * (limit + 1) >= coarse * (scale / 64) * (limit + 1)
+  proof exponent_multiplies(@number.value, limit + 1, @range)
+  proof laws.exponents_multiply(2, bits, scale)
+  proof big.power_of_two_is_monotonic(bits * scale, @range.low * (limit + 1))
+  proof scaling_keeps_order(power(2, bits), power(@number.value, limit + 1))
+  limit
+}

@@ -67,3 +67,14 @@ pub fn wrapping_power(base: u64, exponent: Int) -> u64 {
 
   raised
 }
+
+// Returns the word whose product with an odd one is 1, modulo 2^64.
+pub inline fn inverse(odd: u64) -> u64 {
+  claim odd * result % (1 << 64) == 1
+
+  // Each Newton step doubles the correct bits, of which this starts with five.
+  var found = (3 *% odd) ^ 2
+  for _ in 0..4 { found = found *% (2 -% odd *% found) }
+  if odd *% found != 1 { panic("the word is odd") }
+  found
+}

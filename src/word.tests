@@ -24,3 +24,10 @@ test "the square root of two words is right at the ends of its range" {
 test "a wrapping power is the low word of the whole one" (base: u64, exponent: u8) {
   expect wrapping_power(base, exponent) == Nat.from_u64(base).pow(exponent).low_limbs(1)[0]
 }
+
+test "every odd word has its inverse" (bits: u64) {
+  for low in 0..128 {
+    odd = (bits <<% 8) | u64(2 * low + 1)
+    expect odd *% inverse(odd) == 1
+  }
+}
