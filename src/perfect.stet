@@ -5,10 +5,9 @@
 import big { Nat, power }
 import ./exact
 import ./exponent_limit
-import ./leading
 import ./limbs
+import ./low_root
 import ./primes
-import ./whole_roots
 import ./witnesses
 
 // Numbers up to several thousand bits need no more exponents than these, so they skip the sieve.
@@ -74,7 +73,7 @@ fn first_prime_root(n: Nat, limit: Size, is_odd_only: Bool) -> (Nat, Int)? {
   if not is_odd_only and take exact.root(n, 2) is some(root) { return (root, 2) }
   if take exact.root(n, 3) is some(root) { return (root, 3) }
 
-  witnessed = witnesses.reach(min(limit, n.bit_length() / whole_roots.longest_bits))
+  witnessed = witnesses.reach(min(limit, n.bit_length() / low_root.longest_bits))
   found = witnesses.first_root(n, witnessed, degree => root_with_degree(n, degree))
   if found is not none { return found }
 
@@ -87,13 +86,14 @@ fn first_prime_root(n: Nat, limit: Size, is_odd_only: Bool) -> (Nat, Int)? {
 
 // Tries the degrees in the ascending list that are above `tried`, and at most `limit`.
 fn first_short_root(n: Nat, degrees: [Size], tried: Size, limit: Size) -> (Nat, Int)? {
-  top = leading.of(n)
-  var at = degrees.find_where(degree => degree > tried) else return none
-  loop {
-    at += try whole_roots.first_possible(top, degrees[at..], limit)
-    if take root_with_degree(n, degrees[at]) is some(found) { return found }
-    at += 1
+  ending = low_root.of(n)
+  for degree in degrees {
+    if degree > limit { break }
+    if degree <= tried or not ending.allows(degree) { continue }
+    if take root_with_degree(n, degree) is some(found) { return found }
   }
+
+  none
 }
 
 fn root_with_degree(n: Nat, degree: Int) -> (Nat, Int)? { (try exact.root(n, degree), degree) }

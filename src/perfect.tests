@@ -34,9 +34,18 @@ test "factors of 2 don't decide the exponent alone" {
   expect largest_power(Nat.from_u64(3).pow(91).shl(60), false) is none
 }
 
-test "a base with no small factor is found, whether a float or a table has to spot it" {
-  base =
-    Nat.from_u64(each(1009, 4_294_967_311, 1_099_511_627_689, 1_099_511_627_791, (1 << 61) - 1))
+test "a base with no small factor is found, whether its low word or a table has to spot it" {
+  base = Nat.from_u64(
+    each(
+      1009,
+      4_294_967_311,
+      1_099_511_627_689,
+      1_099_511_627_791,
+      (1 << 56) - 5,
+      (1 << 56) + 81,
+      (1 << 61) - 1,
+    )
+  )
   for exponent in [5, 7, 13, 35, 67, 101] {
     expect largest_power(base.pow(exponent), false) == (base, exponent)
     expect largest_power(base.pow(2 * exponent), true) == (base.pow(2), exponent)
