@@ -72,28 +72,26 @@ fn largest_dividing(n: Nat, multiple: Size, is_odd_only: Bool) -> (Nat, Int)? {
 fn first_prime_root(n: Nat, limit: Size, is_odd_only: Bool) -> (Nat, Int)? {
   if not is_odd_only and take exact.root(n, 2) is some(root) { return (root, 2) }
   if take exact.root(n, 3) is some(root) { return (root, 3) }
-
-  witnessed = witnesses.reach(min(limit, n.bit_length() / low_root.longest_bits))
-  found = witnesses.first_root(n, witnessed, degree => root_with_degree(n, degree))
-  if found is not none { return found }
-
-  if limit <= listed_limit {
-    return first_short_root(n, listed_primes[2..], witnessed, limit)
-  }
-
-  first_short_root(n, primes.up_to(limit)[2..], witnessed, limit)
+  if limit <= listed_limit { return first_higher_root(n, listed_primes, limit) }
+  first_higher_root(n, primes.up_to(limit), limit)
 }
 
-// Tries the degrees in the ascending list that are above `tried`, and at most `limit`.
-fn first_short_root(n: Nat, degrees: [Size], tried: Size, limit: Size) -> (Nat, Int)? {
+// The same for the degrees from 5 up. Each first meets a witness if its root would be long, or else
+// a test of that root's low word.
+fn first_higher_root(n: Nat, ascending: [Size], limit: Size) -> (Nat, Int)? {
+  witnessed = witnesses.reach(n.bit_length() / low_root.longest_bits)
   ending = low_root.of(n)
-  for degree in degrees {
+  var last_pass = witnesses.no_pass
+  for at, degree in ascending[2..] {
     if degree > limit { break }
-    if degree <= tried or not ending.allows(degree) { continue }
-    if take root_with_degree(n, degree) is some(found) { return found }
+    is_allowed = if degree <= witnessed {
+      witnesses.allows(n, at, degree, edit last_pass)
+    } else {
+      ending.allows(degree)
+    }
+
+    if is_allowed and take exact.root(n, degree) is some(root) { return (root, degree) }
   }
 
   none
 }
-
-fn root_with_degree(n: Nat, degree: Int) -> (Nat, Int)? { (try exact.root(n, degree), degree) }

@@ -2,56 +2,146 @@
 // about one number in `degree`. Several degrees share each pass over a number, so this is the cheap
 // way to try them all.
 
-import big { Nat }
+import big { Nat, power }
+import ./laws
+import ./meaning { is_power }
 import ./modulus { Modulus }
 import ./primes
+import ./root_laws { root_of }
 import ./tables
 
 const largest_degree = 1000
 
 // `modulus` is a prime that's 1 more than a multiple of the degree, so powers leave few remainders.
-type Witness { degree: Int, modulus: u64, remainders: List<u16> }
+type Table { degree: Int, modulus: u16, remainders: List<u16> } where degree >= 1 and modulus > 0
 
-// All the members' moduli divide `product`.
-type Group { product: Modulus, members: List<Witness> }
+spec fn Table.has_every_power(self) -> Bool {
+  opaque
 
-const groups = group_by_word(primes.up_to(largest_degree)[2..].map(degree => Witness(degree)))
-
-// Returns the highest degree up to `limit` that `first_root` covers.
-pub inline fn reach(limit: Size) -> Size { min(limit, largest_degree) }
-
-// Calls `root` with each prime degree from 5 to `limit` that `n` may be a power of, in order, and
-// returns its first answer.
-pub inline fn first_root<T>(n: Nat, limit: Size, root: fn(Int) -> T?) -> T? {
-  for group in groups {
-    if group.members[0].degree > limit { break }
-    reduced = group.product.remainder_of(n)
-    for witness in group.members {
-      if witness.degree > limit { break }
-      if not witness.remainders.has(u16(reduced % witness.modulus)) { continue }
-      if take root(witness.degree) is some(found) { return found }
-    }
-  }
-
-  none
+  every base in 0..Int(@modulus) { @remainders.has(u16.wrap(power(base, @degree) % @modulus)) }
 }
 
-fn Witness.new(degree: Int) -> Witness {
+// Neighboring witnesses have the same `product`.
+type Witness { table: Table, product: Modulus } where product.value % u64(table.modulus) == 0
+
+// The claim is here, and not on Table, since a proof only assumes a constant's outermost claims.
+type Witnesses { ascending: List<Witness> }
+  claim every witness in @ascending { witness.table.has_every_power() }
+
+const witnesses = Witnesses.up_to(largest_degree)
+
+// The remainder that the last pass over a number found.
+pub type Pass { modulus: u64, remainder: u64 }
+
+pub const no_pass = Pass { modulus: 1, remainder: 0 }
+
+pub spec fn Pass.is_over(self, n: Int) -> Bool { @modulus > 0 and @remainder == n % @modulus }
+
+// Returns the highest degree up to `limit` that has a witness.
+pub inline fn reach(limit: Size) -> Size { min(limit, largest_degree) }
+
+// Returns false only if `n` isn't a power of this degree, which is prime number `at` if 5 is number
+// 0. It passes over `n` again only if the last pass doesn't serve.
+pub inline fn allows(n: Nat, at: Size, degree: Int, edit last: Pass) -> Bool {
+  proved require last.is_over(n.value())
+
+  claim last.is_over(n.value())
+  claim if is_power(n.value(), degree) { result }
+
+  witnesses.allows(n, at, degree, edit last)
+}
+
+fn Witnesses.allows(self, n: Nat, at: Size, degree: Int, edit last: Pass) -> Bool {
+  proved require last.is_over(n.value())
+
+  claim last.is_over(n.value())
+  claim if is_power(n.value(), degree) { result }
+
+  witness = @ascending[at]
+  if witness.table.degree != degree { panic("the witnesses are in the order of the primes") }
+  if last.modulus != witness.product.value {
+    last = Pass { modulus: witness.product.value, remainder: witness.product.remainder_of(n) }
+  }
+
+  proof witness.table.has_remainder_of_power(n.value(), last.modulus)
+  witness.table.remainders.has(u16(last.remainder % u64(witness.table.modulus)))
+}
+
+proof fn Table.has_remainder_of_power(self, n: Int, product: Int) {
+  require n >= 0, product > 0, product % @modulus == 0, @has_every_power()
+
+  claim if is_power(n, @degree) { @remainders.has(u16(n % product % @modulus)) }
+
+  spec base = root_of(n, @degree)
+  root_laws.power_of_root(n, @degree)
+  laws.base_can_be_reduced(base, @degree, @modulus)
+  laws.remainder_by_product(n, @modulus, product / @modulus)
+  prove n % product % @modulus == n % @modulus
+  prove @remainders.has(u16(power(base % @modulus, @degree) % @modulus))
+}
+
+fn Table.new(degree: Int) -> Table {
+  require degree >= 1
+
+  claim result.has_every_power()
+
   var prime = 2 * degree + 1
   while primes.least_factor(prime) < prime { prime += 2 * degree }
 
-  // Besides 0, the powers leave exactly (prime - 1) / degree remainders.
-  var remainders: List<u16> = [0], base = 1
-  while remainders.size <= (prime - 1) / degree {
-    remainders.push_unique(u16(tables.power_modulo(base, degree, prime)))
-    base += 1
+  // Multiplying a base by `turn` doesn't change its power's remainder, so few need that worked out.
+  turn = tables.power_modulo(2, (prime - 1) / degree, prime)
+  if tables.power_modulo(turn, degree, prime) != 1 { panic("Fermat's little theorem is true") }
+
+  var remainders = List<u16>(), is_done = List.filled(prime, false)
+  for first in 0..prime {
+    invariant is_done.size == prime and every base in 0..first { is_done[base] }
+    invariant covers(remainders, is_done, degree)
+
+    if is_done[first] { continue }
+    remainder = u16(tables.power_modulo(first, degree, prime))
+    remainders.push_unique(remainder)
+    var base = first
+    while not is_done[base] {
+      invariant is_done.size == prime and every earlier in 0..first { is_done[earlier] }
+      invariant 0 <= base < prime and (base == first or is_done[first])
+      invariant covers(remainders, is_done, degree) and power(base, degree) % prime == remainder
+
+      is_done[base] = true
+      proof turn_keeps_remainder(base, turn, degree, prime)
+      base = base * turn % prime
+    }
   }
 
-  Witness { degree, modulus: u64(prime), remainders }
+  Table { degree, modulus: u16(prime), remainders }
 }
 
-fn group_by_word(ascending: [Witness]) -> List<Group> {
-  modulus.runs_within_limit(ascending.map(witness => witness.modulus)).map(run => {
-    Group { product: run.product, members: copy ascending[run.start..run.end] }
-  })
+// Whether the list has the remainder of the power of each base that's done.
+spec fn covers(remainders: [u16], is_done: [Bool], degree: Int) -> Bool {
+  every base in 0..is_done.size {
+    if is_done[base] { remainders.has(u16.wrap(power(base, degree) % is_done.size)) }
+  }
+}
+
+proof fn turn_keeps_remainder(base: Int, turn: Int, degree: Int, modulus: Int) {
+  require base >= 0, turn >= 0, modulus > 0, power(turn, degree) % modulus == 1
+
+  claim power(base * turn % modulus, degree) % modulus == power(base, degree) % modulus
+
+  laws.base_can_be_reduced(base * turn, degree, modulus)
+  laws.bases_multiply(base, turn, degree)
+  big.power_is_nonnegative(base, degree)
+  big.power_is_nonnegative(turn, degree)
+  laws.term_can_be_reduced(0, power(base, degree), power(turn, degree), modulus)
+}
+
+fn Witnesses.up_to(limit: Size) -> Witnesses {
+  ascending = primes.up_to(limit)[2..].map(degree => Table(degree))
+  var found = List<Witness>()
+  for run in modulus.runs_within_limit(ascending.map(each => u64(each.modulus))) {
+    for table in ascending[run.start..run.end] {
+      found.push(Witness { table, product: run.product })
+    }
+  }
+
+  Witnesses { ascending: found }
 }
