@@ -110,10 +110,20 @@ pub data Power { base: Nat, exponent: Int }
 // Writes `n` as a power with the largest possible exponent, so 64 is 2^6. Returns none if no
 // exponent above 1 fits. 0 and 1 have no largest exponent, and are reported as squares.
 pub fn perfect_power(n: Nat) -> Power? {
-  tested claim if result is some(found) {
+  claim if result is some(found) {
     found.exponent >= 2 and power(found.base.value(), found.exponent) == n.value()
   }
 
+  // No power is missed, and above 1, no exponent is larger than the one that's reported.
+  claim every degree: Degree {
+    if degree >= 2 and meaning.is_power(n.value(), degree) {
+      result is some(found) and (n.value() <= 1 or degree <= found.exponent)
+    }
+  }
+
+  claim if n.value() <= 1 { result is some(found) and found.exponent == 2 }
+
+  proof laws.powers_of_zero_and_one(2)
   if n.bit_length() <= 1 { return Power { base: n, exponent: 2 } }
   (base, exponent) = try perfect.largest_power(n, is_odd_only: false)
   Power { base, exponent }

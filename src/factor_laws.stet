@@ -216,3 +216,75 @@ pub proof fn base_is_at_least(n: Int, degree: Int, least: Int) {
   divisors_chain(least_prime(base), base, n)
   root_laws.powers_grow(least, base, degree)
 }
+
+// A divisor of `n * prime` either divides `n` or has that prime as a factor.
+pub proof fn divisor_without_prime(divisor: Int, n: Int, prime: Int) {
+  require is_prime(prime), divisor > 0, n >= 0, n * prime % divisor == 0
+
+  claim if divisor % prime == 0 { n % (divisor / prime) == 0 } else { n % divisor == 0 }
+
+  spec quotient = n * prime / divisor
+  multiple_divides(prime, n)
+  prime_divides_a_factor(prime, divisor, quotient)
+  if divisor % prime == 0 {
+    big.multiply_both_sides(quotient, divisor, prime * (divisor / prime))
+    multiple_divides(prime, divisor / prime * quotient)
+    multiple_divides(divisor / prime, quotient)
+  } else {
+    big.multiply_both_sides(divisor, quotient, prime * (quotient / prime))
+    multiple_divides(prime, divisor * (quotient / prime))
+    multiple_divides(divisor, quotient / prime)
+  }
+}
+
+// If a number's prime power is also a power of some degree, the number is a power of what's left of
+// that degree without the prime.
+pub proof fn root_is_power(root: Int, prime: Int, degree: Int) {
+  require root >= 0, is_prime(prime), degree >= 1, is_power(power(root, prime), degree)
+
+  claim is_power(root, if degree % prime == 0 { degree / prime } else { degree })
+
+  big.power_is_nonnegative(root, prime)
+  if degree % prime == 0 {
+    spec base = root_of(power(root, prime), degree)
+    spec inner = power(base, degree / prime)
+    root_laws.power_of_root(power(root, prime), degree)
+    laws.exponents_multiply(base, degree / prime, prime)
+    big.power_is_nonnegative(base, degree / prime)
+    root_laws.powers_grow(inner, root, prime)
+    root_laws.powers_grow(root, inner, prime)
+    root_laws.power_is_power(base, degree / prime)
+  } else {
+    root_keeps_other_degree(root, prime, degree)
+  }
+}
+
+// This takes the root's prime factors out one at a time. The degree divides each one's count.
+proof fn root_keeps_other_degree(root: Int, prime: Int, degree: Int) {
+  require root >= 0, is_prime(prime), degree >= 1, degree % prime != 0
+  require is_power(power(root, prime), degree)
+
+  claim is_power(root, degree)
+  decreases root
+
+  if root <= 1 {
+    laws.powers_of_zero_and_one(degree)
+    root_laws.power_is_power(root, degree)
+  } else {
+    spec factor = least_prime(root)
+    spec count = count_of(root, factor)
+    spec rest = root / power(factor, count)
+    least_prime_divides(root)
+    count_of_is_right(root, factor)
+    prove count >= 1 and power(factor, count) >= 2 and root == power(factor, count) * rest
+    prove 0 <= rest < root
+    factors_of_power(root, prime, factor, count)
+    degree_divides_count(power(root, prime), degree, factor, count * prime)
+    divisor_without_prime(degree, count, prime)
+    root_keeps_other_degree(rest, prime, degree)
+    root_laws.power_of_root(rest, degree)
+    laws.exponents_multiply(factor, count / degree, degree)
+    laws.bases_multiply(power(factor, count / degree), root_of(rest, degree), degree)
+    root_laws.power_is_power(power(factor, count / degree) * root_of(rest, degree), degree)
+  }
+}

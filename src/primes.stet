@@ -2,21 +2,74 @@ import big
 import ./factor_laws
 import ./meaning { has_no_prime, is_prime }
 
+// All the primes up to `limit`, in order.
+pub type Primes { pub readonly list: List<Size>, pub readonly limit: Size }
+  claim skips_no_prime(@list, @limit + 1)
+
+pub fn Primes.new(limit: Size) -> Primes {
+  claim result.limit == limit
+
+  Primes { list: up_to(limit), limit }
+}
+
+// Whether no prime below `end` is missing between the items, or after them. Nothing relies on the
+// items being prime, but all after the first are odd and above 1.
+pub spec fn skips_no_prime(list: [Size], end: Int) -> Bool {
+  (every at in 1..list.size {
+    list[at] >= 3 and list[at] % 2 == 1 and has_no_prime(list[at - 1] + 1, list[at])
+  }) and (list.size == 0 or has_no_prime(list[list.size - 1] + 1, end))
+}
+
 // Returns the primes that are at most `limit`, in order, by the sieve of Eratosthenes.
 pub fn up_to(limit: Size) -> List<Size> {
+  claim skips_no_prime(result, limit + 1)
+
   if limit < 2 { return [] }
 
   // Item `i` stands for the odd number 2 * i + 1.
   var is_composite = List.filled((limit + 1) / 2, false), found: List<Size> = [2]
   for i in 1..is_composite.size {
+    invariant marks_no_prime(is_composite) and found.size > 0 and skips_no_prime(found, 2 * i + 1)
+
+    prove not is_prime(2 * i + 2) by { no_product_is_prime(2, i + 1) }
     if is_composite[i] { continue }
     prime = 2 * i + 1
     found.push(prime)
-    if prime > limit / prime { continue }
-    for multiple in prime * prime / 2..is_composite.size by prime { is_composite[multiple] = true }
+    if prime <= limit / prime { mark_multiples(edit is_composite, prime) }
   }
 
   found
+}
+
+spec fn marks_no_prime(is_composite: [Bool]) -> Bool {
+  every i in 0..is_composite.size { not is_composite[i] or not is_prime(2 * i + 1) }
+}
+
+// Marks the odd multiples of an odd number, from its square up.
+inline fn mark_multiples(edit is_composite: [Bool], odd: Size) {
+  proved require odd >= 3, odd % 2 == 1, marks_no_prime(is_composite)
+
+  claim marks_no_prime(is_composite)
+
+  var at = odd * (odd / 2) + odd / 2
+  spec var factor = Int(odd)
+  while at < is_composite.size {
+    invariant marks_no_prime(is_composite) and factor >= 2 and 2 * at + 1 == odd * factor
+
+    proof no_product_is_prime(odd, factor)
+    is_composite[at] = true
+    at += odd
+    spec factor += 2
+  }
+}
+
+proof fn no_product_is_prime(a: Int, b: Int) {
+  require a >= 2, b >= 2
+
+  claim not is_prime(a * b)
+
+  factor_laws.multiple_divides(a, b)
+  prove a < a * b
 }
 
 // Returns the smallest prime that divides `n`.
