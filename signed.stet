@@ -5,9 +5,11 @@ pub module
 
 import big { Integer, Nat, power }
 import ./introot { Degree }
-import ./src/meaning { is_root }
+import ./src/meaning { is_root, is_signed_power }
 import ./src/exact_power
 import ./src/perfect
+import ./src/laws
+import ./src/root_laws
 
 // A number's root, rounded down, and the amount by which the number exceeds that root's power.
 pub data Root { root: Integer, remainder: Nat }
@@ -26,7 +28,7 @@ pub EvenRootOfNegative is Shown {
 // rounds down, and not toward zero: the cube root of -9 is -3, with a remainder of 18.
 pub fn root(n: Integer, degree: Degree) -> Root fails EvenRootOfNegative {
   claim fails == (n.value() < 0 and degree % 2 == 0)
-  tested claim if succeeds {
+  claim if succeeds {
     is_root(n.value(), degree, result.root.value(), result.remainder.value())
   }
 
@@ -34,6 +36,14 @@ pub fn root(n: Integer, degree: Degree) -> Root fails EvenRootOfNegative {
   if n.negative and degree % 2 == 0 { fail EvenRootOfNegative {} }
 
   introot.Root { root: found, remainder } = introot.root(n.magnitude, degree)
+  proof root_laws.power_of_negative(found.value(), degree)
+  proof root_laws.power_of_negative(found.value() + 1, degree)
+  proof root_laws.power_of_negative(found.value() - 1, degree)
+  proof laws.powers_of_zero_and_one(degree)
+  proof if found.value() > 0 {
+    root_laws.powers_grow(found.value() - 1, found.value(), degree)
+  }
+
   if not n.negative or remainder.is_zero() {
     return Root { root: Integer.from_sign_and_magnitude(n.negative, found), remainder }
   }
@@ -47,17 +57,50 @@ pub fn root(n: Integer, degree: Degree) -> Root fails EvenRootOfNegative {
 // Returns the integer whose power of this degree is exactly `n`, or none if there isn't one. Of the
 // two roots of an even degree, it returns the one that isn't negative.
 pub fn exact_root(n: Integer, degree: Degree) -> Integer? {
-  tested claim if result is some(found) { power(found.value(), degree) == n.value() }
+  claim if result is some(found) {
+    power(found.value(), degree) == n.value() and (found.value() < 0) == (n.value() < 0)
+  }
 
+  claim (result is not none) == is_signed_power(n.value(), degree)
+
+  proof n.magnitude.equals_by_value(Nat { limbs: [] })
+  proof root_laws.sign_decides(n.value(), degree)
   if n.negative and degree % 2 == 0 { return none }
-  Integer.from_sign_and_magnitude(n.negative, try introot.exact_root(n.magnitude, degree))
+
+  magnitude = try introot.exact_root(n.magnitude, degree)
+  proof root_laws.power_of_negative(magnitude.value(), degree)
+  proof laws.powers_of_zero_and_one(degree)
+  Integer.from_sign_and_magnitude(n.negative, magnitude)
 }
 
 // Writes `n` as a power with the largest possible exponent, so -64 is (-4)^3. Returns none if no
 // exponent above 1 fits. 0 and 1 are reported as squares, and -1 as a cube.
 pub fn perfect_power(n: Integer) -> Power? {
-  tested claim if result is some(found) {
-    found.exponent >= 2 and power(found.base.value(), found.exponent) == n.value()
+  claim if result is some(found) {
+    found.exponent >= 2
+      and power(found.base.value(), found.exponent) == n.value()
+      and (found.base.value() < 0) == (n.value() < 0)
+  }
+
+  // No power is missed, and beyond 1 and -1, no exponent is larger than the one that's reported.
+  claim every degree: Degree {
+    if degree >= 2 and is_signed_power(n.value(), degree) {
+      result is some(found) and (-1 <= n.value() <= 1 or degree <= found.exponent)
+    }
+  }
+
+  claim if -1 <= n.value() <= 1 {
+    result is some(found) and found.exponent == if n.value() < 0 { 3 } else { 2 }
+  }
+
+  proof n.magnitude.equals_by_value(Nat { limbs: [] })
+  proof laws.square_and_cube(n.value())
+  prove every degree: Degree {
+    if is_signed_power(n.value(), degree) {
+      meaning.is_power(n.magnitude.value(), degree) and (not n.negative or degree % 2 == 1)
+    }
+  } by {
+    root_laws.sign_decides(n.value(), degree)
   }
 
   if n.magnitude.bit_length() <= 1 {
@@ -65,5 +108,7 @@ pub fn perfect_power(n: Integer) -> Power? {
   }
 
   (base, exponent) = try perfect.largest_power(n.magnitude, is_odd_only: n.negative)
+  proof root_laws.power_of_negative(base.value(), exponent)
+  proof laws.powers_of_zero_and_one(exponent)
   Power { base: Integer.from_sign_and_magnitude(n.negative, base), exponent }
 }

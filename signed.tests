@@ -37,3 +37,19 @@ test "a negative power has its largest odd exponent" {
   expect perfect_power(int(-1)) == Power { base: int(-1), exponent: 3 }
   expect perfect_power(int(0)) == Power { base: int(0), exponent: 2 }
 }
+
+// The powers are listed by multiplying, so this takes no root at all.
+test "every small integer is a power just when some base gives it, with the largest exponent" {
+  limit = 2200
+  var largest = Map<Int, Power>()
+  for exponent in 2..=11 {
+    for base in -47..=47 {
+      raised = base.pow(exponent)
+      if 1 < raised.abs() <= limit { largest[raised] = Power { base: int(base), exponent } }
+    }
+  }
+
+  for n in -limit..=limit {
+    if n.abs() > 1 { expect perfect_power(int(n)) == largest.get(n) }
+  }
+}

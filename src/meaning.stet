@@ -25,6 +25,11 @@ pub spec fn is_power(n: Int, degree: Int) -> Bool {
   any base: Natural { base.value >= 0 and power(base.value, degree) == n }
 }
 
+// The same for any integer, whose base may be negative too.
+pub spec fn is_signed_power(n: Int, degree: Int) -> Bool {
+  any base: Natural { power(base.value, degree) == n }
+}
+
 pub spec fn is_prime(n: Int) -> Bool {
   n >= 2 and every divisor in 2..n { n % divisor != 0 }
 }

@@ -2,7 +2,7 @@
 
 import big { power }
 import ./laws
-import ./meaning { Natural, is_power }
+import ./meaning { Natural, is_power, is_signed_power }
 
 // The whole part of a root, by counting up. It gives a proof a name for a power's base.
 pub spec fn root_of(n: Int, degree: Int) -> Int {
@@ -106,4 +106,38 @@ pub proof fn degree_is_below_length(n: Int, degree: Int) {
   powers_grow(2, root_of(n, degree), degree)
   big.bit_size_upper_bound(n)
   exponents_grow(2, big.bit_size(n), degree)
+}
+
+pub proof fn power_of_negative(base: Int, degree: Int) {
+  require degree >= 0
+
+  claim power(-base, degree)
+    == if degree % 2 == 0 { power(base, degree) } else { -power(base, degree) }
+}
+
+// An integer is a power just when its magnitude is, unless it's negative and the degree is even.
+pub proof fn sign_decides(n: Int, degree: Int) {
+  require degree >= 1
+
+  spec magnitude = if n < 0 { -n } else { n }
+  spec is_possible = is_power(magnitude, degree) and (n >= 0 or degree % 2 == 1)
+
+  claim is_signed_power(n, degree) == is_possible
+
+  prove every base: Natural {
+    if power(base.value, degree) == n { is_possible }
+  } by {
+    spec size = if base.value < 0 { -base.value } else { base.value }
+    power_of_negative(size, degree)
+    power_is_power(size, degree)
+    big.power_is_nonnegative(size, degree)
+  }
+
+  if is_possible {
+    spec root = root_of(magnitude, degree)
+    spec named = Natural { value: if n < 0 { -root } else { root } }
+    power_of_root(magnitude, degree)
+    power_of_negative(root, degree)
+    prove power(named.value, degree) == n
+  }
 }
