@@ -14,7 +14,7 @@ import ./short_cbrt
 const longest_short_limbs = 125
 
 // From this many limbs, it's faster to estimate the root, which takes only long multiplications.
-const shortest_estimated_limbs = 500
+const shortest_estimated_limbs = 1600
 
 const one = Nat.from_u64(1)
 const three = Nat.from_u64(3)

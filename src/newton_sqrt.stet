@@ -13,7 +13,7 @@ import ./short_sqrt
 const longest_short_bits = 8000
 
 // From this many bits, it's faster to estimate the root, which takes only long multiplications.
-const shortest_estimated_bits = 60_000
+const shortest_estimated_bits = 90_000
 
 // Returns the square root of `n`, rounded down, and its remainder. Tests lower `short_bits`, so
 // that small numbers take several steps.
