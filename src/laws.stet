@@ -174,3 +174,11 @@ pub proof fn halve_exponent(base: Int, exponent: Int) {
 pub proof fn powers_of_zero_and_one(exponent: Int) {
   claim power(1, exponent) == 1 and (exponent <= 0 or power(0, exponent) == 0)
 }
+
+pub proof fn remainder_of_remainder(n: Int, product: Int, modulus: Int) {
+  require n >= 0, product > 0, modulus > 0, product % modulus == 0
+
+  claim n % product % modulus == n % modulus
+
+  remainder_by_product(n, modulus, product / modulus)
+}

@@ -22,19 +22,38 @@ const moduli = primes.up_to(2000)
 // Bit `r` is set if some power leaves the remainder `r`.
 type Table { degree: Int, modulus: Int, bits: List<u64> }
   where modulus > 0 and 64 * bits.size >= modulus
-  claim every base in 0..@modulus { has_bit(@bits, power(base, @degree) % @modulus) }
+
+spec fn Table.has_every_power(self) -> Bool {
+  opaque
+
+  every base in 0..@modulus { is_set(@bits, power(base, @degree) % @modulus) }
+}
 
 // The tables for one prime degree. All their moduli divide `product`, so one pass over a long
 // number serves them all.
 type Filter { degree: Int, product: Modulus, tables: List<Table> } where degree >= 2
-  claim every each in @tables {
-    each.degree == @degree and @product.value % each.modulus == 0
+
+spec fn Filter.is_sound(self) -> Bool {
+  opaque
+
+  every each in @tables {
+    each.degree == @degree and @product.value % each.modulus == 0 and each.has_every_power()
   }
+}
 
-const filters = primes.up_to(largest_degree).map(degree => Filter(degree))
+// `squares` needs only the number's lowest limb, and rejects five numbers in six. The claims are
+// here, and not on the parts, since a proof only assumes a constant's outermost claims.
+type Filters { ascending: List<Filter>, squares: Table }
+  claim every filter in @ascending { filter.is_sound() }
+  claim @squares.degree == 2 and @squares.has_every_power()
 
-// This one needs only the number's lowest limb, and rejects five numbers in six.
-const squares_modulo_256 = Table(2, 256)
+const filters = Filters.new()
+
+fn Filters.new() -> Filters {
+  var ascending = List<Filter>()
+  for degree in primes.up_to(largest_degree) { ascending.push(Filter(degree)) }
+  Filters { ascending, squares: Table(2, 256) }
+}
 
 // Returns false only if `n` isn't a power of this degree.
 pub fn could_be_power(n: Nat, degree: Int) -> Bool {
@@ -43,8 +62,8 @@ pub fn could_be_power(n: Nat, degree: Int) -> Bool {
   claim if is_power(n.value(), degree) { result }
 
   proof laws.power_of_multiple_is_power(n.value(), degree, 2)
-  if degree % 2 == 0 and not squares_modulo_256.allows_low_byte(n) { return false }
-  passes_all(filters, n, degree)
+  if degree % 2 == 0 and not filters.squares.allows_low_byte(n) { return false }
+  passes_all(filters.ascending, n, degree)
 }
 
 // The same for a square or a cube, whose filters are the first two. It skips the table for 256.
@@ -53,13 +72,14 @@ pub inline fn could_be_low_power(n: Nat, degree: Int) -> Bool {
 
   claim if is_power(n.value(), degree) { result }
 
-  filter = filters[degree - 2]
+  filter = filters.ascending[degree - 2]
   filter.degree != degree or filter.allows(n)
 }
 
 // A sixth power, say, is both a square and a cube, so every filter whose degree divides it applies.
 fn passes_all(ascending: [Filter], n: Nat, degree: Int) -> Bool {
   require degree >= 1
+  proved require every filter in ascending { filter.is_sound() }
 
   claim if is_power(n.value(), degree) { result }
 
@@ -74,6 +94,8 @@ fn passes_all(ascending: [Filter], n: Nat, degree: Int) -> Bool {
 
 fn Filter.new(degree: Int) -> Filter {
   require degree >= 2
+
+  claim result.is_sound()
 
   var tables = List<Table>(), product: u64 = 1, odds = 1
 
@@ -92,6 +114,8 @@ fn Filter.new(degree: Int) -> Filter {
 }
 
 fn Filter.allows(self, n: Nat) -> Bool {
+  proved require @is_sound()
+
   claim if is_power(n.value(), @degree) { result }
 
   reduced = if n.limbs is [only] { only } else { @product.remainder_of(n) }
@@ -99,6 +123,8 @@ fn Filter.allows(self, n: Nat) -> Bool {
     every each in @tables { each.allows(reduced) }
   } by {
     prove every each in @tables { each.allows(reduced) } by {
+      laws.remainder_of_remainder(n.value(), @product.value, each.modulus)
+      prove reduced % each.modulus == n.value() % each.modulus
       each.passes_powers(n.value(), reduced)
     }
   }
@@ -109,7 +135,7 @@ fn Filter.allows(self, n: Nat) -> Bool {
 fn Table.new(degree: Int, modulus: Int) -> Table {
   require degree >= 0, modulus > 0
 
-  claim result.degree == degree and result.modulus == modulus
+  claim result.degree == degree and result.modulus == modulus and result.has_every_power()
 
   var bits = List<u64>.filled(modulus.ceil_div(64), 0)
   for base in 0..modulus { set_bit(edit bits, power_modulo(base, degree, modulus)) }
@@ -121,6 +147,7 @@ inline fn Table.allows(self, n: u64) -> Bool { has_bit(@bits, Int(n % u64(@modul
 
 inline fn Table.allows_low_byte(self, n: Nat) -> Bool {
   require @modulus == 256
+  proved require @has_every_power()
 
   claim if is_power(n.value(), @degree) { result }
 
@@ -131,6 +158,8 @@ inline fn Table.allows_low_byte(self, n: Nat) -> Bool {
 
 // A table allows any word that leaves the same remainder as a power does.
 proof fn Table.passes_powers(self, n: Int, reduced: u64) {
+  require @has_every_power()
+
   claim if is_power(n, @degree) and reduced % @modulus == n % @modulus { @allows(reduced) }
 
   prove every base: meaning.Natural {
@@ -161,13 +190,17 @@ pub fn power_modulo(base: Int, exponent: Int, modulus: Int) -> Int {
   raised
 }
 
+spec fn is_set(bits: [u64], at: Int) -> Bool {
+  0 <= at < 64 * bits.size and (bits[at / 64] >> (at % 64)) & 1 == 1
+}
+
 inline fn has_bit(bits: [u64], at: Int) -> Bool { (bits[at / 64] >> (at % 64)) & 1 == 1 }
 
 fn set_bit(edit bits: [u64], at: Int) {
   require 0 <= at < 64 * bits.size
 
   claim every other in 0..64 * bits.size {
-    has_bit(bits, other) == (other == at or has_bit(old bits, other))
+    is_set(bits, other) == (other == at or is_set(old bits, other))
   }
 
   bits[at / 64] |= u64(1) << (at % 64)

@@ -14,14 +14,14 @@ test "a true power is never rejected" (size: u8, choice: u8, seed: u64) {
 test "a square's and a cube's own tables give the same answer" (limbs: List<u64>) {
   n = Nat.from_limbs(limbs.first_items(2))
   for degree in [2, 3] {
-    expect could_be_low_power(n, degree) == passes_all(filters, n, degree)
+    expect could_be_low_power(n, degree) == passes_all(filters.ascending, n, degree)
     expect could_be_low_power(n.pow(degree), degree)
   }
 }
 
 test "the powers of every remainder pass every table" {
   set_time_limit(120s)
-  for filter in filters {
+  for filter in filters.ascending {
     for base in 0..(filter.tables.last()?.modulus else panic("every degree has tables")) {
       expect could_be_power(Nat.from_u64(u64(base)).pow(filter.degree), filter.degree)
     }
@@ -35,5 +35,5 @@ test "each degree's tables reject nearly all other numbers" {
 }
 
 test "the tables take less than 4 KB in all" {
-  expect filters.sum(filter => filter.tables.sum(each => 8 * each.bits.size)) < 4096
+  expect filters.ascending.sum(filter => filter.tables.sum(each => 8 * each.bits.size)) < 4096
 }

@@ -75,8 +75,7 @@ proof fn Table.has_remainder_of_power(self, n: Int, product: Int) {
   spec base = root_of(n, @degree)
   root_laws.power_of_root(n, @degree)
   laws.base_can_be_reduced(base, @degree, @modulus)
-  laws.remainder_by_product(n, @modulus, product / @modulus)
-  prove n % product % @modulus == n % @modulus
+  laws.remainder_of_remainder(n, product, @modulus)
   prove @remainders.has(u16(power(base % @modulus, @degree) % @modulus))
 }
 
