@@ -144,6 +144,8 @@ pub LogError is Shown {
 // Returns the largest exponent for which the power of `base` is at most `n`.
 pub fn log(n: Nat, base: Nat) -> Int fails LogError {
   claim fails == (n.value() == 0 or base.value() < 2)
+  claim if base.value() < 2 { fails :base_below_two }
+  claim if base.value() >= 2 and n.value() == 0 { fails :number_is_zero }
   claim if succeeds { is_log(n.value(), base.value(), result) }
 
   if base.to_u64() is some(small) and small < 2 { fail :base_below_two }

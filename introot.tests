@@ -116,5 +116,6 @@ test "a logarithm counts digits where a double miscounts them" {
 test "zero has no logarithm, and nothing has one to the base 0 or 1" {
   expect log(Nat.zero(), nat("2")) fails :number_is_zero
   expect log(nat("5"), each(Nat.zero(), samples.one)) fails :base_below_two
+  expect log(Nat.zero(), samples.one) fails :base_below_two
   expect "{LogError.number_is_zero}" == "zero has no logarithm"
 }

@@ -1,7 +1,7 @@
 // Facts about powers that the package's proofs use. None of this is compiled.
 
 import big { power }
-import ./meaning { Natural, has_twos, is_power, is_root }
+import ./meaning { Number, has_twos, is_power, is_root }
 
 // A power's curve lies above its tangent: (x + 1)^k >= x^k + k * x^(k - 1).
 proof fn curve_is_above_tangent(x: Int, k: Int) {
@@ -82,7 +82,7 @@ pub proof fn power_of_multiple_is_power(n: Int, degree: Int, divisor: Int) {
 
   claim if is_power(n, degree) and degree % divisor == 0 { is_power(n, divisor) }
 
-  prove every base: Natural {
+  prove every base: Number {
     if base.value >= 0 and power(base.value, degree) == n and degree % divisor == 0 {
       is_power(n, divisor)
     }

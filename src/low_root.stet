@@ -7,7 +7,7 @@
 
 import big { Nat, bit_size, power }
 import ./laws
-import ./meaning { Natural, is_power }
+import ./meaning { Number, is_power }
 import ./root_laws { root_of }
 import ./word
 
@@ -15,7 +15,7 @@ import ./word
 pub const longest_bits = 56
 
 // An odd number's length, and its low word as `sign * 5^exponent`.
-pub type Ending { pub readonly number: ProofOnly<Natural>, bits: Size, sign: u64, exponent: u64 }
+pub type Ending { pub readonly number: ProofOnly<Number>, bits: Size, sign: u64, exponent: u64 }
   claim @number.value > 0 and @number.value % 2 == 1 and @bits == bit_size(@number.value)
   claim @sign == 1 or @sign == u64.max_value()
   claim low(@number.value) == low(@sign * power(5, @exponent))
@@ -102,7 +102,7 @@ pub fn of(n: Nat) -> Ending {
   exponent = (((left >> 34) *% step_inverse) <<% 32) -% added
   if sign *% powers.of(exponent) != n.limbs[0] { panic("every odd word has an exponent") }
   proof laws.term_can_be_reduced(0, sign, power(5, exponent), 1 << 64)
-  Ending { number: proof_only(Natural { value: n.value() }), bits: n.bit_length(), sign, exponent }
+  Ending { number: proof_only(Number { value: n.value() }), bits: n.bit_length(), sign, exponent }
 }
 
 // Returns false only if the number isn't a power of this odd degree.

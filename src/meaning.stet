@@ -18,16 +18,16 @@ pub spec fn is_log(n: Int, base: Int, exponent: Int) -> Bool {
 }
 
 // A number for `any` and `every` to range over. A plain Int there would stop at 64 bits.
-pub spec data Natural { value: Int }
+pub spec data Number { value: Int }
 
 // Whether `n` is some number's power of this degree.
 pub spec fn is_power(n: Int, degree: Int) -> Bool {
-  any base: Natural { base.value >= 0 and power(base.value, degree) == n }
+  any base: Number { base.value >= 0 and power(base.value, degree) == n }
 }
 
 // The same for any integer, whose base may be negative too.
 pub spec fn is_signed_power(n: Int, degree: Int) -> Bool {
-  any base: Natural { power(base.value, degree) == n }
+  any base: Number { power(base.value, degree) == n }
 }
 
 pub spec fn is_prime(n: Int) -> Bool {

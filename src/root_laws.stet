@@ -2,7 +2,7 @@
 
 import big { power }
 import ./laws
-import ./meaning { Natural, is_power, is_signed_power }
+import ./meaning { Number, is_power, is_signed_power }
 
 // The whole part of a root, by counting up. It gives a proof a name for a power's base.
 pub spec fn root_of(n: Int, degree: Int) -> Int {
@@ -54,7 +54,7 @@ pub proof fn power_of_root(n: Int, degree: Int) {
 
   root_of_is_root(n, degree)
   power_is_power(root, degree)
-  prove every base: Natural {
+  prove every base: Number {
     if base.value >= 0 and power(base.value, degree) == n { base.value == root }
   } by {
     powers_grow(base.value, root, degree)
@@ -67,7 +67,7 @@ pub proof fn power_is_power(base: Int, degree: Int) {
 
   claim is_power(power(base, degree), degree)
 
-  spec named = Natural { value: base }
+  spec named = Number { value: base }
   prove named.value >= 0 and power(named.value, degree) == power(base, degree)
 }
 
@@ -124,7 +124,7 @@ pub proof fn sign_decides(n: Int, degree: Int) {
 
   claim is_signed_power(n, degree) == is_possible
 
-  prove every base: Natural {
+  prove every base: Number {
     if power(base.value, degree) == n { is_possible }
   } by {
     spec size = if base.value < 0 { -base.value } else { base.value }
@@ -135,7 +135,7 @@ pub proof fn sign_decides(n: Int, degree: Int) {
 
   if is_possible {
     spec root = root_of(magnitude, degree)
-    spec named = Natural { value: if n < 0 { -root } else { root } }
+    spec named = Number { value: if n < 0 { -root } else { root } }
     power_of_root(magnitude, degree)
     power_of_negative(root, degree)
     prove power(named.value, degree) == n

@@ -5,7 +5,7 @@ import big { Nat, bit_size, power }
 import ./bounds
 import ./laws
 import ./limbs
-import ./meaning { Natural }
+import ./meaning { Number }
 import ./root_laws
 
 // A logarithm is counted in units of 1 / scale.
@@ -17,7 +17,7 @@ pub const longest_bits = 1 << 30
 const table_bits = 8
 
 // The range of the logarithm of `number`.
-pub type Log { pub readonly number: ProofOnly<Natural>, range: Range }
+pub type Log { pub readonly number: ProofOnly<Number>, range: Range }
   claim is_in(@number.value, @range)
 
 data Range { low: Int, high: Int }
@@ -71,7 +71,7 @@ pub inline fn of(n: Nat) -> Log {
 
   shift = max(n.bit_length() - table_bits, 0)
   proof top_is_short(n.value(), shift)
-  of_top(proof_only(Natural { value: n.value() }), Int(limbs.word_at(n.limbs, shift)), shift)
+  of_top(proof_only(Number { value: n.value() }), Int(limbs.word_at(n.limbs, shift)), shift)
 }
 
 pub inline fn of_word(n: u64) -> Log {
@@ -81,7 +81,7 @@ pub inline fn of_word(n: u64) -> Log {
 
   shift = max(n.bit_width() - table_bits, 0)
   proof big.power_of_two_is_shift(shift)
-  of_top(proof_only(Natural { value: n }), Int(n >> shift), shift)
+  of_top(proof_only(Number { value: n }), Int(n >> shift), shift)
 }
 
 proof fn top_is_short(n: Int, shift: Int) {
@@ -97,7 +97,7 @@ proof fn top_is_short(n: Int, shift: Int) {
 }
 
 // `n` lies between `top` and the next number, both shifted up.
-inline fn of_top(n: ProofOnly<Natural>, top: Int, shift: Size) -> Log {
+inline fn of_top(n: ProofOnly<Number>, top: Int, shift: Size) -> Log {
   proved require n.value >= 0, top == n.value / power(2, shift)
 
   claim result.number.value == n.value

@@ -162,7 +162,7 @@ proof fn Table.passes_powers(self, n: Int, reduced: u64) {
 
   claim if is_power(n, @degree) and reduced % @modulus == n % @modulus { @allows(reduced) }
 
-  prove every base: meaning.Natural {
+  prove every base: meaning.Number {
     if base.value >= 0 and power(base.value, @degree) == n and reduced % @modulus == n % @modulus {
       @allows(reduced)
     }
