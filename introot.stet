@@ -39,8 +39,6 @@ pub fn sqrt(n: Nat) -> Root {
 pub fn root(n: Nat, degree: Degree) -> Root {
   claim is_root(n.value(), degree, result.root.value(), result.remainder.value())
 
-  proof laws.square_and_cube(n.value())
-  proof laws.square_and_cube(n.value() + 1)
   proof laws.powers_of_zero_and_one(degree)
   if degree == 1 or n.is_zero() { return Root { root: n, remainder: Nat.zero() } }
   if degree == 2 { return sqrt(n) }
@@ -79,7 +77,6 @@ pub fn exact_root(n: Nat, degree: Degree) -> Nat? {
   claim (result is not none) == meaning.is_power(n.value(), degree)
 
   found = exact.root(n, degree)
-  proof if found is some(base) { root_laws.power_is_power(base.value(), degree) }
   found
 }
 
@@ -123,7 +120,6 @@ pub fn perfect_power(n: Nat) -> Power? {
 
   claim if n.value() <= 1 { result is some(found) and found.exponent == 2 }
 
-  proof laws.powers_of_zero_and_one(2)
   if n.bit_length() <= 1 { return Power { base: n, exponent: 2 } }
   (base, exponent) = try perfect.largest_power(n, is_odd_only: false)
   Power { base, exponent }

@@ -37,9 +37,6 @@ pub fn root(n: Integer, degree: Degree) -> Root fails EvenRootOfNegative {
 
   introot.Root { root: found, remainder } = introot.root(n.magnitude, degree)
   proof root_laws.power_of_negative(found.value(), degree)
-  proof root_laws.power_of_negative(found.value() + 1, degree)
-  proof root_laws.power_of_negative(found.value() - 1, degree)
-  proof laws.powers_of_zero_and_one(degree)
   proof if found.value() > 0 {
     root_laws.powers_grow(found.value() - 1, found.value(), degree)
   }
@@ -64,12 +61,13 @@ pub fn exact_root(n: Integer, degree: Degree) -> Integer? {
   claim (result is not none) == is_signed_power(n.value(), degree)
 
   proof n.magnitude.equals_by_value(Nat { limbs: [] })
+
+  // An integer is a power just when its magnitude is, unless its sign rules that out.
   proof root_laws.sign_decides(n.value(), degree)
   if n.negative and degree % 2 == 0 { return none }
 
   magnitude = try introot.exact_root(n.magnitude, degree)
   proof root_laws.power_of_negative(magnitude.value(), degree)
-  proof laws.powers_of_zero_and_one(degree)
   Integer.from_sign_and_magnitude(n.negative, magnitude)
 }
 
@@ -93,15 +91,7 @@ pub fn perfect_power(n: Integer) -> Power? {
     result is some(found) and found.exponent == if n.value() < 0 { 3 } else { 2 }
   }
 
-  proof n.magnitude.equals_by_value(Nat { limbs: [] })
   proof laws.square_and_cube(n.value())
-  prove every degree: Degree {
-    if is_signed_power(n.value(), degree) {
-      meaning.is_power(n.magnitude.value(), degree) and (not n.negative or degree % 2 == 1)
-    }
-  } by {
-    root_laws.sign_decides(n.value(), degree)
-  }
 
   if n.magnitude.bit_length() <= 1 {
     return Power { base: n, exponent: if n.negative { 3 } else { 2 } }
@@ -109,6 +99,5 @@ pub fn perfect_power(n: Integer) -> Power? {
 
   (base, exponent) = try perfect.largest_power(n.magnitude, is_odd_only: n.negative)
   proof root_laws.power_of_negative(base.value(), exponent)
-  proof laws.powers_of_zero_and_one(exponent)
   Power { base: Integer.from_sign_and_magnitude(n.negative, base), exponent }
 }

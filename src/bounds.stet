@@ -25,7 +25,6 @@ pub fn Bound.bit_length(self) -> Int {
   if bits == 0 { return 0 }
   proof big.limb_place_value(@shift)
   proof big.exponents_add(2, bits - 1, 64 * @shift)
-  proof big.exponents_add(2, bits, 64 * @shift)
   bits + 64 * @shift
 }
 
@@ -43,7 +42,6 @@ pub fn is_power_above(base: Nat, exponent: Size, n: Nat, size: Size) -> Bool {
 
   lower = power_bound(base, exponent, size, :down)
   proof big.limb_place_value(lower.shift)
-  proof big.at_most_quotient(lower.mantissa.value(), n.value(), place_value(2 * lower.shift))
   lower.mantissa.compare(n.shr(64 * lower.shift)) > 0
 }
 
@@ -68,15 +66,8 @@ pub fn power_bound(base: Nat, exponent: Size, size: Size, rounding: Rounding) ->
     invariant is_rounded(raised.value(), power(base.value(), exponent >> bit), rounding)
 
     spec half = exponent >> (bit + 1)
-    prove half == (exponent >> bit) / 2 by { cases bit }
+    prove half == (exponent >> bit) / 2
     proof big.exponents_add(base.value(), half, half)
-    proof products_stay_rounded(
-      raised.value(),
-      power(base.value(), half),
-      raised.value(),
-      power(base.value(), half),
-      rounding,
-    )
     raised = raised.times(raised, size, rounding)
     prove is_rounded(raised.value(), power(base.value(), 2 * half), rounding)
     if (exponent >> bit) & 1 == 1 {

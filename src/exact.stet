@@ -30,8 +30,6 @@ pub inline fn root(n: Nat, degree: Int) -> Nat? {
 
   claim is_exact_root(n.value(), degree, result)
 
-  proof laws.powers_of_zero_and_one(degree)
-  proof laws.square_and_cube(n.value())
   if n.is_zero() { return n }
   match degree {
     1 => n

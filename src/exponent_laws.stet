@@ -32,8 +32,6 @@ proof fn least_prime_fits(n: Int, is_odd_only: Bool, exponent: Int) {
 
   claim fits(n, is_odd_only, prime) and is_prime(prime) and prime <= exponent
 
-  factor_laws.least_prime_divides(exponent)
-  factor_laws.divisors_chain(2, prime, exponent)
   laws.power_of_multiple_is_power(n, exponent, prime)
 }
 
@@ -80,13 +78,8 @@ pub proof fn root_limits_exponents(
       exponent <= top * prime
     }
   } by {
-    spec rest = if exponent % prime == 0 { exponent / prime } else { exponent }
     factor_laws.root_is_power(root, prime, exponent)
     factor_laws.divisor_without_prime(exponent, multiple, prime)
-    prove 1 <= rest <= exponent and exponent <= rest * prime
-    prove exponent % 2 == 0 or rest % 2 == 1
-    prove rest == 1 or fits(root, is_odd_only, rest)
-    prove rest <= top
   }
 }
 

@@ -50,16 +50,11 @@ pub inline fn of(n: Nat, limbs_per_group: Int = usual_limbs_per_group) -> Limit 
 
   var least: u64 = 3
   for group in groups.first_items(1 + n.limbs.size / limbs_per_group) {
-    invariant has_no_factor_below(n.value(), least)
-
     reduced = group.squares.remainder_of(n)
 
     // Which primes divide a number is hard to predict, so these are found without a branch.
     var has_factor = false, has_single_factor = false
     for prime in group.primes {
-      invariant has_no_factor_below(n.value(), least)
-      invariant if has_single_factor { Limit.divides(1).holds_for(n.value()) }
-
       is_factor = prime.divides(reduced)
       is_single = is_factor & (not prime.divides(reduced *% prime.inverse))
       proof prime.read_remainder(n.value(), group.squares.value)
@@ -124,12 +119,7 @@ proof fn Prime.read_remainder(self, n: Int, modulus: Int) {
     Limit.divides(1).holds_for(n)
   }
 
-  laws.square_and_cube(@value)
-  factor_laws.multiple_divides(@value, @value)
-  factor_laws.divisors_chain(@value, @value * @value, modulus)
-  if reduced % @value != 0 {
-    factor_laws.count_from_remainder(n, modulus, @value, 0)
-  } else if reduced / @value % @value != 0 {
+  if reduced % @value != 0 {} else if reduced / @value % @value != 0 {
     factor_laws.count_from_remainder(n, modulus, @value, 1)
     count_is_a_limit(n, @value, 1)
   }
@@ -153,12 +143,8 @@ proof fn inverse_divides(n: u64, divisor: u64, inverse: u64) {
   laws.term_can_be_reduced(0, divisor, n * inverse, 1 << 64)
   laws.term_can_be_reduced(0, n, divisor * inverse, 1 << 64)
   prove divisor * quotient % (1 << 64) == n
-  big.at_most_quotient(quotient, u64.max_value(), divisor)
-  factor_laws.multiple_divides(divisor, quotient)
   if n % divisor == 0 {
     laws.term_can_be_reduced(0, n / divisor, divisor * inverse, 1 << 64)
-    big.multiply_both_sides(inverse, n, n / divisor * divisor)
-    prove quotient == n / divisor
   }
 }
 

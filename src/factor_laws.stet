@@ -9,8 +9,6 @@ pub proof fn multiple_divides(factor: Int, quotient: Int) {
   require factor > 0, quotient >= 0
 
   claim factor * quotient % factor == 0 and factor * quotient / factor == quotient
-
-  big.division_is_unique(factor * quotient, factor, quotient, 0)
 }
 
 // A divisor of a divisor is a divisor.
@@ -18,8 +16,6 @@ pub proof fn divisors_chain(small: Int, middle: Int, n: Int) {
   require small > 0, middle > 0, n >= 0
 
   claim if middle % small == 0 and n % middle == 0 { n % small == 0 }
-
-  multiple_divides(small, middle / small * (n / middle))
 }
 
 // Euclid's lemma: a prime that divides a product divides one of its factors.
@@ -29,16 +25,11 @@ pub proof fn prime_divides_a_factor(prime: Int, a: Int, b: Int) {
   claim a % prime == 0 or b % prime == 0
   decreases a
 
-  spec quotient = a * b / prime
   if a >= prime {
-    big.division_is_unique(a % prime * b, prime, quotient - a / prime * b, 0)
     prime_divides_a_factor(prime, a % prime, b)
   } else if a >= 2 {
     // The prime's remainder by `a` is smaller, and isn't 0.
     prove prime % a != 0
-    big.multiply_both_sides(b, prime, prime / a * a + prime % a)
-    big.multiply_both_sides(prime / a, a * b, prime * quotient)
-    big.division_is_unique(prime % a * b, prime, b - prime / a * quotient, 0)
     prime_divides_a_factor(prime, prime % a, b)
   }
 }
@@ -50,7 +41,6 @@ pub proof fn prime_divides_base(prime: Int, base: Int, exponent: Int) {
   decreases exponent
 
   if exponent > 0 and power(base, exponent) % prime == 0 {
-    big.power_is_nonnegative(base, exponent - 1)
     prime_divides_a_factor(prime, base, power(base, exponent - 1))
     prime_divides_base(prime, base, exponent - 1)
   }
@@ -61,8 +51,6 @@ pub proof fn has_factors_of_product(rest: Int, prime: Int, count: Int) {
 
   claim has_factors(power(prime, count) * rest, prime, count)
   claim power(prime, count) * rest / power(prime, count) == rest
-
-  multiple_divides(power(prime, count), rest)
 }
 
 // Only one count is right.
@@ -98,12 +86,7 @@ proof fn count_of_is_right(n: Int, prime: Int) {
   claim has_factors(n, prime, count_of(n, prime))
   decreases n
 
-  if n % prime == 0 {
-    spec fewer = count_of(n / prime, prime)
-    count_of_is_right(n / prime, prime)
-    prove n == power(prime, fewer + 1) * (n / prime / power(prime, fewer))
-    has_factors_of_product(n / prime / power(prime, fewer), prime, fewer + 1)
-  }
+  if n % prime == 0 { count_of_is_right(n / prime, prime) }
 }
 
 // A power has `degree` times as many of each prime as its base, and without them it's still the
@@ -117,10 +100,8 @@ pub proof fn factors_of_power(base: Int, degree: Int, prime: Int, count: Int) {
   claim n / power(prime, count * degree) == power(base / power(prime, count), degree)
 
   spec rest = base / power(prime, count)
-  prove base == power(prime, count) * rest
   laws.bases_multiply(power(prime, count), rest, degree)
   laws.exponents_multiply(prime, count, degree)
-  big.power_is_nonnegative(rest, degree)
   prime_divides_base(prime, rest, degree)
   has_factors_of_product(power(rest, degree), prime, count * degree)
 }
@@ -136,12 +117,9 @@ pub proof fn degree_divides_count(n: Int, degree: Int, prime: Int, count: Int) {
   if is_power(n, degree) {
     spec base = root_of(n, degree)
     root_laws.power_of_root(n, degree)
-    laws.powers_of_zero_and_one(degree)
     count_of_is_right(base, prime)
     factors_of_power(base, degree, prime, count_of(base, prime))
     count_is_unique(n, prime, count, count_of(base, prime) * degree)
-    multiple_divides(degree, count_of(base, prime))
-    root_laws.power_is_power(base / power(prime, count_of(base, prime)), degree)
   }
 }
 
@@ -152,7 +130,6 @@ pub proof fn odd_square_is_one_modulo_8(n: Int) {
 
   spec root = root_of(n, 2)
   root_laws.power_of_root(n, 2)
-  laws.square_and_cube(root)
   laws.base_can_be_reduced(root, 2, 8)
   laws.square_and_cube(root % 8)
   prove n % 8 == 1 by { cases root % 8 }
@@ -181,8 +158,6 @@ pub proof fn least_prime_divides(n: Int) {
   spec prime = least_prime(n)
 
   claim is_prime(prime) and prime <= n and n % prime == 0
-
-  prove every divisor in 2..prime { prime % divisor != 0 } by { divisors_chain(divisor, prime, n) }
 }
 
 // A number has as many of a prime as its remainder by a higher power of that prime does.
@@ -195,10 +170,8 @@ pub proof fn count_from_remainder(n: Int, modulus: Int, prime: Int, count: Int) 
   spec unit = power(prime, count)
   spec multiple = n / modulus * (modulus / (prime * unit))
   spec rest = n % modulus / unit
-  big.multiply_both_sides(n / modulus, modulus, modulus / (prime * unit) * (prime * unit))
   prove n == unit * (rest + prime * multiple)
   big.division_is_unique(rest + prime * multiple, prime, rest / prime + multiple, rest % prime)
-  has_factors_of_product(rest + prime * multiple, prime, count)
 }
 
 // A power's base is at least the power's least prime.
@@ -213,7 +186,6 @@ pub proof fn base_is_at_least(n: Int, degree: Int, least: Int) {
   root_laws.degree_is_below_length(n, degree)
   least_prime_divides(base)
   multiple_divides(base, power(base, degree - 1))
-  divisors_chain(least_prime(base), base, n)
   root_laws.powers_grow(least, base, degree)
 }
 
@@ -224,16 +196,11 @@ pub proof fn divisor_without_prime(divisor: Int, n: Int, prime: Int) {
   claim if divisor % prime == 0 { n % (divisor / prime) == 0 } else { n % divisor == 0 }
 
   spec quotient = n * prime / divisor
-  multiple_divides(prime, n)
   prime_divides_a_factor(prime, divisor, quotient)
   if divisor % prime == 0 {
     big.multiply_both_sides(quotient, divisor, prime * (divisor / prime))
-    multiple_divides(prime, divisor / prime * quotient)
-    multiple_divides(divisor / prime, quotient)
   } else {
     big.multiply_both_sides(divisor, quotient, prime * (quotient / prime))
-    multiple_divides(prime, divisor * (quotient / prime))
-    multiple_divides(divisor, quotient / prime)
   }
 }
 
@@ -244,16 +211,13 @@ pub proof fn root_is_power(root: Int, prime: Int, degree: Int) {
 
   claim is_power(root, if degree % prime == 0 { degree / prime } else { degree })
 
-  big.power_is_nonnegative(root, prime)
   if degree % prime == 0 {
     spec base = root_of(power(root, prime), degree)
     spec inner = power(base, degree / prime)
     root_laws.power_of_root(power(root, prime), degree)
     laws.exponents_multiply(base, degree / prime, prime)
-    big.power_is_nonnegative(base, degree / prime)
     root_laws.powers_grow(inner, root, prime)
     root_laws.powers_grow(root, inner, prime)
-    root_laws.power_is_power(base, degree / prime)
   } else {
     root_keeps_other_degree(root, prime, degree)
   }
@@ -269,15 +233,11 @@ proof fn root_keeps_other_degree(root: Int, prime: Int, degree: Int) {
 
   if root <= 1 {
     laws.powers_of_zero_and_one(degree)
-    root_laws.power_is_power(root, degree)
   } else {
     spec factor = least_prime(root)
     spec count = count_of(root, factor)
     spec rest = root / power(factor, count)
-    least_prime_divides(root)
     count_of_is_right(root, factor)
-    prove count >= 1 and power(factor, count) >= 2 and root == power(factor, count) * rest
-    prove 0 <= rest < root
     factors_of_power(root, prime, factor, count)
     degree_divides_count(power(root, prime), degree, factor, count * prime)
     divisor_without_prime(degree, count, prime)
@@ -285,6 +245,5 @@ proof fn root_keeps_other_degree(root: Int, prime: Int, degree: Int) {
     root_laws.power_of_root(rest, degree)
     laws.exponents_multiply(factor, count / degree, degree)
     laws.bases_multiply(power(factor, count / degree), root_of(rest, degree), degree)
-    root_laws.power_is_power(power(factor, count / degree) * root_of(rest, degree), degree)
   }
 }

@@ -30,7 +30,6 @@ pub inline fn shifted_up<size>(n: Nat, bits: Size) -> [u64; size] {
   var shifted = [u64(0); size], below: u64 = 0
   for i in 0..size {
     invariant below == limb_laws.limb(n.limbs, i - 1 - bits / 64)
-    invariant every done in 0..i { shifted[done] == word(n.value() * power(2, bits), 64 * done) }
 
     at = i - bits / 64
     limb = if 2 <= i < size - 1 { n.limbs[at] } else { limb_or_zero(n, at) }
@@ -61,7 +60,6 @@ pub inline fn shifted_down<size>(n: [u64], bits: Size) -> Nat {
 
   var padded = [u64(0); size + 3], shifted = [u64(0); size]
   for i in 0..size { padded[i] = n[i] }
-  prove every i in 0..size + 3 { padded[i] == limb_laws.limb(n[..size], i) }
   for i in 0..size {
     invariant every done in 0..i {
       shifted[done] == word(limbs_value(n[..size]), bits + 64 * done)
@@ -71,7 +69,6 @@ pub inline fn shifted_down<size>(n: [u64], bits: Size) -> Nat {
     shifted[i] = limbs.straddling_word(padded[i + bits / 64], padded[i + bits / 64 + 1], bits % 64)
   }
 
-  proof limb_laws.fits_when_shifted(n[..size], size, bits)
   proof limb_laws.value_of_all_words(shifted, limbs_value(n[..size]), bits)
   to_nat(shifted)
 }
@@ -100,7 +97,6 @@ pub inline fn subtract<size>(edit total: [u64; size], other: [u64; size]) -> u64
   }
 
   borrow = limbs.subtract_block<size>(edit total, other)
-  proof big.value_upper_bound(total)
   borrow
 }
 
@@ -108,16 +104,12 @@ pub inline fn product<left, right>(a: [u64; left], b: [u64; right]) -> [u64; lef
   claim limbs_value(result) == limbs_value(a) * limbs_value(b)
 
   var total = [u64(0); left + right]
-  proof big.value_of_zeros(total)
   for j in 0..right {
     invariant limbs_value(total) == limbs_value(a) * limbs_value(b[..j])
-    invariant every above in left + j..left + right { total[above] == 0 }
 
     add_row<left>(edit total, j, a, b[j])
-    proof big.prefix_value_step(b, j)
   }
 
-  prove b[..right] == b[..]
   total
 }
 
@@ -144,13 +136,11 @@ inline fn square<size>(n: [u64; size]) -> [u64; 2 * size] {
   claim limbs_value(result) == limbs_value(n) * limbs_value(n)
 
   var total = [u64(0); 2 * size]
-  proof big.value_of_zeros(total)
   if size > 1 { add_cross_products<0, size>(edit total, n) }
   if size > 2 { add_cross_products<1, size>(edit total, n) }
   if size > 3 { add_cross_products<2, size>(edit total, n) }
 
   var own = [u64(0); 2 * size]
-  proof big.value_of_zeros(own)
   for i in 0..size {
     invariant limbs_value(own) == own_squares(n, i)
       and every above in 2 * i..2 * size { own[above] == 0 }
@@ -160,7 +150,6 @@ inline fn square<size>(n: [u64; size]) -> [u64; 2 * size] {
     own[2 * i] = limb_square.low
     proof big.value_after_store(own, 2 * i + 1, limb_square.high)
     own[2 * i + 1] = limb_square.high
-    proof big.limb_and_carry_value(2 * i, limb_square.low, limb_square.high, n[i] * n[i])
   }
 
   // The square fits, so neither sum carries.
@@ -205,11 +194,7 @@ proof fn square_in_parts(n: [u64], count: Int) {
 
   if count > 0 {
     square_in_parts(n, count - 1)
-    big.value_split_at_limb(n, count - 1)
     big.limb_place_value(2 * count - 2)
-    big.limb_place_value(2 * count - 1)
-  } else {
-    prove n[count..] == n
   }
 }
 
@@ -247,7 +232,7 @@ inline fn power_in_one(base: u64, exponent: Size) -> Raised<1> {
       and holds_in_word(factor, factor_spill, exact_factor)
 
     left = exponent >> bit
-    prove exponent >> (bit + 1) == left / 2 by { cases bit }
+    prove exponent >> (bit + 1) == left / 2
     proof laws.halve_exponent(exact_factor, left)
     (low, spill) = word_product(
       low,

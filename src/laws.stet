@@ -105,8 +105,6 @@ pub proof fn twos_of_odd_multiple(odd: Int, count: Int) {
   require odd >= 0, odd % 2 == 1, count >= 0
 
   claim has_twos(odd * power(2, count), count)
-
-  big.division_is_unique(odd * power(2, count), power(2, count), odd, 0)
 }
 
 // Shifting a number up adds to its factors of 2.
@@ -116,7 +114,6 @@ pub proof fn twos_add(n: Int, count: Int, added: Int) {
   claim has_twos(n * power(2, added), count + added)
 
   big.exponents_add(2, count, added)
-  twos_of_odd_multiple(n / power(2, count), count + added)
 }
 
 pub proof fn bases_multiply(a: Int, b: Int, exponent: Int) {
@@ -137,8 +134,6 @@ pub proof fn remainder_by_product(n: Int, first: Int, second: Int) {
   require n >= 0, first > 0, second > 0
 
   claim n % (first * second) == n % first + first * (n / first % second)
-
-  big.division_by_product(n, first, second)
 }
 
 pub proof fn square_and_cube(x: Int) {
@@ -154,11 +149,8 @@ pub proof fn root_scales_back(n: Int, degree: Int, scale: Int, root: Int, rest: 
   claim is_root(n, degree, root / power(2, scale), rest / power(2, scale * degree))
 
   spec whole = root / power(2, scale)
-  spec unit = power(2, scale * degree)
   power_of_shifted(whole, scale, degree)
   power_of_shifted(whole + 1, scale, degree)
-  prove root == whole * power(2, scale) and root + power(2, scale) == (whole + 1) * power(2, scale)
-  big.division_is_unique(rest, unit, n - power(whole, degree), 0)
 }
 
 pub proof fn halve_exponent(base: Int, exponent: Int) {
@@ -166,9 +158,6 @@ pub proof fn halve_exponent(base: Int, exponent: Int) {
 
   claim power(base, exponent)
     == power(base * base, exponent / 2) * if exponent % 2 == 1 { base } else { 1 }
-
-  bases_multiply(base, base, exponent / 2)
-  big.exponents_add(base, exponent / 2, exponent / 2)
 }
 
 pub proof fn powers_of_zero_and_one(exponent: Int) {
@@ -179,6 +168,4 @@ pub proof fn remainder_of_remainder(n: Int, product: Int, modulus: Int) {
   require n >= 0, product > 0, modulus > 0, product % modulus == 0
 
   claim n % product % modulus == n % modulus
-
-  remainder_by_product(n, modulus, product / modulus)
 }

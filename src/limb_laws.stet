@@ -25,21 +25,14 @@ pub proof fn window_changed(before: [u64], after: [u64], start: Int, end: Int) {
   claim limbs_value(after) - limbs_value(before)
     == place_value(2 * start) * (limbs_value(after[start..end]) - limbs_value(before[start..end]))
 
-  split(before, end)
-  split(after, end)
   split(before[..end], start)
   split(after[..end], start)
-  prove before[..end][..start] == after[..end][..start]
-  prove before[..end][start..] == before[start..end] and after[..end][start..] == after[start..end]
 }
 
 pub proof fn zeros_above(limbs: [u64], size: Int) {
   require 0 <= size <= limbs.size, every i in size..limbs.size { limbs[i] == 0 }
 
   claim limbs_value(limbs[..size]) == limbs_value(limbs)
-
-  split(limbs, size)
-  big.value_of_zeros(limbs[size..])
 }
 
 // A number whose lowest limb isn't 0 has that limb's factors of 2.
@@ -50,11 +43,9 @@ pub proof fn twos_of_low_limb(low: u64, above: Int) {
 
   spec twos = low.trailing_zeros()
   spec odd = low >> twos
-  prove twos < 64 and odd % 2 == 1 and odd <<% twos == low by bits
-  prove low == odd * (1 << twos) by { cases twos }
+  prove low == odd * (1 << twos)
   big.power_of_two_is_shift(twos)
   big.exponents_add(2, 63 - twos, twos)
-  big.power_of_two_is_shift(63)
   laws.twos_of_odd_multiple(odd + 2 * above * power(2, 63 - twos), twos)
 }
 
@@ -62,9 +53,6 @@ pub proof fn zeros_below(limbs: [u64], at: Int) {
   require 0 <= at <= limbs.size, every i in 0..at { limbs[i] == 0 }
 
   claim limbs_value(limbs) == place_value(2 * at) * limbs_value(limbs[at..])
-
-  split(limbs, at)
-  big.value_of_zeros(limbs[..at])
 }
 
 pub proof fn three_limbs(limbs: [u64]) {
@@ -96,15 +84,9 @@ pub proof fn straddled_by_shifts(low: u64, high: u64, shift: Int) {
 
   spec both = low + high * (1 << 64)
   big.power_of_two_is_shift(shift)
-  big.power_of_two_is_shift(64 - shift)
-  prove both / (1 << shift) % (1 << 64) == (low >> shift) | ((high <<% 1) <<% (63 - shift)) by {
-    cases shift
-  }
+  prove both / (1 << shift) % (1 << 64) == (low >> shift) | ((high <<% 1) <<% (63 - shift))
 
-  prove both / (1 << (64 - shift)) % (1 << 64)
-      == (high <<% shift) | ((low >> 1) >> (63 - shift)) by {
-    cases shift
-  }
+  prove both / (1 << (64 - shift)) % (1 << 64) == (high <<% shift) | ((low >> 1) >> (63 - shift))
 }
 
 // Two neighboring limbs hold any word that starts in the lower one.
@@ -117,7 +99,6 @@ pub proof fn straddled_is_word(limbs: [u64], at: Int, shift: Int) {
   spec both = limb(limbs, at) + limb(limbs, at + 1) * (1 << 64)
   spec above = limbs_value(limbs) / place_value(2 * at + 4)
   limb_of_quotient(limbs, at)
-  limb_of_quotient(limbs, at + 1)
   big.limb_place_value(at)
   big.exponents_add(2, 64 * at, shift)
   big.division_by_product(limbs_value(limbs), power(2, 64 * at), power(2, shift))
@@ -131,7 +112,6 @@ proof fn limb_of_quotient(limbs: [u64], at: Int) {
 
   claim n / place_value(2 * at) == limb(limbs, at) + (1 << 64) * (n / place_value(2 * at + 2))
 
-  big.limb_place_value(at)
   big.division_by_product(n, place_value(2 * at), 1 << 64)
   if at < limbs.size {
     big.value_split_at_limb(limbs, at)
@@ -151,8 +131,6 @@ pub proof fn places_grow(low: Int, high: Int) {
   require 0 <= low <= high
 
   claim place_value(2 * low) <= place_value(2 * high)
-
-  big.place_value_of_sum(2 * low, 2 * (high - low))
 }
 
 proof fn word_ignores_the_top(low: Int, above: Int, shift: Int) {
@@ -163,7 +141,6 @@ proof fn word_ignores_the_top(low: Int, above: Int, shift: Int) {
   spec unit = power(2, shift)
   spec moved = above * power(2, 64 - shift)
   big.exponents_add(2, shift, 64 - shift)
-  big.power_of_two_is_shift(64)
   big.division_is_unique(low + above * (1 << 128), unit, low / unit + moved * (1 << 64), low % unit)
 }
 
@@ -178,7 +155,6 @@ pub proof fn value_of_words(words: [u64], n: Int, start: Int) {
     spec last = words.size - 1
     value_of_words(words[..last], n, start)
     big.prefix_value_step(words, last)
-    prove words[..last + 1] == words
     big.limb_place_value(last)
     big.exponents_add(2, start, 64 * last)
     big.division_by_product(n, power(2, start), power(2, 64 * last))
@@ -194,8 +170,6 @@ pub proof fn value_of_all_words(words: [u64], n: Int, start: Int) {
   claim limbs_value(words) == n / power(2, start)
 
   value_of_words(words, n, start)
-  big.at_most_quotient(place_value(2 * words.size), n, power(2, start))
-  big.division_is_unique(n / power(2, start), place_value(2 * words.size), 0, n / power(2, start))
 }
 
 // Shifting a number down by whole limbs leaves it that many fewer.
@@ -224,13 +198,8 @@ pub proof fn word_when_shifted_up(limbs: [u64], bits: Int, i: Int) {
   spec shifted = limbs_value(limbs) * power(2, bits)
   spec unit = power(2, 192 - bits)
   straddled_is_word(zeros + limbs, at + 2, 64 - bits % 64)
-  prove limb(zeros + limbs, at + 2) == limb(limbs, at - 1)
-    and limb(zeros + limbs, at + 3) == limb(limbs, at)
   big.value_of_concat(zeros, limbs)
-  big.value_of_zeros(zeros)
-  big.limb_place_value(3)
   big.exponents_add(2, bits, 192 - bits)
-  prove limbs_value(zeros + limbs) == shifted * unit
   big.exponents_add(2, 192 - bits, 64 * i)
   big.division_by_product(shifted * unit, unit, power(2, 64 * i))
   big.division_is_unique(shifted * unit, unit, shifted, 0)
@@ -262,9 +231,8 @@ pub proof fn bits_from_top_limb(n: Nat) {
 
   claim bit_size(n.value()) == 64 * last + width
 
-  prove 1 << (width - 1) <= n.limbs[last] < 1 << width by { cases width }
+  prove 1 << (width - 1) <= n.limbs[last] < 1 << width
   big.power_of_two_is_shift(width - 1)
-  big.power_of_two_is_shift(width)
   big.value_split_at_limb(n.limbs, last)
   big.limb_place_value(last)
   big.exponents_add(2, 64 * last, width - 1)
@@ -282,7 +250,6 @@ pub proof fn fits_when_shifted_up(n: Int, bits: Int, size: Int) {
   big.exponents_add(2, bit_size(n), bits)
   big.power_of_two_is_monotonic(bit_size(n) + bits, 64 * size)
   big.limb_place_value(size)
-  big.division_is_unique(n * power(2, bits), place_value(2 * size), 0, n * power(2, bits))
 }
 
 // A number ends in as many zero bits as its lowest limb does.
@@ -292,10 +259,7 @@ pub proof fn low_zeros(limbs: [u64], count: Int) {
   claim limbs_value(limbs) % power(2, count) == 0
 
   big.power_of_two_is_shift(count)
-  big.power_of_two_is_shift(64)
   big.exponents_add(2, count, 64 - count)
-  spec quotient = limbs[0] / power(2, count) + power(2, 64 - count) * limbs_value(limbs[1..])
-  big.division_is_unique(limbs_value(limbs), power(2, count), quotient, 0)
 }
 
 pub proof fn three_bits_of_low_limb(limbs: [u64], start: Int) {
@@ -305,7 +269,5 @@ pub proof fn three_bits_of_low_limb(limbs: [u64], start: Int) {
 
   big.power_of_two_is_shift(start)
   spec above = limbs_value(limbs[1..])
-  prove (limbs[0] >> start) % 8 == (limbs[0] + above * (1 << 64)) / (1 << start) % 8 by {
-    cases start
-  }
+  prove (limbs[0] >> start) % 8 == (limbs[0] + above * (1 << 64)) / (1 << start) % 8
 }

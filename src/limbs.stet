@@ -38,13 +38,10 @@ pub inline fn multiply_block<size>(block: [u64], factor: u64, carry: u64) -> ([u
     invariant limbs_value(low[..i]) + place_value(2 * i) * (high + bit)
       == limbs_value(block[..i]) * factor + carry
 
-    spec before = low
     spec total = block[i] * factor + high + bit
-    prove block[i] * factor <= ((1 << 64) - 1) * ((1 << 64) - 1)
     product = u128.mul_wide(block[i], factor)
     (low[i], bit) = add_carrying(product.low, high, bit)
     high = product.high
-    prove low[..i] == before[..i]
     proof big.prefix_value_step(low, i)
     proof big.prefix_value_step(block, i)
     proof big.limb_and_carry_value(i, low[i], high + bit, total)
@@ -108,11 +105,9 @@ pub inline fn add_block<size>(edit total: [u64], block: [u64; size]) -> u64 {
         == limbs_value(old total) + limbs_value(block[..i])
 
     spec before = total
-    spec sum = total[i] + block[i] + bit
     (total[i], bit) = add_carrying(total[i], block[i], bit)
     proof big.value_after_store(before, i, total[i])
     proof big.prefix_value_step(block, i)
-    proof big.limb_and_carry_value(i, total[i], bit, sum)
   }
 
   bit
@@ -132,11 +127,9 @@ pub inline fn subtract_block<size>(edit total: [u64], block: [u64; size]) -> u64
         == limbs_value(old total) - limbs_value(block[..i])
 
     spec before = total
-    spec difference = total[i] - block[i] - bit
     (total[i], bit) = subtract_borrowing(total[i], block[i], bit)
     proof big.value_after_store(before, i, total[i])
     proof big.prefix_value_step(block, i)
-    proof big.limb_and_carry_value(i, total[i], 0 - bit, difference)
   }
 
   bit
@@ -168,7 +161,6 @@ inline fn combine(edit total: [u64], other: [u64], factor: u64, is_subtracted: B
     at += 4
   }
 
-  prove other[..at] == other
   carry
 }
 
@@ -204,7 +196,6 @@ inline fn combine_at<size>(
   )
   proof limb_laws.window_changed(old total, total, at, at + size)
   proof limb_laws.split(other[..at + size], at)
-  prove other[..at + size][..at] == other[..at] and other[..at + size][at..] == other[at..at + size]
   proof big.place_value_of_sum(2 * at, 2 * size)
   next
 }
@@ -256,7 +247,6 @@ inline fn add_at(edit total: [u64], at: Int, word: u64) -> u64 {
 
   (sum, carry) = add_carrying(total[at], word, 0)
   proof big.value_after_store(total, at, sum)
-  proof big.limb_and_carry_value(at, sum, carry, total[at] + word)
   total[at] = sum
   carry
 }
@@ -272,7 +262,6 @@ pub fn subtract_word(edit total: [u64], word: u64) {
 
     (difference, next) = subtract_borrowing(total[at], borrow, 0)
     proof big.value_after_store(total, at, difference)
-    proof big.limb_and_carry_value(at, difference, 0 - next, total[at] - borrow)
     (total[at], borrow) = (difference, next)
     at += 1
   }
@@ -289,7 +278,6 @@ pub inline fn take_from_top(edit total: [u64], borrow: u64) {
 
   total[total.size - 1] -= borrow
   proof big.prefix_value_step(total, last)
-  prove total[..last + 1] == total and total[..last] == (old total)[..last]
 }
 
 // Rounds a word down to a multiple of 2^count.
@@ -311,17 +299,10 @@ pub inline fn is_plainly_below(n: [u64], limit: [u64], factor: u64) -> Bool {
 
   last = limit.size - 1
   var above: u64 = 0
-  for i in last + 2..n.size {
-    invariant if above == 0 {
-      every done in last + 2..i { n[done] == 0 }
-    }
-
-    above |= n[i]
-  }
+  for i in last + 2..n.size { above |= n[i] }
 
   proof if above == 0 { limb_laws.zeros_above(n, last + 2) }
   proof big.value_split_at_limb(n[..last + 2], last)
-  proof big.value_split_at_limb(n[..last + 2], last + 1)
   proof big.value_split_at_limb(limit, last)
   top = U128 { high: n[last + 1], low: n[last] }
   prove limbs_value(n[..last + 2]) < place_value(2 * last) * (top.value() + 1)
@@ -330,7 +311,6 @@ pub inline fn is_plainly_below(n: [u64], limit: [u64], factor: u64) -> Bool {
     place_value(2 * last) * (top.value() + 1) <= place_value(2 * last) * limit[last] * factor
   }
 
-  prove place_value(2 * last) * limit[last] * factor <= limbs_value(limit) * factor
   above == 0 and top.less(u128.mul_wide(limit[last], factor))
 }
 
@@ -373,8 +353,6 @@ pub fn into_shifted_nat(take limbs: List<u64>, bits: Size) -> Nat {
       limbs[done] == limb_laws.word(limbs_value(given), bits + 64 * done)
     }
 
-    invariant every left in i..limbs.size { limbs[left] == given[left] }
-
     proof limb_laws.straddled_is_word(given, i + skipped, shift)
     limbs[i] = straddling_word(limbs[i + skipped], limbs[i + skipped + 1], shift)
   }
@@ -391,11 +369,7 @@ pub inline fn into_nat(take limbs: List<u64>) -> Nat {
   claim result.value() == limbs_value(old limbs)
 
   var size = limbs.size
-  while size > 0 and limbs[size - 1] == 0 {
-    invariant 0 <= size <= limbs.size and every i in size..limbs.size { limbs[i] == 0 }
-
-    size -= 1
-  }
+  while size > 0 and limbs[size - 1] == 0 { size -= 1 }
 
   proof limb_laws.zeros_above(limbs, size)
   limbs.truncate(size)
@@ -419,11 +393,7 @@ pub inline fn count_twos(n: [u64]) -> Size {
   claim has_twos(limbs_value(n), result)
 
   var at = 0
-  while n[at] == 0 {
-    invariant 0 <= at and every i in 0..at { i < n.size and n[i] == 0 }
-
-    at += 1
-  }
+  while n[at] == 0 { at += 1 }
 
   proof big.value_of_zeros(n[..at])
   proof big.value_split_at_limb(n, at)

@@ -61,11 +61,7 @@ fn log_near(n: Nat, base: Nat, guess: Size) -> Size {
     }
   }
 
-  while not is_power_above(base, exponent + 1, n) {
-    invariant power(base.value(), exponent) <= n.value()
-
-    exponent += 1
-  }
+  while not is_power_above(base, exponent + 1, n) { exponent += 1 }
 
   exponent
 }
@@ -92,6 +88,5 @@ proof fn log_of_power_of_two(n: Int, base: Int, twos: Int) {
   big.bit_size_upper_bound(n)
   laws.exponents_multiply(2, twos, exponent)
   laws.exponents_multiply(2, twos, exponent + 1)
-  big.power_of_two_is_monotonic(twos * exponent, big.bit_size(n) - 1)
   big.power_of_two_is_monotonic(big.bit_size(n), twos * (exponent + 1))
 }

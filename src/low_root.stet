@@ -41,11 +41,7 @@ inline fn exponent_at(i: Int) -> Int {
 
 fn Powers.new() -> Powers {
   var by_byte = [u64(0); 4 * 256]
-  for i in 0..4 * 256 {
-    invariant every done in 0..i { by_byte[done] == low(power(5, exponent_at(done))) }
-
-    by_byte[i] = word.wrapping_power(5, exponent_at(i))
-  }
+  for i in 0..4 * 256 { by_byte[i] = word.wrapping_power(5, exponent_at(i)) }
 
   step = word.wrapping_power(5, 1 << 32) - 1
   if step *% step != 0 { panic("5^(2^32) is 1 modulo 2^32") }
@@ -65,7 +61,6 @@ inline fn Powers.of(self, exponent: u64) -> u64 {
     invariant raised == low(power(5, upper_bytes(exponent, i)))
 
     at = 256 * i + Int((exponent >> (8 * i)) & 255)
-    prove upper_bytes(exponent, i) == upper_bytes(exponent, i + 1) + exponent_at(at) by { cases i }
     proof exponents_add(upper_bytes(exponent, i + 1), exponent_at(at))
     raised = raised *% @by_byte[at]
   }
@@ -136,7 +131,6 @@ proof fn word_is_short_enough(part: u64, root: Int, degree: Int) {
   claim below * degree < bit_size(power(root, degree))
 
   if part > 0 {
-    prove 1 << below <= part by { cases below }
     big.power_of_two_is_shift(below)
     root_laws.powers_grow(power(2, below), root, degree)
     laws.exponents_multiply(2, below, degree)
@@ -155,14 +149,11 @@ proof fn word_is_long_enough(part: u64, root: Int, degree: Int) {
 
   big.power_of_two_is_shift(64)
   if root < 1 << 64 {
-    prove part < 1 << width by { cases width }
-    big.power_of_two_is_shift(width)
     root_laws.powers_grow(root, power(2, width), degree)
     laws.exponents_multiply(2, width, degree)
     big.bit_size_at_most(power(root, degree), width * degree)
   } else {
     root_laws.powers_grow(power(2, 64), root, degree)
-    laws.exponents_multiply(2, 64, degree)
     big.bit_size_upper_bound(power(root, degree))
     root_laws.exponents_grow(2, bits, 64 * degree)
   }
@@ -172,9 +163,6 @@ proof fn products_wrap(a: Int, b: Int) {
   require a >= 0, b >= 0
 
   claim low(low(a) * low(b)) == low(a * b)
-
-  laws.term_can_be_reduced(0, low(a), b, 1 << 64)
-  laws.term_can_be_reduced(0, b, a, 1 << 64)
 }
 
 proof fn exponents_add(a: Int, b: Int) {
@@ -182,7 +170,6 @@ proof fn exponents_add(a: Int, b: Int) {
 
   claim low(low(power(5, a)) * low(power(5, b))) == low(power(5, a + b))
 
-  products_wrap(power(5, a), power(5, b))
   big.exponents_add(5, a, b)
 }
 
@@ -194,13 +181,6 @@ proof fn powers_near_one(step: Int, exponent: Int) {
 
   if exponent > 0 {
     powers_near_one(step, exponent - 1)
-    laws.term_can_be_replaced(
-      0,
-      1 + step,
-      power(1 + step, exponent - 1),
-      1 + (exponent - 1) * step,
-      1 << 64,
-    )
     laws.term_can_be_reduced(1 + exponent * step, exponent - 1, step * step, 1 << 64)
   }
 }
@@ -213,17 +193,8 @@ proof fn squares_approach_one(odd: Int, count: Int) {
   decreases count
 
   if count > 0 {
-    spec before = power(odd, power(2, count - 1))
-    spec multiple = before / power(2, count)
     squares_approach_one(odd, count - 1)
     big.exponents_add(odd, power(2, count - 1), power(2, count - 1))
-    prove before == multiple * 2 * power(2, count - 1) + 1
-    big.division_is_unique(
-      before * before,
-      power(2, count + 1),
-      multiple + multiple * multiple * power(2, count - 1),
-      1,
-    )
   }
 }
 
@@ -235,13 +206,10 @@ proof fn exponents_wrap(odd: Int, exponent: Int) {
 
   spec period = power(2, 63)
   spec turns = 2 * (exponent / (1 << 64))
-  big.power_of_two_is_shift(63)
-  big.power_of_two_is_shift(64)
   squares_approach_one(odd, 63)
   laws.exponents_multiply(odd, period, turns)
   laws.base_can_be_reduced(power(odd, period), turns, 1 << 64)
   laws.powers_of_zero_and_one(turns)
-  prove low(power(odd, period * turns)) == 1
   big.exponents_add(odd, period * turns, low(exponent))
   products_wrap(power(odd, period * turns), power(odd, low(exponent)))
 }
@@ -256,8 +224,6 @@ proof fn root_by_inverse(root: Int, degree: Int, inverse: Int) {
 
   claim low(power(power(root, degree), inverse)) == low(root)
 
-  laws.base_can_be_reduced(root, degree, 2)
-  laws.powers_of_zero_and_one(degree)
   laws.exponents_multiply(root, degree, inverse)
   exponents_wrap(root, degree * inverse)
 }

@@ -102,7 +102,4 @@ proof fn left_is_below_slope(root: Int, unit: Int, quotient: Int, remainder: Int
   spec guess = root * unit + quotient
 
   claim remainder * unit * unit + low < 3 * guess * guess
-
-  prove (3 * root * root - remainder - 1) * (unit * unit) >= 0
-  prove root * unit * quotient >= 0 and quotient * quotient >= 0
 }

@@ -51,11 +51,9 @@ fn extend(root: Nat, remainder: Nat, low: Nat, added_bits: Size) -> (Nat, Nat) {
 
   spec unit = power(2, added_bits)
   proof big.exponents_add(2, added_bits, added_bits)
-  proof laws.square_and_cube(2)
   proof laws.square_and_cube(root.value())
   proof laws.square_and_cube(guess.value() - 1)
   proof laws.square_and_cube(guess.value())
-  proof laws.square_and_cube(guess.value() + 1)
   prove dividend.value() == 2 * root.value() * step.quotient.value() + step.remainder.value()
   prove low.value() == low.value() / unit * unit + low.value() % unit
   prove n == guess.value() * guess.value() + left.value() - owed.value()

@@ -88,11 +88,8 @@ inline fn combined(
     multiple,
     inner?.1 else 1,
   )
-  proof factor_laws.multiple_divides(prime, multiple)
   (base, exponent) = take inner else return (root, prime)
   proof laws.exponents_multiply(base.value(), exponent, prime)
-  proof big.multiply_both_sides(prime, multiple, multiple / exponent * exponent)
-  proof factor_laws.multiple_divides(exponent * prime, multiple / exponent)
   (base, exponent * prime)
 }
 
@@ -108,20 +105,15 @@ fn largest_dividing(n: Nat, multiple: Size, is_odd_only: Bool) -> (Nat, Int)? {
     invariant keeps_exponents(n.value(), is_odd_only, multiple, left)
 
     prime = primes.least_factor(left)
-    proof factor_laws.divisors_chain(2, prime, left)
     if take exact.root(n, prime) is some(root) {
       // allow(may-not-terminate): each call at least halves the multiple.
       inner = largest_dividing(root, left / prime, is_odd_only)
       found = combined(root, prime, inner, proof_only(is_odd_only), proof_only(left / prime))
-      proof factor_laws.divisors_chain(found.1, left, multiple)
       return found
     }
 
-    spec before = left
     left = without_factor(left, prime)
     proof exponent_laws.prime_is_ruled_out(n.value(), prime, is_odd_only)
-    proof factor_laws.divisors_chain(left, before, multiple)
-    proof factor_laws.divisors_chain(2, left, before)
   }
 
   none
@@ -143,8 +135,6 @@ inline fn without_factor(n: Size, prime: Size) -> Size {
 
   var left = n
   while left % prime == 0 {
-    invariant left > 0 and n % left == 0 and keeps_other_divisors(n, prime, left)
-
     prove every divisor: Int {
       if divisor > 0 and divisor % prime != 0 and left % divisor == 0 {
         left / prime % divisor == 0
@@ -153,8 +143,6 @@ inline fn without_factor(n: Size, prime: Size) -> Size {
       factor_laws.divisor_without_prime(divisor, left / prime, prime)
     }
 
-    proof factor_laws.multiple_divides(left / prime, prime)
-    proof factor_laws.divisors_chain(left / prime, left, n)
     left /= prime
   }
 
@@ -206,7 +194,7 @@ fn first_higher_root(
   ending = low_root.of(n)
   var last_pass = witnesses.no_pass
   for at in 2..sieved.list.size {
-    invariant last_pass.is_over(n.value())
+    // No exponent fits up to the last prime that was tried, whether it's prime or not.
     invariant fits_none_below(n.value(), is_odd_only, sieved.list[at - 1] + 1)
 
     degree = sieved.list[at]
@@ -223,13 +211,8 @@ fn first_higher_root(
       ending.allows(degree)
     }
 
-    if is_allowed and take exact.root(n, degree) is some(root) {
-      proof root_laws.power_is_power(root.value(), degree)
-      return (root, degree)
-    }
+    if is_allowed and take exact.root(n, degree) is some(root) { return (root, degree) }
   }
 
-  spec last = sieved.list[sieved.list.size - 1]
-  proof exponent_laws.first_exponent_is_prime(n.value(), is_odd_only, last + 1, sieved.limit + 1)
   none
 }

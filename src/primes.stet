@@ -31,7 +31,6 @@ pub fn up_to(limit: Size) -> List<Size> {
   for i in 1..is_composite.size {
     invariant marks_no_prime(is_composite) and found.size > 0 and skips_no_prime(found, 2 * i + 1)
 
-    prove not is_prime(2 * i + 2) by { no_product_is_prime(2, i + 1) }
     if is_composite[i] { continue }
     prime = 2 * i + 1
     found.push(prime)
@@ -67,9 +66,6 @@ proof fn no_product_is_prime(a: Int, b: Int) {
   require a >= 2, b >= 2
 
   claim not is_prime(a * b)
-
-  factor_laws.multiple_divides(a, b)
-  prove a < a * b
 }
 
 // Returns the smallest prime that divides `n`.
@@ -84,12 +80,10 @@ pub inline fn least_factor(n: Size) -> Size {
     invariant divisor >= 3 and divisor % 2 == 1 and every smaller in 2..divisor { n % smaller != 0 }
 
     if n % divisor == 0 {
-      proof factor_laws.least_prime_divides(divisor)
       proof factor_laws.divisors_chain(factor_laws.least_prime(divisor), divisor, n)
       return divisor
     }
 
-    proof factor_laws.divisors_chain(2, divisor + 1, n)
     divisor += 2
   }
 
@@ -107,10 +101,7 @@ proof fn no_larger_divisor(n: Int, tried: Int, larger: Int) {
 
   if n % larger == 0 {
     spec quotient = n / larger
-    big.at_most_quotient(tried, n, larger)
-    prove 2 <= quotient < tried
     big.division_is_unique(n, quotient, larger, 0)
-    prove n % quotient != 0
   }
 }
 
@@ -121,11 +112,7 @@ pub fn after(n: Size) -> Size {
   claim result > n and has_no_prime(n + 1, result)
 
   var next = n + 1
-  while least_factor(next) < next {
-    invariant next > n and has_no_prime(n + 1, next)
-
-    next += 1
-  }
+  while least_factor(next) < next { next += 1 }
 
   next
 }

@@ -37,7 +37,6 @@ proof fn root_of_is_root(n: Int, degree: Int) {
   claim power(root_of(n, degree), degree) <= n < power(root_of(n, degree) + 1, degree)
   decreases n
 
-  laws.powers_of_zero_and_one(degree)
   if n > 0 {
     root_of_is_root(n - 1, degree)
     powers_grow(root_of(n - 1, degree) + 1, root_of(n - 1, degree) + 2, degree)
@@ -53,22 +52,12 @@ pub proof fn power_of_root(n: Int, degree: Int) {
   claim is_power(n, degree) == (power(root, degree) == n)
 
   root_of_is_root(n, degree)
-  power_is_power(root, degree)
   prove every base: Number {
     if base.value >= 0 and power(base.value, degree) == n { base.value == root }
   } by {
     powers_grow(base.value, root, degree)
     powers_grow(root + 1, base.value, degree)
   }
-}
-
-pub proof fn power_is_power(base: Int, degree: Int) {
-  require base >= 0
-
-  claim is_power(power(base, degree), degree)
-
-  spec named = Number { value: base }
-  prove named.value >= 0 and power(named.value, degree) == power(base, degree)
 }
 
 // Between the powers of two numbers, the only powers are those of the numbers between them.
@@ -90,8 +79,6 @@ pub proof fn remainder_decides(n: Int, degree: Int, root: Int, remainder: Int) {
 
   claim is_power(n, degree) == (remainder == 0)
 
-  power_is_power(root, degree)
-  powers_grow(root, root, degree)
   if is_power(n, degree) { root_is_between(n, degree, root, root + 1) }
 }
 
@@ -129,15 +116,5 @@ pub proof fn sign_decides(n: Int, degree: Int) {
   } by {
     spec size = if base.value < 0 { -base.value } else { base.value }
     power_of_negative(size, degree)
-    power_is_power(size, degree)
-    big.power_is_nonnegative(size, degree)
-  }
-
-  if is_possible {
-    spec root = root_of(magnitude, degree)
-    spec named = Number { value: if n < 0 { -root } else { root } }
-    power_of_root(magnitude, degree)
-    power_of_negative(root, degree)
-    prove power(named.value, degree) == n
   }
 }

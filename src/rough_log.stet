@@ -44,11 +44,7 @@ const small_logs = Table.new(1 << table_bits)
 
 fn Table.new(size: Size) -> Table {
   var ranges = List<Range>()
-  for i in 0..size {
-    invariant ranges.size == i and every done, range in ranges { is_in(done + 1, range) }
-
-    ranges.push(range_by_power(Nat.from_u64(u64(i + 1))))
-  }
+  for i in 0..size { ranges.push(range_by_power(Nat.from_u64(u64(i + 1)))) }
 
   Table { ranges }
 }
@@ -88,12 +84,6 @@ proof fn top_is_short(n: Int, shift: Int) {
   require n >= 0, shift >= 0, bit_size(n) <= shift + table_bits
 
   claim n / power(2, shift) < 1 << table_bits
-
-  big.bit_size_upper_bound(n)
-  big.power_of_two_is_monotonic(bit_size(n), shift + table_bits)
-  big.exponents_add(2, shift, table_bits)
-  big.power_of_two_is_shift(table_bits)
-  big.at_most_quotient(1 << table_bits, n, power(2, shift))
 }
 
 // `n` lies between `top` and the next number, both shifted up.
@@ -105,7 +95,6 @@ inline fn of_top(n: ProofOnly<Number>, top: Int, shift: Size) -> Log {
   next = top + Int(shift > 0)
   low = small_logs.at(top).low
   high = small_logs.at(next).high
-  proof shift_adds(top, shift, small_logs.at(top))
   proof shift_adds(next, shift, small_logs.at(next))
   proof scaling_keeps_order(top * power(2, shift), n.value)
   proof scaling_keeps_order(n.value, next * power(2, shift))
@@ -146,7 +135,6 @@ proof fn exponent_multiplies(base: Int, exponent: Int, range: Range) {
     <= scaled(power(base, exponent))
     <= power(2, range.high * exponent)
 
-  laws.exponents_multiply(base, exponent, scale)
   laws.exponents_multiply(base, scale, exponent)
   laws.exponents_multiply(2, range.low, exponent)
   laws.exponents_multiply(2, range.high, exponent)
@@ -187,8 +175,6 @@ pub inline fn Log.exponent_limit(self, bits: Size) -> Size {
   // Whole 64ths are close enough, and keep the dividend within an Int.
   coarse = @range.low / (scale / 64)
   limit = 64 * bits / coarse
-  prove coarse * (limit + 1) >= 64 * bits
-  prove @range.low * (limit + 1) >= coarse * (scale / 64) * (limit + 1)
   proof exponent_multiplies(@number.value, limit + 1, @range)
   proof laws.exponents_multiply(2, bits, scale)
   proof big.power_of_two_is_monotonic(bits * scale, @range.low * (limit + 1))

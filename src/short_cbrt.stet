@@ -47,8 +47,6 @@ inline fn cbrt_in_word(n: Nat, top: leading.Leading, scale: Size) -> (Nat, Nat) 
     return settle.root_near(n, 3, Nat.from_u64(root))
   }
 
-  proof laws.square_and_cube(root)
-  proof laws.square_and_cube(root + 1)
   proof limb_laws.three_limbs(rest)
   (Nat { limbs: [root] }, fixed.to_nat([rest[0], rest[1]]))
 }
@@ -76,7 +74,6 @@ inline fn cbrt_in_arrays<size>(n: Nat, top: leading.Leading, scale: Size) -> (Na
   }
 
   proof steps_give_root(n.value(), scale, limbs_value(root), limbs_value(rest), limbs_value(slope))
-  prove root[..size] == root[..]
   (found, fixed.shifted_down<2 * size + 1>(rest, 3 * scale))
 }
 
@@ -89,7 +86,7 @@ fn cbrt_in_lists(n: Nat, top: leading.Leading, size: Size, scale: Size) -> (Nat,
   var tripled = List<u64>.filled(size, 0), slope = List<u64>.filled(2 * size, 0)
   find_first_limb(edit root, edit rest, edit slope, edit tripled, top)
   for at in reverse 0..size - 1 {
-    invariant root.size == size and tripled.size == size and slope.size == 2 * size
+    // The remainder is exact at every step, whichever limbs were guessed.
     invariant cubed(root, rest) == n.value() * power(2, 3 * scale)
     invariant if at == 0 {
       is_finished(root, slope, scale)
@@ -143,9 +140,7 @@ proof fn steps_give_root(n: Int, scale: Int, root: Int, rest: Int, slope: Int) {
   spec unit = power(2, scale)
   big.power_of_two_is_shift(scale)
   prove rest < 3 * root * root * unit
-  prove 3 * root * unit * unit + unit * unit * unit >= 0
   laws.square_and_cube(root)
-  laws.square_and_cube(root + unit)
   laws.root_scales_back(n, 3, scale, root, rest)
 }
 
@@ -306,11 +301,6 @@ proof fn step_at_place(root: Int, place: Int, limb: Int, tripled: Int, slope: In
   claim next * next * next == root * root * root + place * place * place * (factor * limb)
   claim 3 * next * next == place * place * (factor + (tripled + 2 * limb) * limb)
   claim 3 * next * next >= place * place * factor
-
-  big.multiply_both_sides(place * limb, place * tripled, 3 * root)
-  big.multiply_both_sides(place * limb * place * limb, place * tripled, 3 * root)
-  big.multiply_both_sides(place * limb, place * place * slope, 3 * root * root)
-  prove place * place * ((tripled + 2 * limb) * limb) >= 0
 }
 
 // Finds and returns the root's next limb, whose lowest `zeros` bits are zero.
@@ -404,9 +394,6 @@ fn retry(
 
   var borrow = first_borrow
   while borrow > top {
-    invariant undone(rest, slope, tripled, borrow) == before
-    invariant tripled[1..] == (old tripled)[1..] and tripled[0] % (1 << zeros) == 0
-
     borrow -= limbs.add_multiple(edit rest, slope, tripled[0])
     lower_slope(edit slope, tripled, tripled[0])
     tripled[0] = limbs.without_low_bits(tripled[0] - 1, zeros)

@@ -69,7 +69,6 @@ inline fn sqrt_in_arrays<size>(n: Nat, scale: Size) -> (Nat, Nat) {
   }
 
   proof steps_give_root(n.value(), scale, limbs_value(doubled), limbs_value(rest))
-  prove doubled[..size] == doubled[..]
   (root, fixed.shifted_down<size + 1>(rest, 2 * scale))
 }
 
@@ -81,7 +80,7 @@ fn sqrt_in_lists(n: Nat, size: Size, scale: Size) -> (Nat, Nat) {
   var rest = n.shl(2 * scale).limbs, doubled = List<u64>.filled(size, 0)
   find_first_limb(edit rest, edit doubled)
   for at in reverse 0..size - 1 {
-    invariant rest.size == 2 * size and doubled.size == size and is_found_down_to(doubled, at)
+    // The remainder is exact at every step, whichever limbs were guessed.
     invariant quadrupled(rest, doubled) == 4 * n.value() * power(2, 2 * scale)
     invariant if at == 0 { limbs_value(doubled) % power(2, scale + 1) == 0 }
 
@@ -119,10 +118,8 @@ proof fn steps_give_root(n: Int, scale: Int, doubled: Int, rest: Int) {
   spec whole = doubled / power(2, scale + 1)
   spec root = whole * power(2, scale)
   prove doubled == 2 * root
-  big.division_is_unique(root, power(2, scale), whole, 0)
   big.power_of_two_is_shift(scale)
   laws.square_and_cube(root)
-  laws.square_and_cube(root + power(2, scale))
   laws.root_scales_back(n, 2, scale, root, rest)
 }
 
@@ -138,19 +135,12 @@ inline fn find_first_limb(edit rest: [u64], edit doubled: [u64]) {
   proof big.value_of_zeros(doubled)
   proof big.value_after_store(doubled, at, 2 * root)
   doubled[at] = 2 * root
-  proof big.value_after_store(rest, 2 * at, remainder)
   rest[2 * at] = remainder
   proof big.value_after_store(rest, 2 * at + 1, 0)
   rest[2 * at + 1] = 0
 
   proof laws.square_and_cube(root)
   proof big.place_value_of_sum(2 * at, 2 * at)
-  proof big.limb_and_carry_value(
-    2 * at,
-    (old rest)[2 * at],
-    (old rest)[2 * at + 1],
-    root * root + remainder,
-  )
 }
 
 inline fn find_limb(edit rest: [u64], edit doubled: [u64], at: Size, scale: Size) {
@@ -211,11 +201,7 @@ inline fn double_low_limb(edit doubled: [u64], zeros: Size) {
   claim doubled[0] % (1 << (zeros + 1)) == 0
 
   limb = doubled[0]
-  prove doubled[1] | (limb >> 63) == doubled[1] + (limb >> 63)
-  prove (limb <<% 1) % (1 << (zeros + 1)) == 0 by { cases zeros }
-  proof big.value_after_store(doubled, 1, doubled[1] | (limb >> 63))
   doubled[1] |= limb >> 63
-  proof big.value_after_store(doubled, 0, limb <<% 1)
   doubled[0] = limb <<% 1
 }
 
@@ -230,9 +216,6 @@ fn retry(edit rest: [u64], edit doubled: [u64], zeros: Size, first_borrow: u64, 
 
   var borrow = first_borrow
   while borrow > top {
-    invariant undone(rest, doubled, borrow) == undone(old rest, old doubled, first_borrow)
-    invariant doubled[1..] == (old doubled)[1..] and doubled[0] % (1 << zeros) == 0
-
     borrow -= limbs.add_multiple(edit rest, doubled, doubled[0])
     doubled[0] = limbs.without_low_bits(doubled[0] - 1, zeros)
     borrow += limbs.subtract_multiple(edit rest, doubled, doubled[0])

@@ -56,7 +56,6 @@ inline fn excess<size>(n: Nat, raised: Raised<size>, next: Raised<size>) -> Nat?
   }
 
   var left = fixed.from_nat<size>(n), beyond = copy left
-  proof big.value_upper_bound(left)
   is_too_large = raised.spill | fixed.subtract(edit left, raised.limbs) != 0
   is_too_small = next.spill | fixed.subtract(edit beyond, next.limbs) == 0
   if is_too_large | is_too_small { none } else { fixed.to_nat(left) }

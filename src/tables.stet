@@ -103,7 +103,6 @@ fn Filter.new(degree: Int) -> Filter {
   // power's. For any other prime they all are, so its table would reject nothing.
   for prime in moduli.filter(prime => prime % degree == 1) {
     if odds >= wanted_odds or product >= modulus.limit / u64(prime) { break }
-    prove every each in tables { product * prime % each.modulus == 0 }
 
     tables.push(Table(degree, prime))
     product *= u64(prime)
@@ -124,7 +123,6 @@ fn Filter.allows(self, n: Nat) -> Bool {
   } by {
     prove every each in @tables { each.allows(reduced) } by {
       laws.remainder_of_remainder(n.value(), @product.value, each.modulus)
-      prove reduced % each.modulus == n.value() % each.modulus
       each.passes_powers(n.value(), reduced)
     }
   }

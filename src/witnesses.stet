@@ -75,8 +75,6 @@ proof fn Table.has_remainder_of_power(self, n: Int, product: Int) {
   spec base = root_of(n, @degree)
   root_laws.power_of_root(n, @degree)
   laws.base_can_be_reduced(base, @degree, @modulus)
-  laws.remainder_of_remainder(n, product, @modulus)
-  prove @remainders.has(u16(power(base % @modulus, @degree) % @modulus))
 }
 
 fn Table.new(degree: Int) -> Table {
@@ -93,9 +91,6 @@ fn Table.new(degree: Int) -> Table {
 
   var remainders = List<u16>(), is_done = List.filled(prime, false)
   for first in 0..prime {
-    invariant is_done.size == prime and every base in 0..first { is_done[base] }
-    invariant covers(remainders, is_done, degree)
-
     if is_done[first] { continue }
     remainder = u16(tables.power_modulo(first, degree, prime))
     remainders.push_unique(remainder)
@@ -128,9 +123,6 @@ proof fn turn_keeps_remainder(base: Int, turn: Int, degree: Int, modulus: Int) {
 
   laws.base_can_be_reduced(base * turn, degree, modulus)
   laws.bases_multiply(base, turn, degree)
-  big.power_is_nonnegative(base, degree)
-  big.power_is_nonnegative(turn, degree)
-  laws.term_can_be_reduced(0, power(base, degree), power(turn, degree), modulus)
 }
 
 fn Witnesses.up_to(limit: Size) -> Witnesses {

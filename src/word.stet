@@ -16,8 +16,6 @@ pub inline fn sqrt(n: u64) -> (u64, u64) {
   var root = guess - u64(guess * guess > n)
   while n - root * root > 2 * root { root += 1 }
 
-  proof laws.square_and_cube(root)
-  proof laws.square_and_cube(root + 1)
   (root, n - root * root)
 }
 
@@ -42,8 +40,6 @@ pub inline fn wide_sqrt(high: u64, low: u64) -> (u64, u64) {
     root += 1
   }
 
-  proof laws.square_and_cube(root)
-  proof laws.square_and_cube(root + 1)
   prove root < 1 << 63
   (root, low -% u128.mul_wide(root, root).low)
 }
