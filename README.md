@@ -43,40 +43,48 @@ demo/main.stet describes the numbers that you give it:
     tmp/demo 1024 515377520732011331036461129765621272702107522001
 
 ## How it works
-- **Square and cube roots** start a word at a time, as in long division. Beyond 8,000 bits, each Newton step doubles the root's length and carries the remainder along. The longest are estimated as higher roots are.
-- **Higher roots** start from a float's 50 bits, and each Newton step nearly doubles them. One exact power then gives the remainder.
-- **Power tests** look at the factors of 2, and then at tables of the remainders that powers can leave. The tables cover the prime degrees up to 61, in under 4 KB. A higher degree has a short root, which is estimated and compared with the number's low bits.
-- **Perfect powers** have their exponent narrowed by how often small primes divide them. Each prime degree that's left meets one rough table, or a float if its root is short, before any long arithmetic.
-- **Logarithms** come from the leading bits, unless the number is very near a power of the base.
-- **Long products,** of 100 words and more, use a Fourier transform in floats. Its digits are short enough that rounding can't change a product, by a worst-case bound. It relies on fused multiply-add, so expect it to be slow where that's emulated, as in JavaScript. Shorter products and divisions are `big`'s.
+Floats only ever propose an answer. Whole-number arithmetic, which is proved, then confirms or corrects it.
+
+- **Square and cube roots** start a word at a time, as in long division. Beyond 8,000 bits, each Newton step doubles the root's length and carries the remainder along. From about 100,000 bits, they're estimated as higher roots are.
+- **Higher roots** start from a float's 50 bits, and each Newton step nearly doubles them. One exact power then gives the remainder, and shows whether the estimate has to move.
+- **Power tests** look at the factors of 2, and then at tables of the remainders that powers can leave. The tables cover the prime degrees up to 61, in under 4 KB. A higher degree has a short root, which is estimated and compared with the number's low bits. Bounds on its two neighbors' powers show that no other root could fit.
+- **Perfect powers** have their exponent narrowed by how often small primes divide them. Each prime degree that's left meets one rough table, or a test of its root's low word if that root is short, before any long arithmetic.
+- **Logarithms** come from a table of the leading bits. If that can't decide, a few words of the base's powers do, unless the number is very near one of them.
+- **Long products in estimates,** of 100 words and more, use a Fourier transform in floats. It relies on fused multiply-add, so expect it to be slow where that's emulated, as in JavaScript. Every long product that an answer rests on is `big`'s.
 
 Numbers of up to eight words are mostly worked on in unrolled code, which allocates only the answer.
 
 ## Speed
-These are bench/main.stet's times on one core of a busy 2 GHz Xeon server, for random numbers except in the last row:
+These are bench/main.stet's times on one core of a busy Xeon server, for random numbers except in the last row:
 
 | Call | 64 bits | 4,096 bits | 1,048,576 bits |
 |-|-:|-:|-:|
-| `sqrt` | 49 ns | 1.8 µs | 3.6 ms |
-| `root`, of degree 3 | 82 ns | 2.5 µs | 4.0 ms |
-| `log` | 15 ns | 17 ns | 19 ns |
-| `is_cube` | 9 ns | 73 ns | 29 µs |
-| `perfect_power` | 79 ns | 310 ns | 1.2 ms |
-| `perfect_power`, of 3 to a large prime | 680 ns | 5.3 µs | 12 ms |
+| `sqrt` | 31 ns | 1.3 µs | 3.9 ms |
+| `root`, of degree 3 | 55 ns | 1.9 µs | 5.6 ms |
+| `root`, of degree 17 | 110 ns | 2.7 µs | 9.4 ms |
+| `log`, to base 10 | 15 ns | 16 ns | 14 ns |
+| `is_cube` | 6 ns | 54 ns | 11 µs |
+| `perfect_power` | 70 ns | 340 ns | 1.7 ms |
+| `perfect_power`, of 3 to a large prime | 490 ns | 7.7 µs | 13 ms |
 
-bench/load.stet makes the calls of a factoring program, on 2.1 million numbers of up to 2,000,000 bits. They take 3.7 s on that machine, or 4.1 s without AVX-512, and the program peaks at 3.3 MB.
+At a million bits, half or more of a root's time goes to the exact power that checks it.
+
+bench/load.stet makes the calls of a factoring program, on 2.1 million numbers of up to 2,000,000 bits. They take 3.7 s on that machine, or 3.9 s without AVX-512, and the program peaks at 2.8 MB.
 
 ## What's proved
-These hold for every call that returns, given `big`'s own proved arithmetic.
-- The remainder tables for the degrees up to 61 never reject a true power: `could_be_power` is true for every one.
-- `log` fails only and always for 0 or a base below 2, and `signed.root` for an even root of a negative number.
+These hold for numbers of any length, for every call that returns, given `big`'s own proved arithmetic. The claims are on the functions in introot.stet and signed.stet, in the terms of src/meaning.stet.
+- The root from `root` or `sqrt` has a power that never exceeds the number, the next integer's power always does, and the remainder is the difference.
+- `exact_root` returns a root whenever an exact one exists, and never any other. `is_power`, `is_square` and `is_cube` are true for just those numbers.
+- `could_be_power` is true for every power. No other quick test rejects one either.
+- `perfect_power` returns none only if the number is no power with an exponent of 2 or more. Otherwise the base to that exponent is the number, and above 1, no larger exponent fits.
+- The base raised to `log`'s answer never exceeds the number, and the next power always does. It fails only and always for 0 or a base below 2.
+- The same goes for `root`, `exact_root` and `perfect_power` in `signed`. Its `root` fails only and always for an even root of a negative number.
+
+No proof relies on a float. The estimates, the guesses at each word of a root and the Fourier transform aren't proved, but what they propose is checked on every call. So a mistake in one could make a call slow or panic, and couldn't make it answer wrongly. An estimate is corrected by 1 at a time, so one that was far off would seem to hang.
 
 ## What's only tested
-- Every root and its remainder, and the long products that they use. The floats' error bounds were worked out by hand.
-- That the tables reject nearly all numbers that aren't powers.
-- That a root from `exact_root` is exact, and that it and the `is_` calls miss no power. Their other shortcuts (the factors of 2, the estimate and the low bits) aren't proved.
-- That `perfect_power` finds every perfect power, with the right base and the largest exponent. Its own rough tables and floats aren't proved.
-- The value of a logarithm, and the results in `signed`.
-- That every call ends, and doesn't panic. Indexes and overflows that aren't proved safe are checked as the code runs.
+- That every call ends, and doesn't panic. Indexes and overflows that aren't proved safe are checked as the code runs. So are a few facts that the proofs use, such as a word's inverse, and the program panics if one is false.
+- That the estimates are close, and that the Fourier transform rounds within its bound. Those error bounds were worked out by hand.
+- That the quick tests reject nearly all numbers that aren't powers.
 
-The tests compare these with the slow versions in tests/plain.tests, mostly at and beside exact powers. test/large.stet checks numbers of a million bits and more against the definitions, including those whose digits make a float product round worst.
+The tests compare the calls with the slow versions in tests/plain.tests, mostly at and beside exact powers, and feed wrong guesses to the code that corrects them. test/awkward.stet runs the calls on a third of a million numbers with long runs of zeros and ones. test/large.stet checks numbers of a million bits and more, including those whose digits make a float product round worst.
