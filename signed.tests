@@ -15,6 +15,11 @@ test "a negative number has no even root" {
   expect "{EvenRootOfNegative {}}" == "a negative number has no even root"
 }
 
+// The root would be -2, and the remainder 2^degree - 5.
+test "a root whose remainder wouldn't fit in memory is refused" {
+  expect root(int(-5), each(Int.max_value(), 1_000_000_000_001)) fails _
+}
+
 test "an odd root's power is at most the number, and the next is more" (
   size: u8,
   choice: u8,
