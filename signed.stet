@@ -24,12 +24,20 @@ pub EvenRootOfNegative is Shown {
   fn text(self) -> Text { "a negative number has no even root" }
 }
 
+// A remainder of this many bits takes 16 MiB.
+pub const default_max_extra_bits = 1 << 27
+
 // Returns the largest integer whose power of this degree is at most `n`, with the remainder. So it
 // rounds down, and not toward zero: the cube root of -9 is -3, with a remainder of 18.
 pub fn root(n: Integer, degree: Degree) -> Root fails EvenRootOfNegative {
   claim fails == (n.value() < 0 and degree % 2 == 0)
   claim if succeeds {
     is_root(n.value(), degree, result.root.value(), result.remainder.value())
+  }
+
+  // Whatever the degree, a short number can't fill memory.
+  claim if succeeds {
+    result.remainder.value() < power(2, 2 * n.magnitude.bit_length() + default_max_extra_bits)
   }
 
   proof n.magnitude.equals_by_value(Nat { limbs: [] })

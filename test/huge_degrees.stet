@@ -1,0 +1,48 @@
+// A degree may come from outside, so it mustn't be able to crash a program or fill its memory. This
+// runs every call that takes one, on degrees of every length that are beyond the number's own.
+
+import big { Integer, Nat }
+import introot { Degree, Root }
+import introot/signed
+
+const one = Nat.from_u64(1)
+
+fn check(holds: Bool, what: Str, n: Integer, degree: Degree) {
+  if not holds { panic("wrong {what} for {n} and the degree {degree}") }
+}
+
+fn check_every_call(n: Integer, degree: Degree) {
+  magnitude = n.magnitude
+  root = if n.is_zero() { Nat.zero() } else { one }
+  remainder = magnitude.checked_sub(root) else panic("the root is at most the number")
+  is_exact = remainder.is_zero()
+
+  check(introot.root(magnitude, degree) == Root { root, remainder }, "root", n, degree)
+  check((introot.exact_root(magnitude, degree) is not none) == is_exact, "exact root", n, degree)
+  check(introot.is_power(magnitude, degree) == is_exact, "test", n, degree)
+  check(introot.could_be_power(magnitude, degree) or not is_exact, "quick test", n, degree)
+
+  has_exact_root = is_exact and (not n.negative or degree % 2 == 1)
+  check((signed.exact_root(n, degree) is not none) == has_exact_root, "signed root", n, degree)
+
+  found = signed.root(n, degree) catch _ {
+    check(n.negative and not has_exact_root, "refusal", n, degree)
+    return
+  }
+
+  longest = magnitude.bit_length() + signed.default_max_extra_bits
+  check(found.remainder.bit_length() <= longest, "length of remainder", n, degree)
+}
+
+fn main() {
+  numbers = [0, 1, 2, 5, Int.max_value()].map(n => Integer.from_int(n))
+    + [Integer.from_int(3).pow(500), Integer.from_int(2).pow(1000)]
+  for shift in 0..=53 {
+    for degree in [Int.max_value() >> shift, (Int.max_value() >> shift) - 1] {
+      for n in numbers {
+        check_every_call(n, degree)
+        check_every_call(n.neg(), degree)
+      }
+    }
+  }
+}
