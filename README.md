@@ -35,6 +35,8 @@ Numbers are `big.Nat`s, and `Nat.from_limbs` makes one from any number of machin
 
 For numbers that may be negative, `import local/introot/signed` has `root`, `exact_root` and `perfect_power` for `big.Integer`s. Its roots round down, so the cube root of -9 is -3, and an even root of a negative number is refused.
 
+Rounding down can make a remainder huge: for an odd degree d from 3 up, the root of -5 is -2, with a remainder of 2^d - 5. So `signed.root` fails with `RemainderTooLong` if a number is below -1, and the degree exceeds its length in bits by more than `max_extra_bits`. That optional third argument defaults to 2^27, which allows a remainder of 16 MiB.
+
 How long a call takes depends on its values, so don't use the package for secrets.
 
 demo/main.stet describes the numbers that you give it:
@@ -78,7 +80,7 @@ These hold for numbers of any length, for every call that returns, given `big`'s
 - `could_be_power` is true for every power. No other quick test rejects one either.
 - `perfect_power` returns none only if the number is no power with an exponent of 2 or more. Otherwise the base to that exponent is the number, and above 1, no larger exponent fits.
 - The base raised to `log`'s answer never exceeds the number, and the next power always does. It fails only and always for 0 or a base below 2.
-- The same goes for `root`, `exact_root` and `perfect_power` in `signed`. Its `root` fails only and always for an even root of a negative number.
+- The same goes for `root`, `exact_root` and `perfect_power` in `signed`. Its `root` fails only and always in the two cases above: an even root of a negative number, or a degree past the limit. Its remainder never has more bits than twice the number's plus `max_extra_bits`.
 
 No proof relies on a float. The estimates, the guesses at each word of a root and the Fourier transform aren't proved, but what they propose is checked on every call. So a mistake in one could make a call slow or panic, and couldn't make it answer wrongly. An estimate is corrected by 1 at a time, so one that was far off would seem to hang.
 
@@ -87,4 +89,4 @@ No proof relies on a float. The estimates, the guesses at each word of a root an
 - That the estimates are close, and that the Fourier transform rounds within its bound. Those error bounds were worked out by hand.
 - That the quick tests reject nearly all numbers that aren't powers.
 
-The tests compare the calls with the slow versions in tests/plain.tests, mostly at and beside exact powers, and feed wrong guesses to the code that corrects them. test/awkward.stet runs the calls on a third of a million numbers with long runs of zeros and ones. test/large.stet checks numbers of a million bits and more, including those whose digits make a float product round worst.
+The tests compare the calls with the slow versions in tests/plain.tests, mostly at and beside exact powers, and feed wrong guesses to the code that corrects them. test/awkward.stet runs the calls on a third of a million numbers with long runs of zeros and ones. test/large.stet checks numbers of a million bits and more, including those whose digits make a float product round worst. test/huge_degrees.stet gives the calls degrees up to the largest Int.

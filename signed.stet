@@ -24,24 +24,48 @@ pub EvenRootOfNegative is Shown {
   fn text(self) -> Text { "a negative number has no even root" }
 }
 
+// The degree exceeds a negative number's length in bits by more than `max_extra_bits`.
+pub data RemainderTooLong { max_extra_bits: Size }
+
+pub RemainderTooLong is Shown {
+  fn text(self) -> Text {
+    "the remainder would be longer than the number by more than max_extra_bits ({@max_extra_bits})"
+  }
+}
+
 // A remainder of this many bits takes 16 MiB.
 pub const default_max_extra_bits = 1 << 27
 
 // Returns the largest integer whose power of this degree is at most `n`, with the remainder. So it
 // rounds down, and not toward zero: the cube root of -9 is -3, with a remainder of 18.
-pub fn root(n: Integer, degree: Degree) -> Root fails EvenRootOfNegative {
-  claim fails == (n.value() < 0 and degree % 2 == 0)
+//
+// Below -1, a huge degree has a root of -2, and a remainder with as many bits as the degree. That's
+// refused if it's longer than `n` by more than `max_extra_bits`.
+pub fn root(n: Integer, degree: Degree, max_extra_bits: Size = default_max_extra_bits) -> Root
+    fails EvenRootOfNegative | RemainderTooLong {
+  spec bits = n.magnitude.bit_length()
+  spec has_no_root = n.value() < 0 and degree % 2 == 0
+  spec is_too_long = n.value() < -1 and degree % 2 == 1 and degree > bits + max_extra_bits
+
+  claim fails == (has_no_root or is_too_long)
+  claim if has_no_root { fails EvenRootOfNegative {} }
+  claim if is_too_long { fails RemainderTooLong { .. } }
   claim if succeeds {
     is_root(n.value(), degree, result.root.value(), result.remainder.value())
   }
 
   // Whatever the degree, a short number can't fill memory.
   claim if succeeds {
-    result.remainder.value() < power(2, 2 * n.magnitude.bit_length() + default_max_extra_bits)
+    result.remainder.value() < power(2, 2 * bits + max_extra_bits)
   }
 
   proof n.magnitude.equals_by_value(Nat { limbs: [] })
   if n.negative and degree % 2 == 0 { fail EvenRootOfNegative {} }
+
+  length = n.magnitude.bit_length()
+  if n.negative and length > 1 and degree - length > max_extra_bits {
+    fail RemainderTooLong { max_extra_bits }
+  }
 
   introot.Root { root: found, remainder } = introot.root(n.magnitude, degree)
   proof root_laws.power_of_negative(found.value(), degree)
@@ -50,9 +74,14 @@ pub fn root(n: Integer, degree: Degree) -> Root fails EvenRootOfNegative {
   }
 
   if not n.negative or remainder.is_zero() {
+    proof root_laws.powers_grow(found.value(), 0, degree)
+    proof big.power_of_two_is_monotonic(length, 2 * length + max_extra_bits)
     return Root { root: Integer.from_sign_and_magnitude(n.negative, found), remainder }
   }
 
+  proof laws.powers_of_zero_and_one(degree)
+  proof root_laws.next_power_is_short(found.value(), degree, length)
+  proof big.power_of_two_is_monotonic(length + degree, 2 * length + max_extra_bits)
   next = found.add(Nat.from_u64(1))
   excess =
     exact_power.of(next, degree).checked_sub(n.magnitude) else panic("the next power is larger")

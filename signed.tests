@@ -17,7 +17,23 @@ test "a negative number has no even root" {
 
 // The root would be -2, and the remainder 2^degree - 5.
 test "a root whose remainder wouldn't fit in memory is refused" {
-  expect root(int(-5), each(Int.max_value(), 1_000_000_000_001)) fails _
+  expect root(int(-5), each(Int.max_value(), 1_000_000_000_001)) fails RemainderTooLong { .. }
+  expect "{RemainderTooLong { max_extra_bits: 9 }}"
+    == "the remainder would be longer than the number by more than max_extra_bits (9)"
+}
+
+test "a root is refused just when its remainder is past the limit" (
+  size: u8,
+  choice: u8,
+  seed: u64,
+) {
+  magnitude = samples.number(2 + Int(size), seed)
+  n = Integer.from_sign_and_magnitude(true, magnitude)
+  degree = (magnitude.bit_length() + 1 + Int(choice)) | 1
+  remainder = n.sub(int(-2).pow(degree)).magnitude
+  extra = remainder.bit_length() - magnitude.bit_length()
+  expect root(n, degree, max_extra_bits: extra) == Root { root: int(-2), remainder }
+  expect root(n, degree, max_extra_bits: extra - 1) fails RemainderTooLong { .. }
 }
 
 test "an odd root's power is at most the number, and the next is more" (

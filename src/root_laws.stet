@@ -95,6 +95,17 @@ pub proof fn degree_is_below_length(n: Int, degree: Int) {
   exponents_grow(2, big.bit_size(n), degree)
 }
 
+// The next integer is at most twice the root, so its power has at most `degree` more bits.
+pub proof fn next_power_is_short(root: Int, degree: Int, bits: Int) {
+  require root >= 1, degree >= 1, bits >= 0, power(root, degree) < power(2, bits)
+
+  claim power(root + 1, degree) < power(2, bits + degree)
+
+  powers_grow(root + 1, 2 * root, degree)
+  laws.bases_multiply(2, root, degree)
+  big.exponents_add(2, bits, degree)
+}
+
 pub proof fn power_of_negative(base: Int, degree: Int) {
   require degree >= 0
 
