@@ -74,7 +74,6 @@ pub fn root(n: Integer, degree: Degree, max_extra_bits: Size = default_max_extra
   }
 
   if not n.negative or remainder.is_zero() {
-    proof root_laws.powers_grow(found.value(), 0, degree)
     proof big.power_of_two_is_monotonic(length, 2 * length + max_extra_bits)
     return Root { root: Integer.from_sign_and_magnitude(n.negative, found), remainder }
   }

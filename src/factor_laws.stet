@@ -197,9 +197,7 @@ pub proof fn divisor_without_prime(divisor: Int, n: Int, prime: Int) {
 
   spec quotient = n * prime / divisor
   prime_divides_a_factor(prime, divisor, quotient)
-  if divisor % prime == 0 {
-    big.multiply_both_sides(quotient, divisor, prime * (divisor / prime))
-  } else {
+  if divisor % prime != 0 {
     big.multiply_both_sides(divisor, quotient, prime * (quotient / prime))
   }
 }

@@ -112,8 +112,6 @@ pub proof fn twos_add(n: Int, count: Int, added: Int) {
   require n >= 0, has_twos(n, count), added >= 0
 
   claim has_twos(n * power(2, added), count + added)
-
-  big.exponents_add(2, count, added)
 }
 
 pub proof fn bases_multiply(a: Int, b: Int, exponent: Int) {

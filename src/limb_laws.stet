@@ -46,7 +46,6 @@ pub proof fn twos_of_low_limb(low: u64, above: Int) {
   prove low == odd * (1 << twos)
   big.power_of_two_is_shift(twos)
   big.exponents_add(2, 63 - twos, twos)
-  laws.twos_of_odd_multiple(odd + 2 * above * power(2, 63 - twos), twos)
 }
 
 pub proof fn zeros_below(limbs: [u64], at: Int) {
@@ -231,11 +230,9 @@ pub proof fn bits_from_top_limb(n: Nat) {
 
   claim bit_size(n.value()) == 64 * last + width
 
-  prove 1 << (width - 1) <= n.limbs[last] < 1 << width
   big.power_of_two_is_shift(width - 1)
   big.value_split_at_limb(n.limbs, last)
   big.limb_place_value(last)
-  big.exponents_add(2, 64 * last, width - 1)
   big.exponents_add(2, 64 * last, width)
   big.bit_size_from_bounds(n.value(), 64 * last + width)
 }

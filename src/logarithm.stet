@@ -54,6 +54,7 @@ fn log_near(n: Nat, base: Nat, guess: Size) -> Size {
   var exponent = guess
   if is_power_above(base, exponent, n) {
     loop {
+      // So the first power that isn't above `n` is the last one that fits.
       invariant power(base.value(), exponent) > n.value()
 
       exponent -= 1
@@ -81,8 +82,6 @@ proof fn log_of_power_of_two(n: Int, base: Int, twos: Int) {
 
   claim is_log(n, base, exponent)
 
-  big.at_most_quotient(2, base, power(2, twos))
-  prove base / power(2, twos) == 1
   prove base == power(2, twos)
   big.bit_size_lower_bound(n)
   big.bit_size_upper_bound(n)

@@ -54,8 +54,6 @@ fn extend(root: Nat, remainder: Nat, low: Nat, added_bits: Size) -> (Nat, Nat) {
   proof laws.square_and_cube(root.value())
   proof laws.square_and_cube(guess.value() - 1)
   proof laws.square_and_cube(guess.value())
-  prove dividend.value() == 2 * root.value() * step.quotient.value() + step.remainder.value()
-  prove low.value() == low.value() / unit * unit + low.value() % unit
   prove n == guess.value() * guess.value() + left.value() - owed.value()
   prove left.value() < (step.remainder.value() + 1) * unit <= 2 * root.value() * unit
   if left.checked_sub(owed) is some(rest) { return (guess, rest) }

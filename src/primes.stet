@@ -79,10 +79,7 @@ pub inline fn least_factor(n: Size) -> Size {
   while divisor * divisor <= n {
     invariant divisor >= 3 and divisor % 2 == 1 and every smaller in 2..divisor { n % smaller != 0 }
 
-    if n % divisor == 0 {
-      proof factor_laws.divisors_chain(factor_laws.least_prime(divisor), divisor, n)
-      return divisor
-    }
+    if n % divisor == 0 { return divisor }
 
     divisor += 2
   }

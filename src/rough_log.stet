@@ -136,7 +136,6 @@ proof fn exponent_multiplies(base: Int, exponent: Int, range: Range) {
     <= power(2, range.high * exponent)
 
   laws.exponents_multiply(base, scale, exponent)
-  laws.exponents_multiply(2, range.low, exponent)
   laws.exponents_multiply(2, range.high, exponent)
   if exponent > 0 {
     root_laws.powers_grow(power(2, range.low), scaled(base), exponent)

@@ -170,7 +170,6 @@ inline fn find_first_limb(
   product = u128.mul_wide(tripled[at], limb)
   (slope[2 * at], slope[2 * at + 1]) = (product.low, product.high)
 
-  prove (old rest)[3 * at..3 * at + 3] == first[..] and rest[3 * at..3 * at + 3] == remainder[..]
   proof limb_laws.window_changed(old rest, rest, 3 * at, 3 * at + 3)
   proof limb_laws.zeros_below(root, at)
   proof limb_laws.zeros_below(tripled, at)
