@@ -29,7 +29,7 @@ Numbers are `big.Nat`s, and `Nat.from_limbs` makes one from any number of machin
 | `root(n, degree)`, `sqrt(n)` | The whole part of the root, and the remainder. |
 | `exact_root(n, degree)` | The root if it's exact, or else none. |
 | `is_power(n, degree)`, `is_square(n)`, `is_cube(n)` | Whether the root is exact. |
-| `could_be_power(n, degree)` | The answer of the remainder tables alone. False is certain, and true means "perhaps". |
+| `could_be_power(n, degree)` | The answer of the remainder tables alone. False is certain, and true means "perhaps". It's always true if no prime up to 61 divides the degree. |
 | `perfect_power(n)` | The base and the largest exponent, or none if `n` isn't a perfect power. |
 | `log(n, base)` | The whole part of the logarithm. It fails if `n` is 0 or the base is below 2. |
 
@@ -50,7 +50,7 @@ Floats only ever propose an answer. Whole-number arithmetic, which is proved, th
 - **Square and cube roots** start a word at a time, as in long division. Beyond 8,000 bits, each Newton step doubles the root's length and carries the remainder along. From about 100,000 bits, they're estimated as higher roots are.
 - **Higher roots** start from a float's 50 bits, and each Newton step nearly doubles them. One exact power then gives the remainder, and shows whether the estimate has to move.
 - **Power tests** look at the factors of 2, and then at tables of the remainders that powers can leave. The tables cover the prime degrees up to 61, in under 4 KB. A higher degree has a short root, which is estimated and compared with the number's low bits. Bounds on its two neighbors' powers show that no other root could fit.
-- **Perfect powers** have their exponent narrowed by how often small primes divide them. Each prime degree that's left meets one rough table, or a test of its root's low word if that root is short, before any long arithmetic.
+- **Perfect powers** have their exponent narrowed by how often small primes divide them. If that leaves it open, each prime degree meets a test of its root's low word if that root is short, or else one rough table, before any long arithmetic. Those tables stop at the degree 1,000, and beyond it a long root is estimated.
 - **Logarithms** come from a table of the leading bits. If that can't decide, a few words of the base's powers do, unless the number is very near one of them.
 - **Long products in estimates,** of 100 words and more, use a Fourier transform in floats. It relies on fused multiply-add, so expect it to be slow where that's emulated, as in JavaScript. Every long product that an answer rests on is `big`'s.
 
@@ -87,6 +87,6 @@ No proof relies on a float. The estimates, the guesses at each word of a root an
 ## What's only tested
 - That every call ends, and doesn't panic. Indexes and overflows that aren't proved safe are checked as the code runs. So are a few facts that the proofs use, such as a word's inverse, and the program panics if one is false.
 - That the estimates are close, and that the Fourier transform rounds within its bound. Those error bounds were worked out by hand.
-- That the quick tests reject nearly all numbers that aren't powers.
+- That the quick tests reject nearly all random numbers, for the degrees that they cover. A number such as a large factorial plus 1 passes every remainder table, and so takes longer.
 
 The tests compare the calls with the slow versions in tests/plain.tests, mostly at and beside exact powers, and feed wrong guesses to the code that corrects them. test/awkward.stet runs the calls on a third of a million numbers with long runs of zeros and ones. test/large.stet checks numbers of a million bits and more, including those whose digits make a float product round worst. test/huge_degrees.stet gives the calls degrees up to the largest Int.
