@@ -1,10 +1,7 @@
 # Notes
 
 ## Open questions
-- **Which way does the odd root of a negative number round?** SPEC.md asks for "the whole part", which suggests that the cube root of -9 is -2. It also says that the root's power never exceeds the input, and -8 exceeds -9. We keep the second rule: the root is -3, with a remainder of 18.
-- **How long may a negative number's remainder be?** Rounding down gives it about as many bits as the degree, however short the number is. We refuse a degree that exceeds the number's length by more than 2^27 bits (16 MiB), unless the caller raises `max_extra_bits`. Rounding toward zero would need no limit.
-- **Are 0, 1 and -1 perfect powers?** They have no largest exponent. We report them as powers, with the smallest exponent that fits: 0^2, 1^2 and (-1)^3.
-- **Must short numbers use Newton's method too?** SPEC.md says that the precision doubles at each Newton step. We read that as the method for long numbers. A square or cube root of a number of up to 8,000 bits is found a word at a time, which is faster, and Newton's steps start from there.
+None.
 
 ## Rules that must always hold
 1. A root raised to its power never exceeds my number, and the next integer's power always does.
@@ -14,11 +11,22 @@
 5. A perfect power greater than one is reported with its largest possible exponent.
 6. The base raised to a logarithm never exceeds my number, and the next power always does.
 7. No degree, however large, crashes my program or fills its memory, unless I raise `max_extra_bits`.
+8. A rounded root is the true root rounded once, as I asked, and I'm told truly which side of it the answer lies on.
+9. A fraction's answers depend only on its value. For a whole number, they agree with the integer calls wherever both answer the same question.
+10. The rules for exact roots, largest exponents, logarithms and huge degrees (4 to 7) hold for fractions too.
 
 ## Other rules
+- A negative integer's root with its remainder rounds down, so the cube root of -9 is -3, with a remainder of 18. Below -1, it's refused if the degree exceeds the number's length by more than `max_extra_bits`, which is 2^27 unless the caller sets it.
+- As perfect powers, 0 and 1 are squares, and -1 is a cube. So are the fractions that equal them.
+- Short numbers needn't use Newton's method.
+- The correction of an estimate needs no cap.
+- The proofs are worth the speed that they cost.
 - 0 and 1 are powers of every degree, and every number is its own root of degree 1.
 - A degree may exceed the number's length by any amount. The root of a positive number is then 1. Below -1, an odd root is then -2, up to `signed.root`'s limit.
 - A degree below 1 is a mistake in the calling code, and panics. `Degree.of` checks one that comes from outside.
 - A negative perfect power is reported with its largest odd exponent, so -64 is (-4)^3, and -16 isn't one.
 - Of the two even roots of a positive number, the positive one is returned.
 - If both the number and the base of a logarithm are out of range, the failure names the base.
+- Every call on a fraction refuses a denominator of 0 first. A rounded root then refuses an even root of a negative fraction, and only then too many places, even for a fraction that's 0 or 1.
+- A negative fraction has no exact root of an even degree. That's an answer of none, as for an integer, and not a refusal.
+- An answer in binary places has no text, even with 0 places.
