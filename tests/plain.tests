@@ -1,7 +1,7 @@
 // Slow and obvious versions of the package's functions, for tests to compare with. They're written
-// from SPEC.md, and call nothing of the package's.
+// from the requirements, and call nothing of the package's.
 
-import big { Nat }
+import big { Integer, Nat }
 
 // Finds the root one bit at a time, from the top, and returns it with its remainder.
 pub fn root(n: Nat, degree: Size) -> (Nat, Nat) {
@@ -35,4 +35,39 @@ pub fn log(n: Nat, base: Nat) -> Int {
   }
 
   exponent
+}
+
+// Rounds `scale` times the root of a fraction, and says whether the answer is below (-1), equal to
+// (0) or above (1) the true one. It only compares powers, and never divides.
+pub fn rounded_root(
+  numerator: Integer,
+  denominator: Nat,
+  degree: Size,
+  scale: Nat,
+  rounding: Round,
+) -> (Integer, Int) {
+  one = Nat.from_u64(1)
+  target = numerator.magnitude.mul(scale.pow(degree))
+  var whole = Nat.zero()
+  for bit in reverse 0..=target.bit_length() / degree {
+    larger = whole.add(one.shl(bit))
+    if larger.pow(degree).mul(denominator).compare(target) <= 0 { whole = larger }
+  }
+
+  inner = Integer.from_sign_and_magnitude(numerator.negative, whole)
+  if whole.pow(degree).mul(denominator) == target { return (inner, 0) }
+
+  versus_half = target.shl(degree).compare(whole.shl(1).add(one).pow(degree).mul(denominator))
+  goes_outward = match rounding {
+    :floor => numerator.negative
+    :ceiling => not numerator.negative
+    :down => false
+    :up => true
+    :half_up => versus_half >= 0
+    :half_down => versus_half > 0
+    :half_even => versus_half > 0 or (versus_half == 0 and whole.is_odd())
+  }
+
+  sign = numerator.sign()
+  if goes_outward { (inner.add_int(sign), sign) } else { (inner, -sign) }
 }

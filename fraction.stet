@@ -1,0 +1,80 @@
+// Roots, perfect powers and logarithms of fractions of any size.
+
+pub module
+
+import big { Integer, Nat }
+import ./introot { Degree }
+import ./signed { default_max_extra_bits }
+import ./src/quarters
+
+// It needn't be in lowest terms. Every call refuses one whose denominator is 0.
+pub data Fraction { numerator: Integer, denominator: Nat }
+
+// Returns a fraction whose parts each fit in a word.
+pub fn Fraction.new(numerator: Int, denominator: u64) -> Fraction {
+  Fraction { numerator: Integer.from_int(numerator), denominator: Nat.from_u64(denominator) }
+}
+
+// A fraction with a denominator of 0 has no value.
+pub data ZeroDenominator {}
+
+pub ZeroDenominator is Shown {
+  fn text(self) -> Text { "a fraction's denominator can't be zero" }
+}
+
+// No power of an even degree is negative.
+pub type EvenRootOfNegative = signed.EvenRootOfNegative
+
+// The degree times the places' bits exceeds `max_extra_bits`.
+pub data TooLong { max_extra_bits: Size }
+
+pub TooLong is Shown {
+  fn text(self) -> Text {
+    "the degree times the places' bits is more than max_extra_bits ({@max_extra_bits})"
+  }
+}
+
+// If the number comes from outside, check it with `PlaceCount.of`.
+pub type PlaceCount = Int where it >= 0
+
+// How many places a root has after its point.
+pub type Places = decimal(PlaceCount) | binary(PlaceCount)
+
+// Where an answer lies, compared with the true root.
+pub type Side = below | equal | above
+
+// A rounded root, as a whole count of its last place. So 1.25 is 125 to two decimal places.
+pub data Root { count: Integer, places: Places, side: Side }
+
+// Returns the root of `x`, rounded once to these places. Of the two roots of an even degree, it
+// takes the one that isn't negative. In a `Round`, "up" is away from zero, and "down" is toward it.
+//
+// Each place makes the working number longer by its bits times the degree, counting 4 bits for a
+// decimal place. The call is refused if that comes to more than `max_extra_bits`.
+pub fn root(
+  x: Fraction,
+  degree: Degree,
+  places: Places,
+  rounding: Round,
+  max_extra_bits: Size = default_max_extra_bits,
+) -> Root fails ZeroDenominator | EvenRootOfNegative | TooLong {
+  if x.denominator.is_zero() { fail ZeroDenominator {} }
+  if x.numerator.negative and degree % 2 == 0 { fail EvenRootOfNegative {} }
+
+  (radix, place_bits, place_count) = match places {
+    :decimal(count) => (u64(10), 4, count)
+    :binary(count) => (u64(2), 1, count)
+  }
+
+  // This divides the limit, since the product could overflow.
+  if place_count > max_extra_bits / place_bits / degree { fail TooLong { max_extra_bits } }
+
+  stand_in = quarters.of_root(x.numerator, x.denominator, degree, radix, place_count)
+  count = stand_in.div_rounded(Integer.from_int(4), rounding) else panic("4 isn't zero")
+  order = count.mul_int(4).compare(stand_in)
+  Root {
+    count,
+    places,
+    side: if order < 0 { :below } else if order == 0 { :equal } else { :above },
+  }
+}

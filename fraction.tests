@@ -1,0 +1,133 @@
+import ./tests/plain
+import ./tests/samples
+
+const to_nearest: List<Round> = [:half_up, :half_down, :half_even]
+
+fn Root.is_at(self, count: Int, side: Side) -> Bool {
+  @count == Integer.from_int(count) and @side == side
+}
+
+fn of_parts(negative: Bool, magnitude: Nat, denominator: Nat) -> Fraction {
+  Fraction { numerator: Integer.from_sign_and_magnitude(negative, magnitude), denominator }
+}
+
+// Returns the same value in other terms.
+fn Fraction.expanded(self, factor: Nat) -> Fraction {
+  of_parts(@numerator.negative, @numerator.magnitude.mul(factor), @denominator.mul(factor))
+}
+
+fn expect_plain_roots(x: Fraction, degree: Size, places: Places, factor: Nat) {
+  scale = match places {
+    :decimal(count) => Nat.from_u64(10).pow(count)
+    :binary(count) => samples.one.shl(count)
+  }
+
+  for rounding in Round.all {
+    (count, order) = plain.rounded_root(x.numerator, x.denominator, degree, scale, rounding)
+    expected = Root { count, places, side: Side.all[order + 1] }
+    expect root(x, degree, places, rounding) == expected
+    expect root(x.expanded(factor), degree, places, rounding) == expected
+  }
+}
+
+test "a root is a count of its last place" {
+  expect root(Fraction(105, 100), 12, :decimal(12), each(to_nearest)).is_at(1004074123784, :above)
+  expect root(Fraction(2, 1), 3, :binary(32), :floor).is_at(5411319704, :below)
+  expect root(Fraction(18, 8), 2, :decimal(3), each(Round.all)).is_at(1500, :equal)
+}
+
+test "a tie goes the way that was asked" {
+  expect root(Fraction(25, 16), 2, :decimal(1), :half_up).is_at(13, :above)
+  expect root(Fraction(25, 16), 2, :decimal(1), each(:half_down, :half_even)).is_at(12, :below)
+  expect root(Fraction(-343, 8), 3, :decimal(0), each(:half_up, :half_even)).is_at(-4, :below)
+  expect root(Fraction(-343, 8), 3, :decimal(0), :half_down).is_at(-3, :above)
+}
+
+test "a negative root's floor is away from zero" {
+  expect root(Fraction(-9, 1), 3, :decimal(0), :floor).is_at(-3, :below)
+  expect root(Fraction(-9, 1), 3, :decimal(0), :down).is_at(-2, :above)
+  expect root(Fraction(-1, 1_000_000_000), 3, :decimal(2), each(to_nearest)).is_at(0, :above)
+  expect root(Fraction(-1, 1_000_000_000), 3, :decimal(2), :floor).is_at(-1, :below)
+}
+
+test "with no places, the largest degree is answered, and needs no allowance" {
+  degree = Int.max_value()
+  places: Places = each(:decimal(0), :binary(0))
+  expect root(Fraction(-5, 1), degree, places, :floor, max_extra_bits: 0).is_at(-2, :below)
+  expect root(Fraction(1, 5), degree, places, :floor).is_at(0, :below)
+  for rounding in to_nearest {
+    expect root(Fraction(-5, 1), degree, places, rounding).is_at(-1, :above)
+    expect root(Fraction(1, 5), degree, places, rounding).is_at(1, :above)
+  }
+}
+
+test "a root is refused just when its degree times its places' bits is past the allowance" {
+  two = Fraction(2, 1)
+  expect root(two, 2, :decimal(5), :floor, max_extra_bits: 40).is_at(141421, :below)
+  expect root(two, 2, :decimal(5), :floor, max_extra_bits: 39) fails TooLong { max_extra_bits: 39 }
+  expect root(two, 3, :binary(5), :floor, max_extra_bits: 15).is_at(40, :below)
+  expect root(two, 3, :binary(5), :floor, max_extra_bits: 14) fails TooLong { max_extra_bits: 14 }
+}
+
+test "too many places are refused whatever the fraction" {
+  x = Fraction(each(0, 1, 2), 1)
+  most = Int.max_value()
+  expect root(x, (1 << 25) + 1, :decimal(1), :floor) fails TooLong { .. }
+  expect root(x, most, :decimal(1), :floor) fails TooLong { .. }
+  expect root(x, most, :decimal(most), :floor) fails TooLong { .. }
+  expect root(x, 1, :binary(most), :floor) fails TooLong { .. }
+}
+
+test "a root's refusals come in order: the denominator, the sign and then the length" {
+  expect root(Fraction(-2, 0), 1 << 26, :decimal(1), :floor) fails ZeroDenominator {}
+  expect root(Fraction(-2, 1), 1 << 26, :decimal(1), :floor) fails EvenRootOfNegative {}
+  expect "{ZeroDenominator {}}" == "a fraction's denominator can't be zero"
+  expect "{TooLong { max_extra_bits: 39 }}"
+    == "the degree times the places' bits is more than max_extra_bits (39)"
+}
+
+// These degrees lie on both sides of the one from which no root is taken.
+test "every small fraction's root is the plain one" {
+  degree = each(1..=13)
+  for numerator in (if degree % 2 == 0 { 0 } else { -33 })..=33 {
+    for denominator in 1..=17 {
+      x = Fraction(numerator, u64(denominator))
+      expect_plain_roots(x, degree, :decimal(0), Nat.from_u64(6))
+    }
+  }
+}
+
+test "a long fraction's root is the plain one, in any terms" (
+  sizes: (u8, u8, u8),
+  choices: (u8, u8),
+  negative: Bool,
+  is_decimal: Bool,
+  seed: u64,
+) {
+  degree = 1 + Int(choices.0) % 20
+  count = Int(choices.1) % 30
+  x = of_parts(
+    negative and degree % 2 == 1,
+    samples.number(sizes.0, seed),
+    samples.number(1 + Int(sizes.1), seed +% 1),
+  )
+  places: Places = if is_decimal { :decimal(count) } else { :binary(count) }
+  expect_plain_roots(x, degree, places, samples.number(1 + Int(sizes.2), seed +% 2))
+}
+
+test "a root at or barely beside a count or a tie is the plain one" (
+  size: u8,
+  choices: (u8, u8),
+  negative: Bool,
+  seed: u64,
+) {
+  degree = 1 + Int(choices.0) % 13
+  count = Int(choices.1) % 5
+  halves = samples.number(1 + Int(size) % 80, seed)
+  fineness = samples.number(100, seed +% 1)
+  denominator = Nat.from_u64(10).pow(count).shl(1).pow(degree).mul(fineness)
+  for magnitude in samples.around(halves.pow(degree).mul(fineness)) {
+    x = of_parts(negative and degree % 2 == 1, magnitude, denominator)
+    expect_plain_roots(x, degree, :decimal(count), Nat.from_u64(3))
+  }
+}
