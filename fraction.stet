@@ -46,6 +46,17 @@ pub type Side = below | equal | above
 // A rounded root, as a whole count of its last place. So 1.25 is 125 to two decimal places.
 pub data Root { count: Integer, places: Places, side: Side }
 
+// Writes the answer with all of its places, as in "-0.50". Returns none if those are binary.
+pub fn Root.decimal(self) -> Text? {
+  :decimal(places) = @places else return none
+  if places == 0 { return @count.decimal() }
+
+  sign = if @count.negative { "-" } else { "" }
+  digits = @count.magnitude.decimal().pad_start(places + 1, '0')
+  point = digits.size - places
+  "{sign}{digits[..point]}.{digits[point..]}"
+}
+
 // Returns the root of `x`, rounded once to these places. Of the two roots of an even degree, it
 // takes the one that isn't negative. In a `Round`, "up" is away from zero, and "down" is toward it.
 //

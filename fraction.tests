@@ -131,3 +131,25 @@ test "a root at or barely beside a count or a tie is the plain one" (
     expect_plain_roots(x, degree, :decimal(count), Nat.from_u64(3))
   }
 }
+
+test "a count may be longer than a word" {
+  nearest = root(Fraction(2, 1), 2, :decimal(20), each(to_nearest))
+  expect nearest.decimal() == "1.41421356237309504880" and nearest.side == :below
+  ceiling = root(Fraction(2, 1), 2, :decimal(20), :ceiling)
+  expect ceiling.decimal() == "1.41421356237309504881" and ceiling.side == :above
+}
+
+test "a root's text has a digit before the point, all its places, and no minus on zero" {
+  expect root(Fraction(105, 100), 12, :decimal(12), :half_even).decimal() == "1.004074123784"
+  expect root(Fraction(18, 8), 2, :decimal(3), :floor).decimal() == "1.500"
+  expect root(Fraction(-1, 1_000_000_000), 3, :decimal(2), :half_even).decimal() == "0.00"
+  expect root(Fraction(-1, 1_000_000_000), 3, :decimal(2), :floor).decimal() == "-0.01"
+  expect root(Fraction(-1, 2), 1, :decimal(2), :floor).decimal() == "-0.50"
+  expect root(Fraction(-2469, 2), 1, :decimal(1), :floor).decimal() == "-1234.5"
+  expect root(Fraction(-9, 1), 3, :decimal(0), :floor).decimal() == "-3"
+  expect root(Fraction(-1, 9), 3, :decimal(0), :ceiling).decimal() == "0"
+}
+
+test "a binary root has no text" {
+  expect root(Fraction(2, 1), 2, :binary(each(0, 8)), :floor).decimal() is none
+}
