@@ -5,6 +5,7 @@ pub module
 import big { Integer, Nat }
 import ./introot { Degree }
 import ./signed { default_max_extra_bits }
+import ./src/lowest_terms
 import ./src/quarters
 
 // It needn't be in lowest terms. Every call refuses one whose denominator is 0.
@@ -88,4 +89,21 @@ pub fn root(
     places,
     side: if order < 0 { :below } else if order == 0 { :equal } else { :above },
   }
+}
+
+// Returns the fraction whose power of this degree is exactly `x`, in lowest terms, or none if there
+// isn't one. Of the two roots of an even degree, it returns the one that isn't negative.
+pub fn exact_root(x: Fraction, degree: Degree) -> Fraction? fails ZeroDenominator {
+  lowest = reduced(x)
+  numerator = try signed.exact_root(lowest.numerator, degree)
+  denominator = try introot.exact_root(lowest.denominator, degree)
+  Fraction { numerator, denominator }
+}
+
+// In lowest terms, a fraction is a power just when both of its parts are.
+fn reduced(x: Fraction) -> Fraction fails ZeroDenominator {
+  if x.denominator.is_zero() { fail ZeroDenominator {} }
+  (magnitude, denominator) = lowest_terms.of(x.numerator.magnitude, x.denominator)
+  numerator = Integer.from_sign_and_magnitude(x.numerator.negative, magnitude)
+  Fraction { numerator, denominator }
 }

@@ -153,3 +153,32 @@ test "a root's text has a digit before the point, all its places, and no minus o
 test "a binary root has no text" {
   expect root(Fraction(2, 1), 2, :binary(each(0, 8)), :floor).decimal() is none
 }
+
+test "an exact root is in lowest terms" {
+  expect exact_root(Fraction(18, 8), 2) == Fraction(3, 2)
+  expect exact_root(Fraction(-16, 54), 3) == Fraction(-2, 3)
+  expect exact_root(Fraction(0, 7), 5) == Fraction(0, 1)
+  expect exact_root(Fraction(-6, 4), 1) == Fraction(-3, 2)
+  expect exact_root(Fraction(-7, 7), Int.max_value()) == Fraction(-1, 1)
+}
+
+test "an exact root needs both parts to be powers, and a sign that fits" {
+  expect exact_root(each(Fraction(4, 3), Fraction(3, 4), Fraction(-4, 9)), 2) is none
+  expect exact_root(Fraction(each(-4, 0, 4), 0), 2) fails ZeroDenominator {}
+}
+
+test "a long power's exact root is found in any terms" (
+  sizes: (u8, u8),
+  choice: u8,
+  negative: Bool,
+  seed: u64,
+) {
+  degree = 1 + Int(choice) % 9
+  bottom = samples.number(1 + Int(sizes.0), seed)
+
+  // One more than a multiple of the denominator shares no factor with it.
+  top = bottom.mul(Nat.from_u64(seed)).add(samples.one)
+  base = of_parts(negative and degree % 2 == 1, top, bottom)
+  raised = Fraction { numerator: base.numerator.pow(degree), denominator: bottom.pow(degree) }
+  expect exact_root(raised.expanded(samples.number(1 + Int(sizes.1), seed +% 1)), degree) == base
+}
