@@ -7,6 +7,7 @@ import ./introot { Degree }
 import ./signed { default_max_extra_bits }
 import ./src/lowest_terms
 import ./src/quarters
+import ./src/shared_power
 
 // It needn't be in lowest terms. Every call refuses one whose denominator is 0.
 pub data Fraction { numerator: Integer, denominator: Nat }
@@ -106,4 +107,24 @@ fn reduced(x: Fraction) -> Fraction fails ZeroDenominator {
   (magnitude, denominator) = lowest_terms.of(x.numerator.magnitude, x.denominator)
   numerator = Integer.from_sign_and_magnitude(x.numerator.negative, magnitude)
   Fraction { numerator, denominator }
+}
+
+// The fraction `base` to the power `exponent`.
+pub data Power { base: Fraction, exponent: Int }
+
+// Writes `x` as a power with the largest possible exponent and a base in lowest terms, so -1/64 is
+// (-1/4)^3. Returns none if no exponent above 1 fits. 0 and 1 are reported as squares, and -1 as a
+// cube.
+pub fn perfect_power(x: Fraction) -> Power? fails ZeroDenominator {
+  lowest = reduced(x)
+  if lowest.denominator.bit_length() == 1 {
+    signed.Power { base, exponent } = try signed.perfect_power(lowest.numerator)
+    return Power { base: Fraction { numerator: base, denominator: lowest.denominator }, exponent }
+  }
+
+  negative = lowest.numerator.negative
+  (magnitude, denominator, exponent) =
+    try shared_power.largest(lowest.numerator.magnitude, lowest.denominator, is_odd_only: negative)
+  numerator = Integer.from_sign_and_magnitude(negative, magnitude)
+  Power { base: Fraction { numerator, denominator }, exponent }
 }

@@ -182,3 +182,66 @@ test "a long power's exact root is found in any terms" (
   raised = Fraction { numerator: base.numerator.pow(degree), denominator: bottom.pow(degree) }
   expect exact_root(raised.expanded(samples.number(1 + Int(sizes.1), seed +% 1)), degree) == base
 }
+
+test "a perfect power has the largest exponent that both parts share" {
+  expect perfect_power(Fraction(16, 729)) == Power { base: Fraction(4, 27), exponent: 2 }
+  expect perfect_power(Fraction(2, 128)) == Power { base: Fraction(1, 2), exponent: 6 }
+  expect perfect_power(Fraction(-1, 64)) == Power { base: Fraction(-1, 4), exponent: 3 }
+  expect perfect_power(each(Fraction(8, 9), Fraction(-1, 16))) is none
+  expect perfect_power(Fraction(each(0, 4), 0)) fails ZeroDenominator {}
+}
+
+test "in any terms, 0 and 1 are squares and -1 is a cube" {
+  expect perfect_power(Fraction(0, 7)) == Power { base: Fraction(0, 1), exponent: 2 }
+  expect perfect_power(Fraction(7, 7)) == Power { base: Fraction(1, 1), exponent: 2 }
+  expect perfect_power(Fraction(-7, 7)) == Power { base: Fraction(-1, 1), exponent: 3 }
+}
+
+test "one prime's power over another's has the greatest common divisor of their exponents" (
+  counts: (u8, u8),
+  multiple: u8,
+  negative: Bool,
+  seed: u64,
+) {
+  for (top, bottom) in [(2, 3), (3, 2), (1009, 1_000_003)] {
+    top_count = Int(counts.0) % 9 * (1 + Int(multiple) % 30)
+    bottom_count = (1 + Int(counts.1) % 9) * (1 + Int(multiple) % 30)
+    var exponent = top_count.gcd(bottom_count)
+    while negative and exponent % 2 == 0 { exponent /= 2 }
+
+    base = of_parts(
+      negative,
+      Nat.from_u64(u64(top)).pow(top_count / exponent),
+      Nat.from_u64(u64(bottom)).pow(bottom_count / exponent),
+    )
+    x = of_parts(negative, base.numerator.magnitude.pow(exponent), base.denominator.pow(exponent))
+    found = perfect_power(x.expanded(samples.number(70, seed)))
+    if exponent == 1 { expect found is none } else { expect found == Power { base, exponent } }
+  }
+}
+
+// The powers are listed by multiplying, so this takes no root at all.
+test "every small fraction is a power just when some base gives it, with the largest exponent" {
+  limit = 81
+  var largest = Map<(Int, Int), Power>()
+  for exponent in 2..=6 {
+    for top in -9..=9 {
+      for bottom in 1..=9 {
+        if top.gcd(bottom) > 1 or (top < 0 and exponent % 2 == 0) { continue }
+        for factor in 1..=limit {
+          largest[(factor * top.pow(exponent), factor * bottom.pow(exponent))] = Power {
+            base: Fraction(top, u64(bottom)),
+            exponent,
+          }
+        }
+      }
+    }
+  }
+
+  for top in -limit..=limit {
+    for bottom in 1..=limit {
+      if top == 0 or top.abs() == bottom { continue }
+      expect perfect_power(Fraction(top, u64(bottom))) == largest.get((top, bottom))
+    }
+  }
+}

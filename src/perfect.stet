@@ -94,7 +94,7 @@ inline fn combined(
 }
 
 // Returns the base and the largest exponent above 1 that divides `multiple`, if there is one.
-fn largest_dividing(n: Nat, multiple: Size, is_odd_only: Bool) -> (Nat, Int)? {
+pub fn largest_dividing(n: Nat, multiple: Size, is_odd_only: Bool) -> (Nat, Int)? {
   require multiple > 0
 
   claim is_largest(n.value(), is_odd_only, multiple, result)
