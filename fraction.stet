@@ -5,6 +5,7 @@ pub module
 import big { Integer, Nat }
 import ./introot { Degree }
 import ./signed { default_max_extra_bits }
+import ./src/fraction_log
 import ./src/lowest_terms
 import ./src/quarters
 import ./src/shared_power
@@ -127,4 +128,25 @@ pub fn perfect_power(x: Fraction) -> Power? fails ZeroDenominator {
     try shared_power.largest(lowest.numerator.magnitude, lowest.denominator, is_odd_only: negative)
   numerator = Integer.from_sign_and_magnitude(negative, magnitude)
   Power { base: Fraction { numerator, denominator }, exponent }
+}
+
+// Why a logarithm doesn't exist.
+pub type LogError = not_positive | base_below_two
+
+pub LogError is Shown {
+  fn text(self) -> Text {
+    match self {
+      :not_positive => "only a positive fraction has a logarithm"
+      :base_below_two => "a logarithm's base must be at least 2"
+    }
+  }
+}
+
+// Returns the largest exponent for which the power of `base` is at most `x`. It's negative if `x`
+// is below 1.
+pub fn log(x: Fraction, base: Nat) -> Int fails ZeroDenominator | LogError {
+  if x.denominator.is_zero() { fail ZeroDenominator {} }
+  if base.bit_length() < 2 { fail LogError.base_below_two }
+  if x.numerator.sign() <= 0 { fail LogError.not_positive }
+  fraction_log.of(x.numerator.magnitude, x.denominator, base)
 }

@@ -245,3 +245,44 @@ test "every small fraction is a power just when some base gives it, with the lar
     }
   }
 }
+
+test "a logarithm rounds down, on both sides of 1" {
+  ten = Nat.from_u64(10)
+  expect log(Fraction(1, 1000), ten) == -3
+  expect log(Fraction(999, 1_000_000), ten) == -4
+  expect log(Fraction(1999, 2), ten) == 2
+  expect log(Fraction(7, 7), ten) == 0
+  expect log(Fraction(6, 7), ten) == -1
+}
+
+test "a logarithm's refusals come in order: the denominator, the base and then the sign" {
+  low_base = Nat.from_u64(each(0, 1))
+  expect log(Fraction(each(-1, 0, 1), 0), low_base) fails ZeroDenominator {}
+  expect log(Fraction(each(-1, 0, 1), 2), low_base) fails LogError.base_below_two
+  expect log(each(Fraction(0, 5), Fraction(-1, 2)), Nat.from_u64(10)) fails LogError.not_positive
+  expect "{LogError.not_positive}" == "only a positive fraction has a logarithm"
+  expect "{LogError.base_below_two}" == "a logarithm's base must be at least 2"
+}
+
+test "every small fraction's logarithm is the plain one" {
+  base = Nat.from_u64(each(2, 3, 4, 10, 100))
+  for top in 1..=65 {
+    for bottom in 1..=65 {
+      x = Fraction(top, u64(bottom))
+      expect log(x, base) == plain.fraction_log(x.numerator.magnitude, x.denominator, base)
+    }
+  }
+}
+
+test "the logarithm at or barely beside a power or its inverse is the plain one" (
+  sizes: (u8, u8),
+  choice: u8,
+  seed: u64,
+) {
+  base = samples.number(2 + Int(sizes.0) % 130, seed)
+  factor = samples.number(1 + Int(sizes.1), seed +% 1)
+  for part in samples.around(base.pow(1 + Int(choice) % 20).mul(factor)) {
+    expect log(of_parts(false, part, factor), base) == plain.fraction_log(part, factor, base)
+    expect log(of_parts(false, factor, part), base) == plain.fraction_log(factor, part, base)
+  }
+}

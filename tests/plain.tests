@@ -37,6 +37,22 @@ pub fn log(n: Nat, base: Nat) -> Int {
   exponent
 }
 
+// Multiplies the fraction by the base until it reaches 1, or divides until it is below the base.
+pub fn fraction_log(numerator: Nat, denominator: Nat, base: Nat) -> Int {
+  var exponent = 0, top = numerator, bottom = denominator
+  while top.compare(bottom) < 0 {
+    top = top.mul(base)
+    exponent -= 1
+  }
+
+  while top.compare(bottom.mul(base)) >= 0 {
+    bottom = bottom.mul(base)
+    exponent += 1
+  }
+
+  exponent
+}
+
 // Rounds `scale` times the root of a fraction, and says whether the answer is below (-1), equal to
 // (0) or above (1) the true one. It only compares powers, and never divides.
 pub fn rounded_root(
