@@ -11,6 +11,8 @@ fn of_parts(negative: Bool, magnitude: Nat, denominator: Nat) -> Fraction {
   Fraction { numerator: Integer.from_sign_and_magnitude(negative, magnitude), denominator }
 }
 
+fn whole(n: Integer) -> Fraction { Fraction { numerator: n, denominator: samples.one } }
+
 // Returns the same value in other terms.
 fn Fraction.expanded(self, factor: Nat) -> Fraction {
   of_parts(@numerator.negative, @numerator.magnitude.mul(factor), @denominator.mul(factor))
@@ -284,5 +286,37 @@ test "the logarithm at or barely beside a power or its inverse is the plain one"
   for part in samples.around(base.pow(1 + Int(choice) % 20).mul(factor)) {
     expect log(of_parts(false, part, factor), base) == plain.fraction_log(part, factor, base)
     expect log(of_parts(false, factor, part), base) == plain.fraction_log(factor, part, base)
+  }
+}
+
+test "a whole number in any terms has the answers of the integer calls" (
+  sizes: (u8, u8),
+  choices: (u8, u8),
+  negative: Bool,
+  seed: u64,
+) {
+  degree = 1 + Int(choices.0) % 12
+  factor = samples.number(1 + Int(sizes.1), seed)
+  base = samples.number(1 + Int(sizes.0) % 70, seed +% 1)
+  for magnitude in samples.around(base.pow(1 + Int(choices.1) % 12)) {
+    n = Integer.from_sign_and_magnitude(negative, magnitude)
+    x = whole(n).expanded(factor)
+
+    expect exact_root(x, degree) == signed.exact_root(n, degree).map(found => whole(found))
+    expect perfect_power(x) == signed.perfect_power(n)
+      .map(found => Power { base: whole(found.base), exponent: found.exponent })
+
+    if n.sign() > 0 {
+      expect log(x, base.add(samples.one)) == introot.log(magnitude, base.add(samples.one))
+    }
+
+    if n.negative and degree % 2 == 0 {
+      expect root(x, degree, :decimal(0), :floor) fails EvenRootOfNegative {}
+    } else {
+      expected = signed.root(n, degree)
+      side: Side = if expected.remainder.is_zero() { :equal } else { :below }
+      expect root(x, degree, :decimal(0), :floor)
+        == Root { count: expected.root, places: :decimal(0), side }
+    }
   }
 }

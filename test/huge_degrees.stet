@@ -3,6 +3,7 @@
 
 import big { Integer, Nat }
 import introot { Degree, Root }
+import introot/fraction { Fraction, Side }
 import introot/signed
 
 const one = Nat.from_u64(1)
@@ -34,6 +35,40 @@ fn check_every_call(n: Integer, degree: Degree) {
   check(found.remainder.bit_length() <= longest, "length of remainder", n, degree)
 }
 
+// Once the degree is twice each part's length, the nearest integer to the root is its sign.
+fn check_fraction(n: Integer, denominator: Nat, degree: Degree) {
+  x = Fraction { numerator: n, denominator }
+  has_root = not n.negative or degree % 2 == 1
+  order = n.sign() * denominator.compare(n.magnitude)
+  has_exact_root = fraction.exact_root(x, degree) is not none
+  check(has_exact_root == (has_root and order == 0), "exact root over {denominator}", n, degree)
+
+  for rounding in Round.all {
+    found = fraction.root(x, degree, :decimal(0), rounding) catch _ {
+      check(not has_root, "refusal over {denominator}", n, degree)
+      continue
+    }
+
+    // A rounding that isn't to nearest may go on to the next integer, on the root's far side.
+    passes = match rounding {
+      :floor => order > 0
+      :ceiling => order < 0
+      :down => order * n.sign() > 0
+      :up => order * n.sign() < 0
+      :half_up | :half_down | :half_even => false
+    }
+
+    (count, side) = if passes { (n.sign() - order, -order) } else { (n.sign(), order) }
+    is_right = found.count.to_int() == count and found.side == Side.all[side + 1]
+    check(has_root and is_right, "{rounding} root over {denominator}", n, degree)
+  }
+
+  if degree > signed.default_max_extra_bits {
+    _ = fraction.root(x, degree, :binary(1), :floor) catch _ { return }
+    panic("a place was allowed for the degree {degree}")
+  }
+}
+
 fn main() {
   numbers = [0, 1, 2, 5, Int.max_value()].map(n => Integer.from_int(n))
     + [Integer.from_int(3).pow(500), Integer.from_int(2).pow(1000)]
@@ -42,6 +77,14 @@ fn main() {
       for n in numbers {
         check_every_call(n, degree)
         check_every_call(n.neg(), degree)
+        for denominator in numbers[1..] {
+          if degree < 2 * max(n.magnitude.bit_length(), denominator.magnitude.bit_length()) {
+            continue
+          }
+
+          check_fraction(n, denominator.magnitude, degree)
+          check_fraction(n.neg(), denominator.magnitude, degree)
+        }
       }
     }
   }
