@@ -7,6 +7,7 @@ import ./introot { Degree }
 import ./signed { default_max_extra_bits }
 import ./src/fraction_log
 import ./src/lowest_terms
+import ./src/meaning { is_fraction_log }
 import ./src/quarters
 import ./src/shared_power
 
@@ -145,6 +146,19 @@ pub LogError is Shown {
 // Returns the largest exponent for which the power of `base` is at most `x`. It's negative if `x`
 // is below 1.
 pub fn log(x: Fraction, base: Nat) -> Int fails ZeroDenominator | LogError {
+  spec numerator = x.numerator.value()
+  spec denominator = x.denominator.value()
+
+  claim if denominator == 0 {
+    fails ZeroDenominator {}
+  } else if base.value() < 2 {
+    fails LogError.base_below_two
+  } else if numerator <= 0 {
+    fails LogError.not_positive
+  } else {
+    succeeds and is_fraction_log(numerator, denominator, base.value(), result)
+  }
+
   if x.denominator.is_zero() { fail ZeroDenominator {} }
   if base.bit_length() < 2 { fail LogError.base_below_two }
   if x.numerator.sign() <= 0 { fail LogError.not_positive }

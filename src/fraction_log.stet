@@ -1,11 +1,14 @@
 // A fraction's logarithm, from that of a whole quotient of its parts.
 
-import big { Nat }
+import big { Nat, power }
 import ./logarithm
+import ./meaning { is_fraction_log }
 
 // Returns the largest exponent for which the power of `base` is at most `numerator / denominator`.
 pub fn of(numerator: Nat, denominator: Nat, base: Nat) -> Int {
   require not numerator.is_zero(), not denominator.is_zero(), base.bit_length() >= 2
+
+  claim is_fraction_log(numerator.value(), denominator.value(), base.value(), result)
 
   if numerator.compare(denominator) >= 0 { return of_quotient(numerator, denominator, base) }
 
@@ -16,6 +19,11 @@ pub fn of(numerator: Nat, denominator: Nat, base: Nat) -> Int {
 
 // Powers are whole, so dropping the remainder doesn't take the quotient past one.
 fn of_quotient(larger: Nat, smaller: Nat, base: Nat) -> Int {
+  claim result >= 0 and is_fraction_log(larger.value(), smaller.value(), base.value(), result)
+
   division = larger.div_rem(smaller) else panic("neither part is zero")
-  logarithm.log(division.quotient, base)
+  exponent = logarithm.log(division.quotient, base)
+  proof big.at_most_quotient(power(base.value(), exponent), larger.value(), smaller.value())
+  proof big.at_most_quotient(power(base.value(), exponent + 1), larger.value(), smaller.value())
+  exponent
 }

@@ -48,3 +48,17 @@ pub spec fn has_factors(n: Int, prime: Int, count: Int) -> Bool {
 
 // Whether `n` is an odd number times 2^count.
 pub spec fn has_twos(n: Int, count: Int) -> Bool { has_factors(n, 2, count) }
+
+// Whether `exponent`, which may be negative, is the logarithm of the fraction, rounded down.
+pub spec fn is_fraction_log(numerator: Int, denominator: Int, base: Int, exponent: Int) -> Bool {
+  is_power_at_most(base, exponent, numerator, denominator)
+    and not is_power_at_most(base, exponent + 1, numerator, denominator)
+}
+
+spec fn is_power_at_most(base: Int, exponent: Int, numerator: Int, denominator: Int) -> Bool {
+  if exponent >= 0 {
+    power(base, exponent) * denominator <= numerator
+  } else {
+    denominator <= numerator * power(base, -exponent)
+  }
+}

@@ -26,9 +26,10 @@ fn over(top: Nat, bottom: Nat) -> Fraction {
 fn check_nearest(x: Fraction, degree: Size, places: Size) {
   found = fraction.root(x, degree, :decimal(places), :half_even)
   target = x.numerator.mul(ten.pow(places * degree).to_integer()).shl(degree)
+  denominator = x.denominator.to_integer()
   orders = [-1, 0, 1].map(offset => {
     halves = found.count.shl(1).add_int(offset)
-    halves.pow(degree).mul(x.denominator.to_integer()).compare(target)
+    halves.pow(degree).mul(denominator).compare(target)
   })
 
   check(orders[0] < 0 and orders[2] > 0, "root of degree {degree}")
