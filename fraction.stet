@@ -2,12 +2,12 @@
 
 pub module
 
-import big { Integer, Nat }
+import big { Integer, Nat, power }
 import ./introot { Degree }
 import ./signed { default_max_extra_bits }
 import ./src/fraction_log
 import ./src/lowest_terms
-import ./src/meaning { is_fraction_log }
+import ./src/meaning { TrueRoot, is_fraction_log }
 import ./src/quarters
 import ./src/shared_power
 
@@ -73,6 +73,49 @@ pub fn root(
   rounding: Round,
   max_extra_bits: Size = default_max_extra_bits,
 ) -> Root fails ZeroDenominator | EvenRootOfNegative | TooLong {
+  spec extra_bits = degree * match places {
+    :decimal(count) => 4 * count
+    :binary(count) => count
+  }
+
+  spec scale = match places {
+    :decimal(count) => power(10, count)
+    :binary(count) => power(2, count)
+  }
+
+  spec truth = TrueRoot {
+    numerator: x.numerator.value(),
+    denominator: x.denominator.value(),
+    degree,
+    scale,
+  }
+
+  claim if truth.denominator == 0 {
+    fails ZeroDenominator {}
+  } else if truth.numerator < 0 and degree % 2 == 0 {
+    fails EvenRootOfNegative {}
+  } else if extra_bits > max_extra_bits {
+    fails TooLong { .. }
+  } else {
+    succeeds and result.places == places and truth.rounds_to(rounding, result.count.value())
+  }
+
+  claim if succeeds {
+    match result.side {
+      :below => truth.excess(2 * result.count.value()) < 0
+      :equal => truth.excess(2 * result.count.value()) == 0
+      :above => truth.excess(2 * result.count.value()) > 0
+    }
+  }
+
+  // Whatever the rounding, an answer is less than a place from the root, and never has the wrong
+  // sign.
+  claim if succeeds {
+    truth.excess(2 * result.count.value() - 2) < 0 < truth.excess(2 * result.count.value() + 2)
+      and if truth.numerator < 0 { result.count.value() <= 0 } else { result.count.value() >= 0 }
+  }
+
+  proof x.numerator.magnitude.equals_by_value(Nat { limbs: [] })
   if x.denominator.is_zero() { fail ZeroDenominator {} }
   if x.numerator.negative and degree % 2 == 0 { fail EvenRootOfNegative {} }
 
@@ -86,6 +129,7 @@ pub fn root(
 
   stand_in = quarters.of_root(x.numerator, x.denominator, degree, radix, place_count)
   count = stand_in.div_rounded(Integer.from_int(4), rounding) else panic("4 isn't zero")
+  proof quarters.rounds_alike(truth, stand_in.value(), rounding, count.value())
   order = count.mul_int(4).compare(stand_in)
   Root {
     count,

@@ -62,3 +62,33 @@ spec fn is_power_at_most(base: Int, exponent: Int, numerator: Int, denominator: 
     denominator <= numerator * power(base, -exponent)
   }
 }
+
+// The true root of a fraction, times `scale`. It's seldom a fraction itself, so it's only known by
+// how other numbers compare with it.
+pub spec data TrueRoot { numerator: Int, denominator: Int, degree: Int, scale: Int }
+
+// Negative, zero or positive, as `halves / 2` is below, equal to or above the root. The power keeps
+// its base's sign, so that a negative number is below an even root too.
+pub spec fn TrueRoot.excess(self, halves: Int) -> Int {
+  raised = if halves < 0 { -power(-halves, @degree) } else { power(halves, @degree) }
+  raised * @denominator - @numerator * power(2 * @scale, @degree)
+}
+
+// Whether this rounding takes the root to `count`.
+pub spec fn TrueRoot.rounds_to(self, rounding: Round, count: Int) -> Bool {
+  is_floor = @excess(2 * count) <= 0 < @excess(2 * count + 2)
+  is_ceiling = @excess(2 * count - 2) < 0 <= @excess(2 * count)
+
+  // A count may be half a place above the root, or half a place below it, only if it wins that tie.
+  lower = @excess(2 * count - 1)
+  upper = @excess(2 * count + 1)
+  match rounding {
+    :floor => is_floor
+    :ceiling => is_ceiling
+    :down => if @numerator < 0 { is_ceiling } else { is_floor }
+    :up => if @numerator < 0 { is_floor } else { is_ceiling }
+    :half_up => if @numerator < 0 { lower < 0 <= upper } else { lower <= 0 < upper }
+    :half_down => if @numerator < 0 { lower <= 0 < upper } else { lower < 0 <= upper }
+    :half_even => if count % 2 == 0 { lower <= 0 <= upper } else { lower < 0 < upper }
+  }
+}
