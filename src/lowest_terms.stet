@@ -2,7 +2,9 @@
 // has a `gcd`, but it isn't proved, and a fraction that's left unreduced could hide a power.
 
 import big { Integer, Nat }
+import ./factor_laws
 import ./limbs
+import ./meaning { Number, has_common_factors, is_in_lowest_terms }
 
 // This leaves room in an Int to add a weight.
 const leading_bits = 62
@@ -14,33 +16,74 @@ data Weights { first: Int, second: Int }
 pub fn of(numerator: Nat, denominator: Nat) -> (Nat, Nat) {
   require not denominator.is_zero()
 
+  claim is_in_lowest_terms(result.0.value(), result.1.value())
+  claim result.0.value() * denominator.value() == numerator.value() * result.1.value()
+
   divisor = gcd(numerator, denominator)
-  (exact_quotient(numerator, divisor), exact_quotient(denominator, divisor))
+  (top, bottom) = (exact_quotient(numerator, divisor), exact_quotient(denominator, divisor))
+  proof no_factor_is_left(top.value(), bottom.value(), divisor.value())
+  (top, bottom)
 }
 
 fn exact_quotient(n: Nat, divisor: Nat) -> Nat {
+  claim divisor.value() >= 1 and result.value() * divisor.value() == n.value()
+
   division = n.div_rem(divisor) else panic("a denominator's divisor isn't zero")
   if not division.remainder.is_zero() { panic("a common divisor leaves no remainder") }
   division.quotient
 }
 
+// No step can lose a common factor, whatever its weights. That none is gained is left for
+// `exact_quotient` to check.
 fn gcd(a: Nat, b: Nat) -> Nat {
+  claim has_common_factors(result.value(), a.value(), b.value())
+
   var larger = a.to_integer(), smaller = b.to_integer()
   if a.compare(b) < 0 { swap(edit larger, edit smaller) }
 
   while not smaller.is_zero() {
+    invariant has_common_factors(larger.value(), a.value(), b.value())
+    invariant has_common_factors(smaller.value(), a.value(), b.value())
+
     if leading_steps(larger.magnitude, smaller.magnitude) is some((upper, lower)) {
+      proof sum_keeps_factors(
+        a.value(),
+        b.value(),
+        larger.value(),
+        smaller.value(),
+        upper.first,
+        upper.second,
+      )
+      proof sum_keeps_factors(
+        a.value(),
+        b.value(),
+        larger.value(),
+        smaller.value(),
+        lower.first,
+        lower.second,
+      )
       (larger, smaller) = (upper.apply(larger, smaller), lower.apply(larger, smaller))
     } else {
       division = larger.div_rem_truncated(smaller) else panic("the smaller one isn't zero")
+      proof sum_keeps_factors(
+        a.value(),
+        b.value(),
+        larger.value(),
+        smaller.value(),
+        1,
+        -division.quotient.value(),
+      )
       (larger, smaller) = (smaller, division.remainder)
     }
   }
 
+  proof sum_keeps_factors(a.value(), b.value(), larger.value(), larger.value(), -1, 0)
   larger.magnitude
 }
 
 fn Weights.apply(self, a: Integer, b: Integer) -> Integer {
+  claim result.value() == a.value() * @first + b.value() * @second
+
   a.mul_int(@first).add(b.mul_int(@second))
 }
 
@@ -64,4 +107,41 @@ fn leading_steps(larger: Nat, smaller: Nat) -> (Weights, Weights)? {
   }
 
   if upper.second == 0 { none } else { (upper, lower) }
+}
+
+proof fn sum_keeps_factors(a: Int, b: Int, x: Int, y: Int, x_weight: Int, y_weight: Int) {
+  require has_common_factors(x, a, b), has_common_factors(y, a, b)
+
+  claim has_common_factors(x * x_weight + y * y_weight, a, b)
+
+  prove every factor: Number {
+    if factor.value >= 1 and a % factor.value == 0 and b % factor.value == 0 {
+      (x * x_weight + y * y_weight) % factor.value == 0
+    }
+  } by {
+    spec quotient = x / factor.value * x_weight + y / factor.value * y_weight
+    prove x * x_weight + y * y_weight == factor.value * quotient
+    factor_laws.multiple_divides(factor.value, quotient.abs())
+  }
+}
+
+// A factor that was left would make a common divisor larger than the greatest.
+proof fn no_factor_is_left(top: Int, bottom: Int, divisor: Int) {
+  require top >= 0, bottom >= 1, divisor >= 1
+  require has_common_factors(divisor, top * divisor, bottom * divisor)
+
+  claim is_in_lowest_terms(top, bottom)
+
+  prove every factor: Number {
+    if factor.value >= 1 and top % factor.value == 0 and bottom % factor.value == 0 {
+      factor.value == 1
+    }
+  } by {
+    spec larger = Number { value: factor.value * divisor }
+    factor_laws.multiple_divides(larger.value, top / factor.value)
+    factor_laws.multiple_divides(larger.value, bottom / factor.value)
+    prove top * divisor == larger.value * (top / factor.value)
+    prove bottom * divisor == larger.value * (bottom / factor.value)
+    prove divisor % larger.value == 0
+  }
 }

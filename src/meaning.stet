@@ -92,3 +92,16 @@ pub spec fn TrueRoot.rounds_to(self, rounding: Round, count: Int) -> Bool {
     :half_even => if count % 2 == 0 { lower <= 0 <= upper } else { lower < 0 < upper }
   }
 }
+
+// Whether every number that divides both `a` and `b` also divides `n`.
+pub spec fn has_common_factors(n: Int, a: Int, b: Int) -> Bool {
+  every factor: Number {
+    if factor.value >= 1 and a % factor.value == 0 and b % factor.value == 0 {
+      n % factor.value == 0
+    }
+  }
+}
+
+pub spec fn is_in_lowest_terms(numerator: Int, denominator: Int) -> Bool {
+  denominator >= 1 and has_common_factors(1, numerator.abs(), denominator)
+}
