@@ -5,9 +5,12 @@ pub module
 import big { Integer, Nat, power }
 import ./introot { Degree }
 import ./signed { default_max_extra_bits }
+import ./src/fraction_laws
 import ./src/fraction_log
 import ./src/lowest_terms
-import ./src/meaning { TrueRoot, is_fraction_log }
+import ./src/meaning {
+  TrueRoot, is_fraction_log, is_fraction_power, is_in_lowest_terms, is_power_of,
+}
 import ./src/quarters
 import ./src/shared_power
 
@@ -141,14 +144,54 @@ pub fn root(
 // Returns the fraction whose power of this degree is exactly `x`, in lowest terms, or none if there
 // isn't one. Of the two roots of an even degree, it returns the one that isn't negative.
 pub fn exact_root(x: Fraction, degree: Degree) -> Fraction? fails ZeroDenominator {
+  claim fails == (x.denominator.value() == 0)
+  claim if succeeds and result is some(found) { found.is_lowest_root(x, degree) }
+  claim if succeeds { (result is not none) == x.is_power(degree) }
+
   lowest = reduced(x)
+  proof fraction_laws.lowest_parts_are_powers(
+    x.numerator.value(),
+    x.denominator.value(),
+    lowest.numerator.value(),
+    lowest.denominator.value(),
+    degree,
+  )
   numerator = try signed.exact_root(lowest.numerator, degree)
   denominator = try introot.exact_root(lowest.denominator, degree)
+  proof fraction_laws.roots_of_lowest_parts(
+    x.numerator.value(),
+    x.denominator.value(),
+    degree,
+    numerator.value(),
+    denominator.value(),
+  )
   Fraction { numerator, denominator }
+}
+
+// Whether this is in lowest terms, has the sign of `x`, and has `x` as its power of this degree.
+spec fn Fraction.is_lowest_root(self, x: Fraction, degree: Int) -> Bool {
+  (top, bottom) = (@numerator.value(), @denominator.value())
+  is_in_lowest_terms(top, bottom)
+    and (top < 0) == (x.numerator.value() < 0)
+    and is_power_of(x.numerator.value(), x.denominator.value(), degree, top, bottom)
+}
+
+spec fn Fraction.is_power(self, degree: Int) -> Bool {
+  is_fraction_power(@numerator.value(), @denominator.value(), degree)
 }
 
 // In lowest terms, a fraction is a power just when both of its parts are.
 fn reduced(x: Fraction) -> Fraction fails ZeroDenominator {
+  claim fails == (x.denominator.value() == 0)
+  claim if succeeds {
+    fraction_laws.reduces_to(
+      x.numerator.value(),
+      x.denominator.value(),
+      result.numerator.value(),
+      result.denominator.value(),
+    ) and (result.numerator.value() < 0) == (x.numerator.value() < 0)
+  }
+
   if x.denominator.is_zero() { fail ZeroDenominator {} }
   (magnitude, denominator) = lowest_terms.of(x.numerator.magnitude, x.denominator)
   numerator = Integer.from_sign_and_magnitude(x.numerator.negative, magnitude)

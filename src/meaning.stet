@@ -105,3 +105,24 @@ pub spec fn has_common_factors(n: Int, a: Int, b: Int) -> Bool {
 pub spec fn is_in_lowest_terms(numerator: Int, denominator: Int) -> Bool {
   denominator >= 1 and has_common_factors(1, numerator.abs(), denominator)
 }
+
+// Whether `numerator / denominator` is the power of this degree of `top / bottom`.
+pub spec fn is_power_of(
+  numerator: Int,
+  denominator: Int,
+  degree: Int,
+  top: Int,
+  bottom: Int,
+) -> Bool {
+  bottom >= 1 and power(top, degree) * denominator == numerator * power(bottom, degree)
+}
+
+// A fraction for `any` and `every` to range over.
+pub spec data Ratio { top: Int, bottom: Int }
+
+// Whether the fraction is some fraction's power of this degree, in any terms.
+pub spec fn is_fraction_power(numerator: Int, denominator: Int, degree: Int) -> Bool {
+  any base: Ratio {
+    is_power_of(numerator, denominator, degree, base.top, base.bottom)
+  }
+}

@@ -1,0 +1,179 @@
+// Facts about fractions in lowest terms, and their powers. None of this is compiled.
+
+import big { power }
+import ./factor_laws { least_prime }
+import ./laws
+import ./meaning {
+  Number, Ratio, is_fraction_power, is_in_lowest_terms, is_power, is_power_of, is_signed_power,
+}
+import ./root_laws
+
+proof fn factor_is_not_shared(top: Int, bottom: Int, factor: Int) {
+  require top >= 0, is_in_lowest_terms(top, bottom), factor >= 2
+
+  claim top % factor != 0 or bottom % factor != 0
+
+  spec shared = Number { value: factor }
+  prove top.abs() == top
+  prove 1 % shared.value == 1
+  prove top.abs() % shared.value != 0 or bottom % shared.value != 0
+}
+
+// A divisor of the denominator shares no factor with a divisor of the numerator.
+proof fn divisors_stay_lowest(top: Int, bottom: Int, small_top: Int, small_bottom: Int) {
+  require top >= 0, is_in_lowest_terms(top, bottom), small_top >= 0, small_bottom >= 1
+  require bottom % small_bottom == 0, if small_top == 0 { top == 0 } else { top % small_top == 0 }
+
+  claim is_in_lowest_terms(small_top, small_bottom)
+
+  prove every factor: Number {
+    if factor.value >= 2 and small_top % factor.value == 0 { small_bottom % factor.value != 0 }
+  } by {
+    if small_top > 0 { factor_laws.divisors_chain(factor.value, small_top, top) }
+    factor_laws.divisors_chain(factor.value, small_bottom, bottom)
+    factor_is_not_shared(top, bottom, factor.value)
+  }
+}
+
+// The lowest denominator divides every other one. This takes its primes out one at a time.
+proof fn lowest_denominator_divides(top: Int, bottom: Int, numerator: Int, denominator: Int) {
+  require top >= 0, numerator >= 0, denominator >= 1, is_in_lowest_terms(top, bottom)
+  require top * denominator == numerator * bottom
+
+  claim denominator % bottom == 0
+  decreases bottom
+
+  if bottom >= 2 {
+    spec prime = least_prime(bottom)
+    factor_laws.least_prime_divides(bottom)
+    factor_is_not_shared(top, bottom, prime)
+    prove top * denominator == prime * (numerator * (bottom / prime))
+    factor_laws.multiple_divides(prime, numerator * (bottom / prime))
+    factor_laws.prime_divides_a_factor(prime, top, denominator)
+    factor_laws.multiple_divides(bottom / prime, prime)
+    divisors_stay_lowest(top, bottom, top, bottom / prime)
+    prove prime * (top * (denominator / prime)) == prime * (numerator * (bottom / prime))
+    lowest_denominator_divides(top, bottom / prime, numerator, denominator / prime)
+    spec times = denominator / prime / (bottom / prime)
+    prove denominator == bottom * times
+    factor_laws.multiple_divides(bottom, times)
+  }
+}
+
+proof fn powers_stay_lowest(top: Int, bottom: Int, degree: Int) {
+  require top >= 0, degree >= 1, is_in_lowest_terms(top, bottom)
+
+  claim is_in_lowest_terms(power(top, degree), power(bottom, degree))
+
+  root_laws.powers_grow(top, top, degree)
+  prove every factor: Number {
+    if factor.value >= 2 and power(top, degree) % factor.value == 0 {
+      power(bottom, degree) % factor.value != 0
+    }
+  } by {
+    spec prime = least_prime(factor.value)
+    factor_laws.least_prime_divides(factor.value)
+    factor_laws.divisors_chain(prime, factor.value, power(top, degree))
+    factor_laws.divisors_chain(prime, factor.value, power(bottom, degree))
+    factor_laws.prime_divides_base(prime, top, degree)
+    factor_laws.prime_divides_base(prime, bottom, degree)
+    factor_is_not_shared(top, bottom, prime)
+  }
+}
+
+// Once the base is reduced, its power is in lowest terms too, and a value has only one such form.
+proof fn parts_are_powers(numerator: Int, denominator: Int, degree: Int, top: Int, bottom: Int) {
+  require numerator >= 0, top >= 0, degree >= 1, is_in_lowest_terms(numerator, denominator)
+  require is_power_of(numerator, denominator, degree, top, bottom)
+
+  spec are_powers = is_power(numerator, degree) and is_power(denominator, degree)
+
+  claim are_powers
+
+  decreases bottom
+
+  root_laws.powers_grow(top, top, degree)
+  if is_in_lowest_terms(top, bottom) {
+    powers_stay_lowest(top, bottom, degree)
+    lowest_denominator_divides(numerator, denominator, power(top, degree), power(bottom, degree))
+    lowest_denominator_divides(power(top, degree), power(bottom, degree), numerator, denominator)
+    prove power(bottom, degree) == denominator
+    prove power(top, degree) == numerator
+  } else {
+    prove every factor: Number {
+      if factor.value >= 2 and top % factor.value == 0 and bottom % factor.value == 0 { are_powers }
+    } by {
+      spec small_top = top / factor.value
+      spec small_bottom = bottom / factor.value
+      laws.bases_multiply(factor.value, small_top, degree)
+      laws.bases_multiply(factor.value, small_bottom, degree)
+      prove power(factor.value, degree) * (power(small_top, degree) * denominator)
+        == power(factor.value, degree) * (numerator * power(small_bottom, degree))
+      parts_are_powers(numerator, denominator, degree, small_top, small_bottom)
+    }
+  }
+}
+
+// Whether `top / bottom` is the fraction's value in lowest terms.
+pub spec fn reduces_to(numerator: Int, denominator: Int, top: Int, bottom: Int) -> Bool {
+  denominator >= 1 and is_in_lowest_terms(top, bottom) and top * denominator == numerator * bottom
+}
+
+// If a fraction is a power, so are both of its parts in lowest terms.
+pub proof fn lowest_parts_are_powers(
+  numerator: Int,
+  denominator: Int,
+  top: Int,
+  bottom: Int,
+  degree: Int,
+) {
+  require degree >= 1, reduces_to(numerator, denominator, top, bottom)
+
+  spec are_powers = is_signed_power(top, degree)
+    and is_power(top.abs(), degree)
+    and is_power(bottom, degree)
+    and (top >= 0 or degree % 2 == 1)
+
+  claim if is_fraction_power(numerator, denominator, degree) { are_powers }
+
+  root_laws.sign_decides(top, degree)
+  prove every base: Ratio {
+    if is_power_of(numerator, denominator, degree, base.top, base.bottom) { are_powers }
+  } by {
+    spec size = base.top.abs()
+    prove denominator * (power(base.top, degree) * bottom)
+      == denominator * (top * power(base.bottom, degree))
+    prove power(base.top, degree) * bottom == top * power(base.bottom, degree)
+    root_laws.power_of_negative(size, degree)
+    root_laws.powers_grow(size, size, degree)
+    prove (top < 0) == (power(base.top, degree) < 0)
+    prove power(size, degree) * bottom == top.abs() * power(base.bottom, degree)
+    parts_are_powers(top.abs(), bottom, degree, size, base.bottom)
+  }
+}
+
+// The roots of those parts make the fraction's root, which is in lowest terms too.
+pub proof fn roots_of_lowest_parts(
+  numerator: Int,
+  denominator: Int,
+  degree: Int,
+  top: Int,
+  bottom: Int,
+) {
+  require degree >= 1, bottom >= 0
+  require reduces_to(numerator, denominator, power(top, degree), power(bottom, degree))
+
+  claim is_in_lowest_terms(top, bottom) and is_power_of(numerator, denominator, degree, top, bottom)
+  claim is_fraction_power(numerator, denominator, degree)
+
+  spec size = top.abs()
+  spec base = Ratio { top, bottom }
+  root_laws.power_of_negative(size, degree)
+  root_laws.powers_grow(size, size, degree)
+  root_laws.powers_grow(size, size, max(degree - 1, 1))
+  prove bottom >= 1
+  if size > 0 { factor_laws.multiple_divides(size, power(size, degree - 1)) }
+  factor_laws.multiple_divides(bottom, power(bottom, degree - 1))
+  divisors_stay_lowest(power(size, degree), power(bottom, degree), size, bottom)
+  prove is_power_of(numerator, denominator, degree, base.top, base.bottom)
+}
