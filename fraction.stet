@@ -7,11 +7,13 @@ import ./introot { Degree }
 import ./signed { default_max_extra_bits }
 import ./src/fraction_laws
 import ./src/fraction_log
+import ./src/laws
 import ./src/lowest_terms
 import ./src/meaning {
   TrueRoot, is_fraction_log, is_fraction_power, is_in_lowest_terms, is_power_of,
 }
 import ./src/quarters
+import ./src/root_laws
 import ./src/shared_power
 
 // It needn't be in lowest terms. Every call refuses one whose denominator is 0.
@@ -205,16 +207,71 @@ pub data Power { base: Fraction, exponent: Int }
 // (-1/4)^3. Returns none if no exponent above 1 fits. 0 and 1 are reported as squares, and -1 as a
 // cube.
 pub fn perfect_power(x: Fraction) -> Power? fails ZeroDenominator {
+  spec is_zero_or_one =
+    x.numerator.value() == 0 or x.numerator.value().abs() == x.denominator.value()
+
+  claim fails == (x.denominator.value() == 0)
+  claim if succeeds and result is some(found) {
+    found.exponent >= 2 and found.base.is_lowest_root(x, found.exponent)
+  }
+
+  // No power is missed, and apart from 0, 1 and -1, no exponent is larger than the one that's
+  // reported.
+  claim every degree: Degree {
+    if succeeds and degree >= 2 and x.is_power(degree) {
+      result is some(found) and (is_zero_or_one or degree <= found.exponent)
+    }
+  }
+
+  claim if succeeds and is_zero_or_one {
+    result is some(found) and found.exponent == if x.numerator.value() < 0 { 3 } else { 2 }
+  }
+
   lowest = reduced(x)
+  spec (top, bottom) = (lowest.numerator.value(), lowest.denominator.value())
+  proof fraction_laws.zero_and_one_are_whole(
+    x.numerator.value(),
+    x.denominator.value(),
+    top,
+    bottom,
+  )
+  prove every degree: Degree {
+    if x.is_power(degree) { fraction_laws.are_powers(top, bottom, degree) }
+  } by {
+    fraction_laws.lowest_parts_are_powers(
+      x.numerator.value(),
+      x.denominator.value(),
+      top,
+      bottom,
+      degree,
+    )
+  }
+
   if lowest.denominator.bit_length() == 1 {
     signed.Power { base, exponent } = try signed.perfect_power(lowest.numerator)
+    proof laws.powers_of_zero_and_one(exponent)
+    proof fraction_laws.roots_of_lowest_parts(
+      x.numerator.value(),
+      x.denominator.value(),
+      exponent,
+      base.value(),
+      1,
+    )
     return Power { base: Fraction { numerator: base, denominator: lowest.denominator }, exponent }
   }
 
   negative = lowest.numerator.negative
   (magnitude, denominator, exponent) =
     try shared_power.largest(lowest.numerator.magnitude, lowest.denominator, is_odd_only: negative)
+  proof root_laws.power_of_negative(magnitude.value(), exponent)
   numerator = Integer.from_sign_and_magnitude(negative, magnitude)
+  proof fraction_laws.roots_of_lowest_parts(
+    x.numerator.value(),
+    x.denominator.value(),
+    exponent,
+    numerator.value(),
+    denominator.value(),
+  )
   Power { base: Fraction { numerator, denominator }, exponent }
 }
 

@@ -4,6 +4,7 @@ import big { power }
 import ./factor_laws { least_prime }
 import ./laws
 import ./meaning { has_no_prime, has_twos, is_power, is_prime }
+import ./root_laws
 
 // Whether `n` is a power with this exponent, and that's one that is being looked for.
 pub spec fn fits(n: Int, is_odd_only: Bool, exponent: Int) -> Bool {
@@ -91,5 +92,68 @@ pub proof fn twos_set_aside(n: Int, twos: Int, is_odd_only: Bool) {
     if fits(n, is_odd_only, exponent) { fits(n / power(2, twos), is_odd_only, exponent) }
   } by {
     factor_laws.degree_divides_count(n, exponent, 2, twos)
+  }
+}
+
+// Every exponent that fits a number divides the largest one that does.
+pub proof fn exponents_divide_largest(base: Int, largest: Int, is_odd_only: Bool) {
+  require base >= 0, largest >= 1, not is_odd_only or largest % 2 == 1
+
+  spec n = power(base, largest)
+
+  require n >= 2, big.bit_size(n) <= Int.max_value()
+  require fits_none_above(n, is_odd_only, any_multiple, largest)
+
+  claim every exponent: Int {
+    if fits(n, is_odd_only, exponent) { largest % exponent == 0 }
+  } by {
+    // What's left of the exponent fits the base, and would make a larger one if it weren't 1.
+    spec left = exponent_left(exponent, largest)
+    base_keeps_exponent_left(base, largest, exponent)
+    root_laws.power_of_root(base, left)
+    laws.exponents_multiply(root_laws.root_of(base, left), left, largest)
+    prove is_power(n, left * largest)
+    root_laws.degree_is_below_length(n, left * largest)
+    prove if left >= 2 {
+      fits(n, is_odd_only, left * largest) and left * largest > largest
+    }
+
+    prove left == 1
+  }
+}
+
+// What's left of `exponent` without the prime factors that it shares with `other`.
+spec fn exponent_left(exponent: Int, other: Int) -> Int {
+  decreases other
+
+  if other <= 1 { return exponent }
+  prime = least_prime(other)
+  exponent_left(if exponent % prime == 0 { exponent / prime } else { exponent }, other / prime)
+}
+
+proof fn base_keeps_exponent_left(base: Int, other: Int, exponent: Int) {
+  require base >= 0, other >= 1, exponent >= 1, is_power(power(base, other), exponent)
+
+  spec left = exponent_left(exponent, other)
+
+  claim left >= 1 and is_power(base, left)
+  claim if exponent % 2 == 1 { left % 2 == 1 }
+  claim if left == 1 { other % exponent == 0 }
+
+  decreases other
+
+  if other > 1 {
+    spec prime = least_prime(other)
+    spec rest = if exponent % prime == 0 { exponent / prime } else { exponent }
+    factor_laws.least_prime_divides(other)
+    laws.exponents_multiply(base, other / prime, prime)
+    root_laws.powers_grow(base, base, other / prime)
+    factor_laws.root_is_power(power(base, other / prime), prime, exponent)
+    base_keeps_exponent_left(base, other / prime, rest)
+    if left == 1 {
+      spec times = other / prime / rest * if exponent % prime == 0 { 1 } else { prime }
+      prove other == exponent * times
+      factor_laws.multiple_divides(exponent, times)
+    }
   }
 }

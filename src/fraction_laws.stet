@@ -86,9 +86,9 @@ proof fn parts_are_powers(numerator: Int, denominator: Int, degree: Int, top: In
   require numerator >= 0, top >= 0, degree >= 1, is_in_lowest_terms(numerator, denominator)
   require is_power_of(numerator, denominator, degree, top, bottom)
 
-  spec are_powers = is_power(numerator, degree) and is_power(denominator, degree)
+  spec are_both = is_power(numerator, degree) and is_power(denominator, degree)
 
-  claim are_powers
+  claim are_both
 
   decreases bottom
 
@@ -101,7 +101,7 @@ proof fn parts_are_powers(numerator: Int, denominator: Int, degree: Int, top: In
     prove power(top, degree) == numerator
   } else {
     prove every factor: Number {
-      if factor.value >= 2 and top % factor.value == 0 and bottom % factor.value == 0 { are_powers }
+      if factor.value >= 2 and top % factor.value == 0 and bottom % factor.value == 0 { are_both }
     } by {
       spec small_top = top / factor.value
       spec small_bottom = bottom / factor.value
@@ -119,6 +119,14 @@ pub spec fn reduces_to(numerator: Int, denominator: Int, top: Int, bottom: Int) 
   denominator >= 1 and is_in_lowest_terms(top, bottom) and top * denominator == numerator * bottom
 }
 
+// Whether both parts are powers of this degree, and it's one that the sign allows.
+pub spec fn are_powers(top: Int, bottom: Int, degree: Int) -> Bool {
+  is_signed_power(top, degree)
+    and is_power(top.abs(), degree)
+    and is_power(bottom, degree)
+    and (top >= 0 or degree % 2 == 1)
+}
+
 // If a fraction is a power, so are both of its parts in lowest terms.
 pub proof fn lowest_parts_are_powers(
   numerator: Int,
@@ -129,16 +137,13 @@ pub proof fn lowest_parts_are_powers(
 ) {
   require degree >= 1, reduces_to(numerator, denominator, top, bottom)
 
-  spec are_powers = is_signed_power(top, degree)
-    and is_power(top.abs(), degree)
-    and is_power(bottom, degree)
-    and (top >= 0 or degree % 2 == 1)
-
-  claim if is_fraction_power(numerator, denominator, degree) { are_powers }
+  claim if is_fraction_power(numerator, denominator, degree) { are_powers(top, bottom, degree) }
 
   root_laws.sign_decides(top, degree)
   prove every base: Ratio {
-    if is_power_of(numerator, denominator, degree, base.top, base.bottom) { are_powers }
+    if is_power_of(numerator, denominator, degree, base.top, base.bottom) {
+      are_powers(top, bottom, degree)
+    }
   } by {
     spec size = base.top.abs()
     prove denominator * (power(base.top, degree) * bottom)
@@ -176,4 +181,17 @@ pub proof fn roots_of_lowest_parts(
   factor_laws.multiple_divides(bottom, power(bottom, degree - 1))
   divisors_stay_lowest(power(size, degree), power(bottom, degree), size, bottom)
   prove is_power_of(numerator, denominator, degree, base.top, base.bottom)
+}
+
+// In lowest terms, 0, 1 and -1 have a denominator of 1.
+pub proof fn zero_and_one_are_whole(numerator: Int, denominator: Int, top: Int, bottom: Int) {
+  require reduces_to(numerator, denominator, top, bottom)
+
+  claim (numerator == 0 or numerator.abs() == denominator) == (bottom == 1 and -1 <= top <= 1)
+
+  prove (numerator == 0) == (top == 0)
+  prove (numerator == denominator) == (top == bottom)
+  prove (numerator == -denominator) == (top == -bottom)
+
+  if bottom >= 2 { factor_is_not_shared(top.abs(), bottom, bottom) }
 }
