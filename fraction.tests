@@ -152,6 +152,20 @@ test "a root's text has a digit before the point, all its places, and no minus o
   expect root(Fraction(-1, 9), 3, :decimal(0), :ceiling).decimal() == "0"
 }
 
+test "a root's text is its count's whole part and then its places" (
+  size: u8,
+  choice: u8,
+  negative: Bool,
+  seed: u64,
+) {
+  places = 1 + Int(choice) % 90
+  count = Integer.from_sign_and_magnitude(negative, samples.number(size, seed))
+  parts = count.magnitude.div_rem(Nat.from_u64(10).pow(places)) else panic("a power isn't zero")
+  sign = if count.sign() < 0 { "-" } else { "" }
+  expect Root { count, places: :decimal(places), side: :equal }.decimal()
+    == "{sign}{parts.quotient}.{parts.remainder.decimal().pad_start(places, '0')}"
+}
+
 test "a binary root has no text" {
   expect root(Fraction(2, 1), 2, :binary(each(0, 8)), :floor).decimal() is none
 }
