@@ -250,13 +250,6 @@ pub fn perfect_power(x: Fraction) -> Power? fails ZeroDenominator {
   if lowest.denominator.bit_length() == 1 {
     signed.Power { base, exponent } = try signed.perfect_power(lowest.numerator)
     proof laws.powers_of_zero_and_one(exponent)
-    proof fraction_laws.roots_of_lowest_parts(
-      x.numerator.value(),
-      x.denominator.value(),
-      exponent,
-      base.value(),
-      1,
-    )
     return Power { base: Fraction { numerator: base, denominator: lowest.denominator }, exponent }
   }
 

@@ -112,13 +112,7 @@ pub proof fn exponents_divide_largest(base: Int, largest: Int, is_odd_only: Bool
     base_keeps_exponent_left(base, largest, exponent)
     root_laws.power_of_root(base, left)
     laws.exponents_multiply(root_laws.root_of(base, left), left, largest)
-    prove is_power(n, left * largest)
     root_laws.degree_is_below_length(n, left * largest)
-    prove if left >= 2 {
-      fits(n, is_odd_only, left * largest) and left * largest > largest
-    }
-
-    prove left == 1
   }
 }
 
@@ -145,15 +139,12 @@ proof fn base_keeps_exponent_left(base: Int, other: Int, exponent: Int) {
   if other > 1 {
     spec prime = least_prime(other)
     spec rest = if exponent % prime == 0 { exponent / prime } else { exponent }
-    factor_laws.least_prime_divides(other)
     laws.exponents_multiply(base, other / prime, prime)
-    root_laws.powers_grow(base, base, other / prime)
     factor_laws.root_is_power(power(base, other / prime), prime, exponent)
     base_keeps_exponent_left(base, other / prime, rest)
     if left == 1 {
       spec times = other / prime / rest * if exponent % prime == 0 { 1 } else { prime }
       prove other == exponent * times
-      factor_laws.multiple_divides(exponent, times)
     }
   }
 }

@@ -25,14 +25,6 @@ proof fn divisors_stay_lowest(top: Int, bottom: Int, small_top: Int, small_botto
   require bottom % small_bottom == 0, if small_top == 0 { top == 0 } else { top % small_top == 0 }
 
   claim is_in_lowest_terms(small_top, small_bottom)
-
-  prove every factor: Number {
-    if factor.value >= 2 and small_top % factor.value == 0 { small_bottom % factor.value != 0 }
-  } by {
-    if small_top > 0 { factor_laws.divisors_chain(factor.value, small_top, top) }
-    factor_laws.divisors_chain(factor.value, small_bottom, bottom)
-    factor_is_not_shared(top, bottom, factor.value)
-  }
 }
 
 // The lowest denominator divides every other one. This takes its primes out one at a time.
@@ -45,18 +37,12 @@ proof fn lowest_denominator_divides(top: Int, bottom: Int, numerator: Int, denom
 
   if bottom >= 2 {
     spec prime = least_prime(bottom)
-    factor_laws.least_prime_divides(bottom)
     factor_is_not_shared(top, bottom, prime)
     prove top * denominator == prime * (numerator * (bottom / prime))
     factor_laws.multiple_divides(prime, numerator * (bottom / prime))
     factor_laws.prime_divides_a_factor(prime, top, denominator)
     factor_laws.multiple_divides(bottom / prime, prime)
-    divisors_stay_lowest(top, bottom, top, bottom / prime)
-    prove prime * (top * (denominator / prime)) == prime * (numerator * (bottom / prime))
     lowest_denominator_divides(top, bottom / prime, numerator, denominator / prime)
-    spec times = denominator / prime / (bottom / prime)
-    prove denominator == bottom * times
-    factor_laws.multiple_divides(bottom, times)
   }
 }
 
@@ -73,7 +59,6 @@ proof fn powers_stay_lowest(top: Int, bottom: Int, degree: Int) {
   } by {
     spec prime = least_prime(factor.value)
     factor_laws.least_prime_divides(factor.value)
-    factor_laws.divisors_chain(prime, factor.value, power(top, degree))
     factor_laws.divisors_chain(prime, factor.value, power(bottom, degree))
     factor_laws.prime_divides_base(prime, top, degree)
     factor_laws.prime_divides_base(prime, bottom, degree)
@@ -92,13 +77,11 @@ proof fn parts_are_powers(numerator: Int, denominator: Int, degree: Int, top: In
 
   decreases bottom
 
-  root_laws.powers_grow(top, top, degree)
   if is_in_lowest_terms(top, bottom) {
     powers_stay_lowest(top, bottom, degree)
     lowest_denominator_divides(numerator, denominator, power(top, degree), power(bottom, degree))
     lowest_denominator_divides(power(top, degree), power(bottom, degree), numerator, denominator)
     prove power(bottom, degree) == denominator
-    prove power(top, degree) == numerator
   } else {
     prove every factor: Number {
       if factor.value >= 2 and top % factor.value == 0 and bottom % factor.value == 0 { are_both }
@@ -139,20 +122,13 @@ pub proof fn lowest_parts_are_powers(
 
   claim if is_fraction_power(numerator, denominator, degree) { are_powers(top, bottom, degree) }
 
-  root_laws.sign_decides(top, degree)
   prove every base: Ratio {
     if is_power_of(numerator, denominator, degree, base.top, base.bottom) {
       are_powers(top, bottom, degree)
     }
   } by {
     spec size = base.top.abs()
-    prove denominator * (power(base.top, degree) * bottom)
-      == denominator * (top * power(base.bottom, degree))
-    prove power(base.top, degree) * bottom == top * power(base.bottom, degree)
     root_laws.power_of_negative(size, degree)
-    root_laws.powers_grow(size, size, degree)
-    prove (top < 0) == (power(base.top, degree) < 0)
-    prove power(size, degree) * bottom == top.abs() * power(base.bottom, degree)
     parts_are_powers(top.abs(), bottom, degree, size, base.bottom)
   }
 }
@@ -172,15 +148,8 @@ pub proof fn roots_of_lowest_parts(
   claim is_fraction_power(numerator, denominator, degree)
 
   spec size = top.abs()
-  spec base = Ratio { top, bottom }
   root_laws.power_of_negative(size, degree)
-  root_laws.powers_grow(size, size, degree)
-  root_laws.powers_grow(size, size, max(degree - 1, 1))
-  prove bottom >= 1
-  if size > 0 { factor_laws.multiple_divides(size, power(size, degree - 1)) }
-  factor_laws.multiple_divides(bottom, power(bottom, degree - 1))
   divisors_stay_lowest(power(size, degree), power(bottom, degree), size, bottom)
-  prove is_power_of(numerator, denominator, degree, base.top, base.bottom)
 }
 
 // In lowest terms, 0, 1 and -1 have a denominator of 1.
@@ -188,10 +157,6 @@ pub proof fn zero_and_one_are_whole(numerator: Int, denominator: Int, top: Int, 
   require reduces_to(numerator, denominator, top, bottom)
 
   claim (numerator == 0 or numerator.abs() == denominator) == (bottom == 1 and -1 <= top <= 1)
-
-  prove (numerator == 0) == (top == 0)
-  prove (numerator == denominator) == (top == bottom)
-  prove (numerator == -denominator) == (top == -bottom)
 
   if bottom >= 2 { factor_is_not_shared(top.abs(), bottom, bottom) }
 }

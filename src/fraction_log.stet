@@ -1,6 +1,6 @@
 // A fraction's logarithm, from that of a whole quotient of its parts.
 
-import big { Nat, power }
+import big { Nat }
 import ./logarithm
 import ./meaning { is_fraction_log }
 
@@ -22,8 +22,5 @@ fn of_quotient(larger: Nat, smaller: Nat, base: Nat) -> Int {
   claim result >= 0 and is_fraction_log(larger.value(), smaller.value(), base.value(), result)
 
   division = larger.div_rem(smaller) else panic("neither part is zero")
-  exponent = logarithm.log(division.quotient, base)
-  proof big.at_most_quotient(power(base.value(), exponent), larger.value(), smaller.value())
-  proof big.at_most_quotient(power(base.value(), exponent + 1), larger.value(), smaller.value())
-  exponent
+  logarithm.log(division.quotient, base)
 }

@@ -42,8 +42,9 @@ fn gcd(a: Nat, b: Nat) -> Nat {
   if a.compare(b) < 0 { swap(edit larger, edit smaller) }
 
   while not smaller.is_zero() {
+    // Both stay multiples of every common factor, since each is a weighted sum of the last pair.
     invariant has_common_factors(larger.value(), a.value(), b.value())
-    invariant has_common_factors(smaller.value(), a.value(), b.value())
+      and has_common_factors(smaller.value(), a.value(), b.value())
 
     if leading_steps(larger.magnitude, smaller.magnitude) is some((upper, lower)) {
       proof sum_keeps_factors(
@@ -77,7 +78,6 @@ fn gcd(a: Nat, b: Nat) -> Nat {
     }
   }
 
-  proof sum_keeps_factors(a.value(), b.value(), larger.value(), larger.value(), -1, 0)
   larger.magnitude
 }
 
@@ -113,16 +113,6 @@ proof fn sum_keeps_factors(a: Int, b: Int, x: Int, y: Int, x_weight: Int, y_weig
   require has_common_factors(x, a, b), has_common_factors(y, a, b)
 
   claim has_common_factors(x * x_weight + y * y_weight, a, b)
-
-  prove every factor: Number {
-    if factor.value >= 1 and a % factor.value == 0 and b % factor.value == 0 {
-      (x * x_weight + y * y_weight) % factor.value == 0
-    }
-  } by {
-    spec quotient = x / factor.value * x_weight + y / factor.value * y_weight
-    prove x * x_weight + y * y_weight == factor.value * quotient
-    factor_laws.multiple_divides(factor.value, quotient.abs())
-  }
 }
 
 // A factor that was left would make a common divisor larger than the greatest.
@@ -140,8 +130,5 @@ proof fn no_factor_is_left(top: Int, bottom: Int, divisor: Int) {
     spec larger = Number { value: factor.value * divisor }
     factor_laws.multiple_divides(larger.value, top / factor.value)
     factor_laws.multiple_divides(larger.value, bottom / factor.value)
-    prove top * divisor == larger.value * (top / factor.value)
-    prove bottom * divisor == larger.value * (bottom / factor.value)
-    prove divisor % larger.value == 0
   }
 }

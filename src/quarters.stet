@@ -41,7 +41,6 @@ pub fn of_root(
   magnitude = numerator.magnitude
   is_huge = places == 0 and degree >= max(2 * magnitude.bit_length(), denominator.bit_length())
   found = if magnitude.is_zero() {
-    proof laws.powers_of_zero_and_one(degree)
     Nat.zero()
   } else if is_huge {
     proof root_is_near_one(magnitude.value(), denominator.value(), degree)
@@ -54,12 +53,6 @@ pub fn of_root(
 
   proof if radix >= 1 {
     laws.bases_multiply(2, root.scale, degree)
-    prove is_stand_in(
-      magnitude.value() * power(2 * root.scale, degree),
-      denominator.value(),
-      degree,
-      found.value(),
-    )
     stand_in_takes_sign(root, found.value())
   }
 
@@ -109,9 +102,6 @@ proof fn whole_root_of_quotient(top: Int, bottom: Int, degree: Int, root: Int) {
   claim power(root, degree) * bottom <= top < power(root + 1, degree) * bottom
   claim (power(root, degree) * bottom == top)
     == (top % bottom == 0 and power(root, degree) == top / bottom)
-
-  big.at_most_quotient(power(root, degree), top, bottom)
-  big.at_most_quotient(power(root + 1, degree), top, bottom)
 }
 
 proof fn root_is_near_one(numerator: Int, denominator: Int, degree: Int) {
@@ -123,7 +113,6 @@ proof fn root_is_near_one(numerator: Int, denominator: Int, degree: Int) {
   claim is_stand_in(numerator * power(2, degree), denominator, degree, quarters)
 
   big.bit_size_upper_bound(numerator)
-  big.bit_size_upper_bound(denominator)
   big.bit_size_lower_bound(numerator)
   laws.powers_of_zero_and_one(degree)
   big.power_of_two_is_monotonic(big.bit_size(denominator), degree)
@@ -143,8 +132,6 @@ proof fn three_halves_grow(bits: Int, degree: Int) {
     three_halves_grow(bits, degree - 1)
   } else if bits > 0 {
     three_halves_grow(bits - 1, degree - 2)
-    prove power(2, degree) == 4 * power(2, degree - 2)
-      and power(3, degree) == 9 * power(3, degree - 2)
   }
 }
 
@@ -174,8 +161,6 @@ proof fn stand_in_takes_sign(root: TrueRoot, quarters: Int) {
 
   claim stands_in(root, signed)
 
-  laws.powers_of_zero_and_one(root.degree)
-  neighbors_decide(top, root.denominator, root.degree, quarters, 0)
   prove every halves: Number { compares_alike(root, signed, halves.value) } by {
     neighbors_decide(top, root.denominator, root.degree, quarters, halves.value.abs())
   }
@@ -193,11 +178,4 @@ pub proof fn rounds_alike(root: TrueRoot, quarters: Int, rounding: Round, count:
   claim (root.numerator < 0) == (quarters < 0)
 
   laws.powers_of_zero_and_one(root.degree)
-  prove compares_alike(root, quarters, Number { value: 0 }.value)
-  prove (root.numerator < 0) == (quarters < 0)
-  prove compares_alike(root, quarters, Number { value: 2 * count - 2 }.value)
-  prove compares_alike(root, quarters, Number { value: 2 * count - 1 }.value)
-  prove compares_alike(root, quarters, Number { value: 2 * count }.value)
-  prove compares_alike(root, quarters, Number { value: 2 * count + 1 }.value)
-  prove compares_alike(root, quarters, Number { value: 2 * count + 2 }.value)
 }
