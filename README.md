@@ -1,5 +1,5 @@
 # introot
-Exact roots, logarithms and perfect powers of integers of any size, as a Stet package. A root that's taken through a float goes wrong once the number outgrows a double, and these never round.
+Exact roots, logarithms and perfect powers of integers and fractions of any size, as a Stet package. A root that's taken through a float goes wrong once the number outgrows a double. These are exact, or rounded just once, in the way that you ask.
 
 Add it to a program with `stet add PATH/TO/introot local/introot`, and then:
 
@@ -44,6 +44,40 @@ demo/main.stet describes the numbers that you give it:
     stet build demo/main.stet -o tmp/demo
     tmp/demo 1024 515377520732011331036461129765621272702107522001
 
+## Fractions
+The monthly rate that makes 5% a year is the twelfth root of 105/100. Here it is to twelve places:
+
+```stet
+import local/introot/fraction { Fraction }
+
+fn main() {
+  monthly = fraction.root(Fraction(105, 100), 12, :decimal(12), :half_even)
+  text = monthly.decimal() else panic("the places are decimal")
+  Console.print("{text} ({monthly.side})")  // 1.004074123784 (above)
+}
+```
+
+To run that here, use `stet run demo/monthly_rate.stet`.
+
+A `Fraction` has a `big.Integer` as its `numerator` and a `big.Nat` as its `denominator`, and needn't be in lowest terms. `Fraction(105, 100)` makes one from two words. Every call fails with `ZeroDenominator` if the denominator is 0, ahead of any other failure.
+
+| Call | What it returns |
+|-|-|
+| `root(x, degree, places, rounding)` | The rounded root as a signed `count` of its last place, and its `side`: `:below`, `:equal` or `:above` the true root. |
+| `exact_root(x, degree)` | The root in lowest terms if it's a fraction, or else none. |
+| `perfect_power(x)` | The base in lowest terms and the largest exponent, or none. So -1/64 is (-1/4)^3. |
+| `log(x, base)` | The largest exponent whose power doesn't exceed `x`, which may be negative. It fails with `:base_below_two`, and after that with `:not_positive`. |
+
+Places are `:decimal(n)` or `:binary(n)`. A root's `decimal()` gives its text with all of its places, or none if they're binary. The rounding is one of Stet's `Round`s:
+
+| Rounding | Where it goes |
+|-|-|
+| `:floor`, `:ceiling` | To the count below, or the one above. |
+| `:down`, `:up` | Toward zero, or away from it. |
+| `:half_down`, `:half_up`, `:half_even` | To the nearest count, with ties toward zero, away from zero or to an even count. |
+
+`root` fails with `EvenRootOfNegative` for an even root of a negative fraction. After that, it fails with `TooLong` if the degree times the places' bits exceeds `max_extra_bits`, counting 4 bits for a decimal place and 1 for a binary one. That optional fifth argument defaults to 2^27. So 0 places are never too long, whatever the degree.
+
 ## How it works
 Floats only ever propose an answer. Whole-number arithmetic, which is proved, then confirms or corrects it.
 
@@ -53,6 +87,8 @@ Floats only ever propose an answer. Whole-number arithmetic, which is proved, th
 - **Perfect powers** have their exponent narrowed by how often small primes divide them. If that leaves it open, each prime degree meets a test of its root's low word if that root is short, or else one rough table, before any long arithmetic. Those tables stop at the degree 1,000, and beyond it a long root is estimated.
 - **Logarithms** come from a table of the leading bits. If that can't decide, a few words of the base's powers do, unless the number is very near one of them.
 - **Long products in estimates,** of 100 words and more, use a Fourier transform in floats. It relies on fused multiply-add, so expect it to be slow where that's emulated, as in JavaScript. Every long product that an answer rests on is `big`'s.
+- **A fraction's rounded root** comes from one whole root, which counts half places, and from whether anything was left over. That's all that a rounding needs to know. With 0 places and a huge degree, it's enough to compare the fraction with 1.
+- **A fraction's exact root or perfect power** is found from those of its parts, in lowest terms. Its logarithm is found from that of their quotient.
 
 Numbers of up to eight words are mostly worked on in unrolled code, which allocates only the answer.
 
@@ -73,20 +109,29 @@ At a million bits, half or more of a root's time goes to the exact power that ch
 
 bench/load.stet makes the calls of a factoring program, on 2.1 million numbers of up to 2,000,000 bits. They take 3.7 s on that machine, or 3.9 s without AVX-512, and the program peaks at 2.8 MB.
 
+The square root of 2 to a million decimal places takes 0.08 s, or 0.2 s with its text. Roots of short fractions that used the whole default allowance took up to about 2 s and 220 MB. A fraction's `exact_root` and `perfect_power` first reduce it, in a time that grows with the square of its length: 6 ms for two parts of 65,536 bits, 2 s for a million and 35 s for four million. `root` and `log` don't reduce it.
+
 ## What's proved
-These hold for numbers of any length, for every call that returns, given `big`'s own proved arithmetic. The claims are on the functions in introot.stet and signed.stet, in the terms of src/meaning.stet.
+These hold for numbers of any length, for every call that returns, given `big`'s own proved arithmetic. The claims are on the functions in introot.stet, signed.stet and fraction.stet, in the terms of src/meaning.stet.
 - The root from `root` or `sqrt` has a power that never exceeds the number, the next integer's power always does, and the remainder is the difference.
 - `exact_root` returns a root whenever an exact one exists, and never any other. `is_power`, `is_square` and `is_cube` are true for just those numbers.
 - `could_be_power` is true for every power. No other quick test rejects one either.
 - `perfect_power` returns none only if the number is no power with an exponent of 2 or more. Otherwise the base to that exponent is the number, and above 1, no larger exponent fits.
 - The base raised to `log`'s answer never exceeds the number, and the next power always does. It fails only and always for 0 or a base below 2.
 - The same goes for `root`, `exact_root` and `perfect_power` in `signed`. Its `root` fails only and always in the two cases above: an even root of a negative number, or a degree past the limit. Its remainder never has more bits than twice the number's plus `max_extra_bits`.
+- A fraction's `root` has the count that the true root rounds to, in each of the seven roundings, and its side is right. The count is less than a place from the true root, and never has the opposite sign.
+- A fraction's `exact_root` returns a root just when it's some fraction's power. That root is in lowest terms, and has the fraction's sign.
+- A fraction's `perfect_power` returns none only if it's no fraction's power with an exponent of 2 or more. Otherwise the base is in lowest terms, its power is the fraction, and no larger exponent fits, except that 0 and 1 are squares and -1 is a cube.
+- The base raised to a fraction's `log` never exceeds it, and the next power always does.
+- The calls on fractions fail only and always as described above, and in that order.
 
-No proof relies on a float. The estimates, the guesses at each word of a root and the Fourier transform aren't proved, but what they propose is checked on every call. So a mistake in one could make a call slow or panic, and couldn't make it answer wrongly. An estimate is corrected by 1 at a time, so one that was far off would seem to hang.
+No proof relies on a float. The estimates, the guesses at each word of a root and the Fourier transform aren't proved, but what they propose is checked on every call. So a mistake in one could make a call slow or panic, and couldn't make it answer wrongly. An estimate is corrected by 1 at a time, so one that was far off would seem to hang. In reducing a fraction, it's proved that no common factor is left, but that the divisor divides both parts is checked on every call.
 
 ## What's only tested
 - That every call ends, and doesn't panic. Indexes and overflows that aren't proved safe are checked as the code runs. So are a few facts that the proofs use, such as a word's inverse, and the program panics if one is false.
 - That the estimates are close, and that the Fourier transform rounds within its bound. Those error bounds were worked out by hand.
 - That the quick tests reject nearly all random numbers, for the degrees that they cover. A number such as a large factorial plus 1 passes every remainder table, and so takes longer.
+- The text of a fraction's root, and that a huge degree costs a fraction little time or memory.
+- That a fraction's answers are the same in any terms, and agree with the integer calls for a whole number. The claims describe each answer by the fraction's value alone, but none compares two calls.
 
-The tests compare the calls with the slow versions in tests/plain.tests, mostly at and beside exact powers, and feed wrong guesses to the code that corrects them. test/awkward.stet runs the calls on a third of a million numbers with long runs of zeros and ones. test/large.stet checks numbers of a million bits and more, including those whose digits make a float product round worst. test/huge_degrees.stet gives the calls degrees up to the largest Int.
+The tests compare the calls with the slow versions in tests/plain.tests, mostly at and beside exact powers, and feed wrong guesses to the code that corrects them. test/awkward.stet runs the calls on a third of a million numbers with long runs of zeros and ones. test/large.stet checks numbers of a million bits and more, including those whose digits make a float product round worst. test/large_fractions.stet checks fractions of that length, and takes a root to a million places. test/huge_degrees.stet gives the calls degrees up to the largest Int.
