@@ -11,9 +11,10 @@ None.
 5. A perfect power greater than one is reported with its largest possible exponent.
 6. The base raised to a logarithm never exceeds my number, and the next power always does.
 7. No degree, however large, crashes my program or fills its memory, unless I raise `max_extra_bits`.
-8. A rounded root is the true root rounded once, as I asked, and I'm told truly which side of it the answer lies on.
+8. A rounded root is the true root rounded once, as I asked, and I'm told truly which side of it the answer lies on. That goes for a shortened one too, however often it was shortened.
 9. A fraction's answers depend only on its value. For a whole number, they agree with the integer calls wherever both answer the same question.
 10. The rules for exact roots, largest exponents, logarithms and huge degrees (4 to 7) hold for fractions too.
+11. A shortened root has exactly the places that I asked for, in the rounding that I asked for.
 
 ## Other rules
 - A negative integer's root with its remainder rounds down, so the cube root of -9 is -3, with a remainder of 18. Below -1, it's refused if the degree exceeds the number's length by more than `max_extra_bits`, which is 2^27 unless the caller sets it.
@@ -30,3 +31,6 @@ None.
 - Every call on a fraction refuses a denominator of 0 first. A rounded root then refuses an even root of a negative fraction, and only then too many places, even for a fraction that's 0 or 1.
 - A negative fraction has no exact root of an even degree. That's an answer of none, as for an integer, and not a refusal.
 - An answer in binary places has no text, even with 0 places.
+- Shortening rounds the true root, and not the longer answer's digits (rule 8). So 1.25 (above) shortens to 1.2 with ties away from zero, since its root is no tie, and 2.00 (above) shortens to 1.9 by floor.
+- Shortening a `Root` that the caller built takes it at its word: the true root is less than a place from its count, and its side is right.
+- Shortening takes time and memory by the length of the count, however many places are dropped.
