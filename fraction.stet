@@ -43,6 +43,15 @@ pub TooLong is Shown {
   }
 }
 
+// A root can only be shortened to fewer than the `places` that it has.
+pub data NotShorter { places: PlaceCount }
+
+pub NotShorter is Shown {
+  fn text(self) -> Text {
+    "a root can only be shortened to fewer places than it has ({@places})"
+  }
+}
+
 // If the number comes from outside, check it with `PlaceCount.of`.
 pub type PlaceCount = Int where it >= 0
 
@@ -133,8 +142,33 @@ pub fn root(
   if place_count > max_extra_bits / place_bits / degree { fail TooLong { max_extra_bits } }
 
   stand_in = quarters.of_root(x.numerator, x.denominator, degree, radix, place_count)
+  answer = rounded(stand_in, places, rounding)
+  proof quarters.rounds_alike(truth, stand_in.value(), rounding, answer.count.value())
+  answer
+}
+
+// Returns this root to fewer places of the same kind. It's the true root that's rounded, and not
+// this answer, so the result is what `root` gives for those places and that rounding.
+pub fn Root.shortened(self, places: PlaceCount, rounding: Round) -> Root fails NotShorter {
+  (radix, current, fewer) = match @places {
+    :decimal(count) => (u64(10), count, Places.decimal(places))
+    :binary(count) => (u64(2), count, Places.binary(places))
+  }
+
+  if places >= current { fail NotShorter { places: current } }
+
+  order = match @side {
+    :below => -1
+    :equal => 0
+    :above => 1
+  }
+
+  rounded(quarters.of_answer(@count, order, radix, current - places), fewer, rounding)
+}
+
+// Rounds a root's stand-in, which counts quarters of the last of these places.
+fn rounded(stand_in: Integer, places: Places, rounding: Round) -> Root {
   count = stand_in.div_rounded(Integer.from_int(4), rounding) else panic("4 isn't zero")
-  proof quarters.rounds_alike(truth, stand_in.value(), rounding, count.value())
   order = count.mul_int(4).compare(stand_in)
   Root {
     count,

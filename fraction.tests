@@ -7,6 +7,8 @@ fn Root.is_at(self, count: Int, side: Side) -> Bool {
   @count == Integer.from_int(count) and @side == side
 }
 
+fn Root.reads(self, text: Str, side: Side) -> Bool { @decimal() == text and @side == side }
+
 fn of_parts(negative: Bool, magnitude: Nat, denominator: Nat) -> Fraction {
   Fraction { numerator: Integer.from_sign_and_magnitude(negative, magnitude), denominator }
 }
@@ -168,6 +170,95 @@ test "a root's text is its count's whole part and then its places" (
 
 test "a binary root has no text" {
   expect root(Fraction(2, 1), 2, :binary(each(0, 8)), :floor).decimal() is none
+}
+
+test "the monthly rate is shortened for a statement" {
+  monthly = root(Fraction(105, 100), 12, :decimal(12), :half_even)
+  expect monthly.shortened(6, :half_even).is_at(1004074, :below)
+  expect monthly.shortened(6, :half_even).reads("1.004074", :below)
+  expect monthly.shortened(6, :ceiling).reads("1.004075", :above)
+  expect monthly.shortened(4, :half_even).reads("1.0041", :above)
+}
+
+test "a shortened root can be shortened again, in another rounding" {
+  shorter = root(Fraction(2, 1), 2, :decimal(20), :floor).shortened(10, :half_even)
+  expect shorter.reads("1.4142135624", :above)
+  expect shorter.shortened(3, :floor).reads("1.414", :below)
+  expect shorter.shortened(0, :up).reads("2", :above)
+  expect shorter.shortened(3, :floor).shortened(0, :up).reads("2", :above)
+}
+
+test "a negative root is shortened away from zero by floor, and has no minus on zero" {
+  long = root(Fraction(-9, 1), 3, :decimal(6), :half_even)
+  expect long.decimal() == "-2.080084"
+  expect long.shortened(3, :floor).reads("-2.081", :below)
+  expect long.shortened(3, :down).reads("-2.080", :above)
+
+  tiny = root(Fraction(-1, 1_000_000_000), 3, :decimal(3), :half_even)
+  expect tiny.decimal() == "-0.001"
+  expect tiny.shortened(2, :half_even).reads("0.00", :above)
+  expect tiny.shortened(2, :floor).reads("-0.01", :below)
+}
+
+test "a shortened exact root stays exact, or ties the way that was asked" {
+  long = root(Fraction(25, 16), 2, :decimal(4), :half_even)
+  expect long.decimal() == "1.2500"
+  expect long.shortened(2, each(Round.all)).reads("1.25", :equal)
+  expect long.shortened(1, :half_up).reads("1.3", :above)
+  expect long.shortened(1, each(:half_down, :half_even)).reads("1.2", :below)
+}
+
+test "shortening may carry into a new digit" {
+  long = root(Fraction(9999, 100), 2, :decimal(6), :half_even)
+  expect long.shortened(2, :half_even).reads("10.00", :above)
+  expect long.shortened(2, :floor).reads("9.99", :below)
+}
+
+test "a shortened binary root stays binary" {
+  long = root(Fraction(2, 1), 3, :binary(32), :floor)
+  for (rounding, count, side) in [(Round.half_even, 323, Side.above), (:floor, 322, :below)] {
+    shorter = long.shortened(8, rounding)
+    expect shorter.is_at(count, side) and shorter.places == :binary(8) and shorter.decimal() is none
+  }
+}
+
+test "shortening is refused unless the places are fewer" {
+  monthly = root(Fraction(105, 100), 12, :decimal(12), :half_even)
+  expect monthly.shortened(each(12, 13, Int.max_value()), :floor) fails NotShorter { places: 12 }
+
+  bare = root(Fraction(2, 1), 2, each(:decimal(0), :binary(0)), :floor)
+  expect bare.shortened(0, :floor) fails NotShorter { places: 0 }
+  expect "{NotShorter { places: 12 }}"
+    == "a root can only be shortened to fewer places than it has (12)"
+}
+
+test "a longer answer that only looks like a tie, or exact, isn't rounded twice" {
+  under_tie = root(Fraction(1249, 1000), 1, :decimal(2), :half_even)
+  expect under_tie.reads("1.25", :above)
+  expect under_tie.shortened(1, :half_up).reads("1.2", :below)
+
+  over_tie = root(Fraction(1251, 1000), 1, :decimal(2), :half_even)
+  expect over_tie.reads("1.25", :below)
+  expect over_tie.shortened(1, :half_even).reads("1.3", :above)
+
+  under_two = root(Fraction(1999, 1000), 1, :decimal(2), :half_even)
+  expect under_two.reads("2.00", :above)
+  expect under_two.shortened(1, :floor).reads("1.9", :below)
+  expect under_two.shortened(1, :ceiling).reads("2.0", :above)
+
+  under_zero = root(Fraction(-1, 1000), 1, :decimal(2), :half_even)
+  expect under_zero.reads("0.00", :above)
+  expect under_zero.shortened(1, :up).reads("-0.1", :below)
+}
+
+test "a short count is shortened from any number of places" {
+  zero = root(Fraction(0, 1), 1, :decimal(1 << 50), :floor, max_extra_bits: 1 << 52)
+  expect zero.shortened(2, each(Round.all)).reads("0.00", :equal)
+
+  tiny = Root { count: Integer.from_int(-7), places: :decimal(Int.max_value()), side: :equal }
+  expect tiny.shortened(2, :floor).reads("-0.01", :below)
+  expect tiny.shortened(2, :half_up).reads("0.00", :above)
+  expect tiny.shortened(Int.max_value() - 1, :half_up).is_at(-1, :below)
 }
 
 test "an exact root is in lowest terms" {

@@ -88,6 +88,25 @@ fn by_whole_root(numerator: Nat, denominator: Nat, degree: Size) -> Nat {
   halves.root.shl(1).add(Nat.from_u64(if is_exact { 0 } else { 1 }))
 }
 
+// Returns the stand-in for a root, given its answer to `dropped` more places. That answer's `count`
+// is less than a place below the root, equal to it or above it, as `order` is -1, 0 or 1.
+//
+// The radix is even, so each half of a shorter place is a whole count of the longer ones. None of
+// them can lie between the root and the point half a place from `count` on the root's side.
+pub fn of_answer(count: Integer, order: Int, radix: u64, dropped: Int) -> Integer {
+  require -1 <= order <= 1, radix >= 2, radix % 2 == 0, dropped >= 1
+
+  point = count.shl(1).sub_int(order)
+
+  // The divisor would exceed the point, and may be far too large to compute.
+  if dropped >= point.magnitude.bit_length() { return Integer.from_int(point.sign()) }
+
+  divisor = exact_power.of(Nat.from_u64(radix), dropped)
+  halves = point.magnitude.div_rem(divisor) else panic("a power of the radix isn't zero")
+  found = halves.quotient.shl(1).add(Nat.from_u64(if halves.remainder.is_zero() { 0 } else { 1 }))
+  Integer.from_sign_and_magnitude(point.negative, found)
+}
+
 // Whether `quarters` is the stand-in for the number of halves whose power is `top / bottom`.
 spec fn is_stand_in(top: Int, bottom: Int, degree: Int, quarters: Int) -> Bool {
   halves = quarters / 2
