@@ -20,17 +20,36 @@ fn Fraction.expanded(self, factor: Nat) -> Fraction {
   of_parts(@numerator.negative, @numerator.magnitude.mul(factor), @denominator.mul(factor))
 }
 
-fn expect_plain_roots(x: Fraction, degree: Size, places: Places, factor: Nat) {
+fn plain_root(x: Fraction, degree: Size, places: Places, rounding: Round) -> Root {
   scale = match places {
     :decimal(count) => Nat.from_u64(10).pow(count)
     :binary(count) => samples.one.shl(count)
   }
 
+  (count, order) = plain.rounded_root(x.numerator, x.denominator, degree, scale, rounding)
+  Root { count, places, side: Side.all[order + 1] }
+}
+
+fn expect_plain_roots(x: Fraction, degree: Size, places: Places, factor: Nat) {
   for rounding in Round.all {
-    (count, order) = plain.rounded_root(x.numerator, x.denominator, degree, scale, rounding)
-    expected = Root { count, places, side: Side.all[order + 1] }
+    expected = plain_root(x, degree, places, rounding)
     expect root(x, degree, places, rounding) == expected
     expect root(x.expanded(factor), degree, places, rounding) == expected
+  }
+}
+
+// Shortens to `fewer` places from each rounding to each, both at once and a place at a time.
+fn expect_plain_shortening(x: Fraction, degree: Size, is_decimal: Bool, more: Size, fewer: Size) {
+  long: Places = if is_decimal { :decimal(more) } else { :binary(more) }
+  short: Places = if is_decimal { :decimal(fewer) } else { :binary(fewer) }
+  answers = Round.all.map(first => root(x, degree, long, first))
+  for rounding in Round.all {
+    expected = plain_root(x, degree, short, rounding)
+    for answer in answers { expect answer.shortened(fewer, rounding) == expected }
+
+    var stepped = answers[Int(rounding)]
+    for places in reverse fewer..more { stepped = stepped.shortened(places, rounding) }
+    expect stepped == expected
   }
 }
 
@@ -249,6 +268,35 @@ test "a longer answer that only looks like a tie, or exact, isn't rounded twice"
   under_zero = root(Fraction(-1, 1000), 1, :decimal(2), :half_even)
   expect under_zero.reads("0.00", :above)
   expect under_zero.shortened(1, :up).reads("-0.1", :below)
+}
+
+// With the degree 1, these lie on every quarter of the longer place, on both sides of 0.
+test "every small fraction's shortened root is the plain one" {
+  degree = each(1..=3)
+  for numerator in (if degree == 2 { 0 } else { -84 })..=84 {
+    expect_plain_shortening(Fraction(numerator, 40), degree, is_decimal: true, more: 1, fewer: 0)
+    expect_plain_shortening(Fraction(numerator, 32), degree, is_decimal: false, more: 3, fewer: 0)
+  }
+}
+
+test "a shortened root at or barely beside a count or a tie is the plain one" (
+  size: u8,
+  choices: (u8, u8, u8),
+  negative: Bool,
+  is_decimal: Bool,
+  seed: u64,
+) {
+  degree = 1 + Int(choices.0) % 5
+  fewer = Int(choices.1) % 5
+  more = fewer + 1 + Int(choices.2) % 25
+  halves = samples.number(1 + Int(size) % 80, seed)
+  fineness = samples.number(1 + Int(size) % 127, seed +% 1)
+  radix = Nat.from_u64(if is_decimal { 10 } else { 2 })
+  denominator = radix.pow(fewer).shl(1).pow(degree).mul(fineness)
+  for magnitude in samples.around(halves.pow(degree).mul(fineness)) {
+    x = of_parts(negative and degree % 2 == 1, magnitude, denominator)
+    expect_plain_shortening(x, degree, is_decimal, more, fewer)
+  }
 }
 
 test "a short count is shortened from any number of places" {

@@ -1,5 +1,5 @@
 // Runs each call on fractions with parts of about a million bits, and takes roots to a million
-// places. Each answer is checked against its definition.
+// places and shortens them. Each answer is checked against its definition.
 
 import big { Integer, Nat }
 import random
@@ -36,6 +36,17 @@ fn check_nearest(x: Fraction, degree: Size, places: Size) {
   check(found.side == fraction.Side.all[orders[1] + 1], "side of a root of degree {degree}")
 }
 
+// Checks that shortening gives what taking the root to fewer places does, and within a second.
+fn check_shortened(x: Fraction, degree: Size, places: Size) {
+  long = fraction.root(x, degree, :decimal(places), :ceiling)
+  for fewer in [0, 6, places / 2, places - 1] {
+    start = Clock.monotonic()
+    found = long.shortened(fewer, :half_even)
+    check(Clock.monotonic() - start < 1s, "slow shortening to {fewer} places")
+    check(found == fraction.root(x, degree, :decimal(fewer), :half_even), "{fewer} places")
+  }
+}
+
 fn check_power(edit rng: random.Rng, exponent: Size) {
   // 1009 divides the denominator just once, so it's no power itself. One more shares no factor.
   bottom = random_number(edit rng, bits / 2 / exponent)
@@ -68,6 +79,9 @@ fn main() {
 
   text = fraction.root(two, 2, :decimal(1_000_000), :floor).decimal() else panic("it's decimal")
   check(text.size == 1_000_002 and text.starts_with("1.41421356237309504880"), "a million places")
+
+  check_shortened(two, 2, 1_000_000)
+  check_shortened(Fraction(-5, 2), 1, 1_000_000)
 
   for exponent in [6, 10_007] { check_power(edit rng, exponent) }
   check_logarithms(edit rng)
