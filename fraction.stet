@@ -150,6 +150,21 @@ pub fn root(
 // Returns this root to fewer places of the same kind. It's the true root that's rounded, and not
 // this answer, so the result is what `root` gives for those places and that rounding.
 pub fn Root.shortened(self, places: PlaceCount, rounding: Round) -> Root fails NotShorter {
+  claim match @places {
+    :decimal(count) if places < count => succeeds and result.places == :decimal(places)
+    :binary(count) if places < count => succeeds and result.places == :binary(places)
+    :decimal(count) | :binary(count) => fails NotShorter { places: count }
+  }
+
+  // Whichever root this answer was taken of, that root is rounded once. The result is near it in
+  // turn, so the same goes for shortening it again.
+  claim every x: Fraction, degree: Degree {
+    if succeeds and @is_near(x, degree) {
+      x.true_root(degree, result.places).rounds_to(rounding, result.count.value())
+        and result.is_near(x, degree)
+    }
+  }
+
   (radix, current, fewer) = match @places {
     :decimal(count) => (u64(10), count, Places.decimal(places))
     :binary(count) => (u64(2), count, Places.binary(places))
@@ -163,7 +178,43 @@ pub fn Root.shortened(self, places: PlaceCount, rounding: Round) -> Root fails N
     :above => 1
   }
 
-  rounded(quarters.of_answer(@count, order, radix, current - places), fewer, rounding)
+  stand_in = quarters.of_answer(@count, order, radix, current - places)
+  answer = rounded(stand_in, fewer, rounding)
+  spec factor = power(radix, current - places)
+  proof big.exponents_add(radix, places, current - places)
+  prove factor >= 2 and factor % 2 == 0
+  prove every x: Fraction, degree: Degree {
+    if @is_near(x, degree) {
+      x.true_root(degree, fewer).rounds_to(rounding, answer.count.value())
+        and answer.is_near(x, degree)
+    }
+  } by {
+    spec truth = x.true_root(degree, fewer)
+    quarters.answer_stands_in(truth, factor, @count.value(), order, stand_in.value())
+    quarters.rounds_alike(truth, stand_in.value(), rounding, answer.count.value())
+  }
+
+  answer
+}
+
+// Whether this is less than a place from the root of `x`, and on the side of it that it says.
+spec fn Root.is_near(self, x: Fraction, degree: Int) -> Bool {
+  order = match @side {
+    :below => -1
+    :equal => 0
+    :above => 1
+  }
+
+  x.denominator.value() > 0 and x.true_root(degree, @places).is_near(@count.value(), order)
+}
+
+spec fn Fraction.true_root(self, degree: Int, places: Places) -> TrueRoot {
+  scale = match places {
+    :decimal(count) => power(10, count)
+    :binary(count) => power(2, count)
+  }
+
+  TrueRoot { numerator: @numerator.value(), denominator: @denominator.value(), degree, scale }
 }
 
 // Rounds a root's stand-in, which counts quarters of the last of these places.

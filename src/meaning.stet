@@ -93,6 +93,12 @@ pub spec fn TrueRoot.rounds_to(self, rounding: Round, count: Int) -> Bool {
   }
 }
 
+// Whether `count` is less than a place below the root, equal to it, or less than a place above it,
+// as `order` is -1, 0 or 1.
+pub spec fn TrueRoot.is_near(self, count: Int, order: Int) -> Bool {
+  @excess(2 * count - 2) < 0 < @excess(2 * count + 2) and @excess(2 * count).sign() == order
+}
+
 // Whether every number that divides both `a` and `b` also divides `n`.
 pub spec fn has_common_factors(n: Int, a: Int, b: Int) -> Bool {
   every factor: Number {

@@ -96,7 +96,11 @@ fn by_whole_root(numerator: Nat, denominator: Nat, degree: Size) -> Nat {
 pub fn of_answer(count: Integer, order: Int, radix: u64, dropped: Int) -> Integer {
   require -1 <= order <= 1, radix >= 2, radix % 2 == 0, dropped >= 1
 
+  claim is_quotient_stand_in(2 * count.value() - order, power(radix, dropped), result.value())
+
   point = count.shl(1).sub_int(order)
+  proof root_laws.powers_grow(2, radix, dropped)
+  proof root_laws.exponents_grow(2, point.magnitude.bit_length(), dropped)
 
   // The divisor would exceed the point, and may be far too large to compute.
   if dropped >= point.magnitude.bit_length() { return Integer.from_int(point.sign()) }
@@ -105,6 +109,15 @@ pub fn of_answer(count: Integer, order: Int, radix: u64, dropped: Int) -> Intege
   halves = point.magnitude.div_rem(divisor) else panic("a power of the radix isn't zero")
   found = halves.quotient.shl(1).add(Nat.from_u64(if halves.remainder.is_zero() { 0 } else { 1 }))
   Integer.from_sign_and_magnitude(point.negative, found)
+}
+
+// Whether `quarters` is the stand-in for `top / bottom` halves.
+pub spec fn is_quotient_stand_in(top: Int, bottom: Int, quarters: Int) -> Bool {
+  if quarters % 2 == 0 {
+    quarters * bottom == 2 * top
+  } else {
+    (quarters - 1) * bottom < 2 * top < (quarters + 1) * bottom
+  }
 }
 
 // Whether `quarters` is the stand-in for the number of halves whose power is `top / bottom`.
@@ -197,4 +210,48 @@ pub proof fn rounds_alike(root: TrueRoot, quarters: Int, rounding: Round, count:
   claim (root.numerator < 0) == (quarters < 0)
 
   laws.powers_of_zero_and_one(root.degree)
+}
+
+pub proof fn excess_grows(root: TrueRoot, low: Int, high: Int) {
+  require root.denominator > 0, root.degree >= 1
+
+  claim if low < high { root.excess(low) < root.excess(high) }
+
+  root_laws.powers_grow(low.abs(), high.abs(), root.degree)
+  root_laws.powers_grow(high.abs(), low.abs(), root.degree)
+  root_laws.powers_grow(0, low.abs(), root.degree)
+}
+
+// A number and the root keep their order when both are counted in a finer place.
+proof fn excess_scales(root: TrueRoot, factor: Int, halves: Int) {
+  require factor >= 1, root.degree >= 1
+
+  spec finer = TrueRoot { ..root, scale: root.scale * factor }
+
+  claim finer.excess(halves * factor).sign() == root.excess(halves).sign()
+
+  laws.bases_multiply(halves.abs(), factor, root.degree)
+  laws.bases_multiply(2 * root.scale, factor, root.degree)
+  prove power(factor, root.degree) >= 1
+  prove finer.excess(halves * factor) == root.excess(halves) * power(factor, root.degree)
+}
+
+// What `of_answer` finds from a longer answer stands in for the root itself.
+pub proof fn answer_stands_in(root: TrueRoot, factor: Int, count: Int, order: Int, quarters: Int) {
+  spec finer = TrueRoot { ..root, scale: root.scale * factor }
+
+  require root.denominator > 0, root.degree >= 1, factor >= 2, factor % 2 == 0
+  require finer.is_near(count, order), is_quotient_stand_in(2 * count - order, factor, quarters)
+
+  claim stands_in(root, quarters)
+
+  prove every halves: Number { compares_alike(root, quarters, halves.value) } by {
+    spec fine = halves.value * factor
+    excess_scales(root, factor, halves.value)
+    prove fine % 2 == 0
+    prove (2 * halves.value < quarters) == (fine < 2 * count - order)
+    prove (2 * halves.value > quarters) == (fine > 2 * count - order)
+    excess_grows(finer, fine, 2 * count - 2)
+    excess_grows(finer, 2 * count + 2, fine)
+  }
 }
