@@ -198,7 +198,7 @@ pub fn Root.shortened(self, places: PlaceCount, rounding: Round) -> Root fails N
 }
 
 // Whether this is less than a place from the root of `x`, and on the side of it that it says.
-spec fn Root.is_near(self, x: Fraction, degree: Int) -> Bool {
+internal spec fn Root.is_near(self, x: Fraction, degree: Int) -> Bool {
   order = match @side {
     :below => -1
     :equal => 0
@@ -208,7 +208,7 @@ spec fn Root.is_near(self, x: Fraction, degree: Int) -> Bool {
   x.denominator.value() > 0 and x.true_root(degree, @places).is_near(@count.value(), order)
 }
 
-spec fn Fraction.true_root(self, degree: Int, places: Places) -> TrueRoot {
+internal spec fn Fraction.true_root(self, degree: Int, places: Places) -> TrueRoot {
   scale = match places {
     :decimal(count) => power(10, count)
     :binary(count) => power(2, count)

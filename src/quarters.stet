@@ -212,7 +212,7 @@ pub proof fn rounds_alike(root: TrueRoot, quarters: Int, rounding: Round, count:
   laws.powers_of_zero_and_one(root.degree)
 }
 
-pub proof fn excess_grows(root: TrueRoot, low: Int, high: Int) {
+proof fn excess_grows(root: TrueRoot, low: Int, high: Int) {
   require root.denominator > 0, root.degree >= 1
 
   claim if low < high { root.excess(low) < root.excess(high) }
@@ -220,6 +220,18 @@ pub proof fn excess_grows(root: TrueRoot, low: Int, high: Int) {
   root_laws.powers_grow(low.abs(), high.abs(), root.degree)
   root_laws.powers_grow(high.abs(), low.abs(), root.degree)
   root_laws.powers_grow(0, low.abs(), root.degree)
+}
+
+pub proof fn rounding_is_unique(root: TrueRoot, rounding: Round, a: Int, b: Int) {
+  require root.denominator > 0, root.degree >= 1
+  require root.rounds_to(rounding, a), root.rounds_to(rounding, b)
+
+  claim a == b
+
+  spec (low, high) = (min(a, b), max(a, b))
+  excess_grows(root, 2 * low + 2, 2 * high)
+  excess_grows(root, 2 * low, 2 * high - 2)
+  excess_grows(root, 2 * low + 1, 2 * high - 1)
 }
 
 // A number and the root keep their order when both are counted in a finer place.
