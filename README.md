@@ -78,6 +78,26 @@ Places are `:decimal(n)` or `:binary(n)`. A root's `decimal()` gives its text wi
 
 `root` fails with `EvenRootOfNegative` for an even root of a negative fraction. After that, it fails with `TooLong` if the degree times the places' bits exceeds `max_extra_bits`, counting 4 bits for a decimal place and 1 for a binary one. That optional fifth argument defaults to 2^27. So 0 places are never too long, whatever the degree.
 
+### Shortening a root
+A root's `shortened(places, rounding)` gives it to fewer places of the same kind, in any rounding. It needs neither the fraction nor the degree, and no allowance. Here's the monthly rate to six places:
+
+```stet
+import local/introot/fraction { Fraction }
+
+fn main() {
+  monthly = fraction.root(Fraction(105, 100), 12, :decimal(12), :half_even)
+  printed = monthly.shortened(6, :half_even)
+  text = printed.decimal() else panic("the places are decimal")
+  Console.print("{text} ({printed.side})")  // 1.004074 (below)
+}
+```
+
+To run that here, use `stet run demo/short_rate.stet`.
+
+The answer is the one that `root` gives for those places and that rounding, and it can be shortened again. It's the true root that's rounded, so this can differ from rounding the longer text: 1.249 to two places is 1.25 (above), and that shortens to 1.2 even with ties away from zero. So if you store a root to shorten later, store its `side` too.
+
+The call fails with `NotShorter` if you ask for as many places as the root has, or more.
+
 ## How it works
 Floats only ever propose an answer. Whole-number arithmetic, which is proved, then confirms or corrects it.
 
@@ -88,6 +108,7 @@ Floats only ever propose an answer. Whole-number arithmetic, which is proved, th
 - **Logarithms** come from a table of the leading bits. If that can't decide, a few words of the base's powers do, unless the number is very near one of them.
 - **Long products in estimates,** of 100 words and more, use a Fourier transform in floats. It relies on fused multiply-add, so expect it to be slow where that's emulated, as in JavaScript. Every long product that an answer rests on is `big`'s.
 - **A fraction's rounded root** comes from one whole root, which counts half places, and from whether anything was left over. That's all that a rounding needs to know. With 0 places and a huge degree, it's enough to compare the fraction with 1.
+- **A shortened root** comes from one division of the longer count. With the side, that says which two half places the true root lies between.
 - **A fraction's exact root or perfect power** is found from those of its parts, in lowest terms. Its logarithm is found from that of their quotient.
 
 Numbers of up to eight words are mostly worked on in unrolled code, which allocates only the answer.
@@ -109,10 +130,10 @@ At a million bits, half or more of a root's time goes to the exact power that ch
 
 bench/load.stet makes the calls of a factoring program, on 2.1 million numbers of up to 2,000,000 bits. They take 3.7 s on that machine, or 3.9 s without AVX-512, and the program peaks at 2.8 MB.
 
-The square root of 2 to a million decimal places takes 0.08 s, or 0.2 s with its text. Roots of short fractions that used the whole default allowance took up to about 2 s and 220 MB. A fraction's `exact_root` and `perfect_power` first reduce it, in a time that grows with the square of its length: 6 ms for two parts of 65,536 bits, 2 s for a million and 35 s for four million. `root` and `log` don't reduce it.
+The square root of 2 to a million decimal places takes 0.08 s, or 0.2 s with its text. Roots of short fractions that used the whole default allowance took up to about 2 s and 220 MB. Shortening that square root takes at most about 0.04 s, and shortening a root with the 2^25 decimal places that the default allows takes up to about 3 s. A fraction's `exact_root` and `perfect_power` first reduce it, in a time that grows with the square of its length: 6 ms for two parts of 65,536 bits, 2 s for a million and 35 s for four million. `root` and `log` don't reduce it.
 
 ## What's proved
-These hold for numbers of any length, for every call that returns, given `big`'s own proved arithmetic. The claims are on the functions in introot.stet, signed.stet and fraction.stet, in the terms of src/meaning.stet.
+These hold for numbers of any length, for every call that returns, given `big`'s own proved arithmetic. The claims are on the functions in introot.stet, signed.stet, fraction.stet and proved.stet, in the terms of src/meaning.stet.
 - The root from `root` or `sqrt` has a power that never exceeds the number, the next integer's power always does, and the remainder is the difference.
 - `exact_root` returns a root whenever an exact one exists, and never any other. `is_power`, `is_square` and `is_cube` are true for just those numbers.
 - `could_be_power` is true for every power. No other quick test rejects one either.
@@ -120,6 +141,7 @@ These hold for numbers of any length, for every call that returns, given `big`'s
 - The base raised to `log`'s answer never exceeds the number, and the next power always does. It fails only and always for 0 or a base below 2.
 - The same goes for `root`, `exact_root` and `perfect_power` in `signed`. Its `root` fails only and always in the two cases above: an even root of a negative number, or a degree past the limit. Its remainder never has more bits than twice the number's plus `max_extra_bits`.
 - A fraction's `root` has the count that the true root rounds to, in each of the seven roundings, and its side is right. The count is less than a place from the true root, and never has the opposite sign.
+- A `shortened` root has the places that were asked for, of the same kind. Its count is the one that the true root rounds to, and its side is right, however often it's shortened. Shortening an answer from `root` gives just what `root` gives for the fewer places. A `Root` that you build yourself has to be less than a place from its true root, with the right side.
 - A fraction's `exact_root` returns a root just when it's some fraction's power. That root is in lowest terms, and has the fraction's sign.
 - A fraction's `perfect_power` returns none only if it's no fraction's power with an exponent of 2 or more. Otherwise the base is in lowest terms, its power is the fraction, and no larger exponent fits, except that 0 and 1 are squares and -1 is a cube.
 - The base raised to a fraction's `log` never exceeds it, and the next power always does.
@@ -131,7 +153,7 @@ No proof relies on a float. The estimates, the guesses at each word of a root an
 - That every call ends, and doesn't panic. Indexes and overflows that aren't proved safe are checked as the code runs. So are a few facts that the proofs use, such as a word's inverse, and the program panics if one is false.
 - That the estimates are close, and that the Fourier transform rounds within its bound. Those error bounds were worked out by hand.
 - That the quick tests reject nearly all random numbers, for the degrees that they cover. A number such as a large factorial plus 1 passes every remainder table, and so takes longer.
-- The text of a fraction's root, and that a huge degree costs a fraction little time or memory.
-- That a fraction's answers are the same in any terms, and agree with the integer calls for a whole number. The claims describe each answer by the fraction's value alone, but none compares two calls.
+- The text of a fraction's root, that a huge degree costs a fraction little time or memory, and that a short count is cheap to shorten from any number of places.
+- That a fraction's answers are the same in any terms, and agree with the integer calls for a whole number. The claims describe each answer by the fraction's value alone, but none compares those calls.
 
-The tests compare the calls with the slow versions in tests/plain.tests, mostly at and beside exact powers, and feed wrong guesses to the code that corrects them. test/awkward.stet runs the calls on a third of a million numbers with long runs of zeros and ones. test/large.stet checks numbers of a million bits and more, including those whose digits make a float product round worst. test/large_fractions.stet checks fractions of that length, and takes a root to a million places. test/huge_degrees.stet gives the calls degrees up to the largest Int.
+The tests compare the calls with the slow versions in tests/plain.tests, mostly at and beside exact powers, and feed wrong guesses to the code that corrects them. test/awkward.stet runs the calls on a third of a million numbers with long runs of zeros and ones. test/large.stet checks numbers of a million bits and more, including those whose digits make a float product round worst. test/large_fractions.stet checks fractions of that length, and takes a root to a million places and shortens it. test/huge_degrees.stet gives the calls degrees up to the largest Int.
