@@ -182,7 +182,6 @@ pub fn Root.shortened(self, places: PlaceCount, rounding: Round) -> Root fails N
   answer = rounded(stand_in, fewer, rounding)
   spec factor = power(radix, current - places)
   proof big.exponents_add(radix, places, current - places)
-  prove factor >= 2 and factor % 2 == 0
   prove every x: Fraction, degree: Degree {
     if @is_near(x, degree) {
       x.true_root(degree, fewer).rounds_to(rounding, answer.count.value())

@@ -21,7 +21,6 @@ pub fn shortening_agrees_with_root(
   shorter = long.shortened(fewer, rounding)
   prove shorter.is_near(x, degree)
   direct = fraction.root(x, degree, shorter.places, rounding, max_extra_bits)
-  prove direct.is_near(x, degree)
   proof quarters.rounding_is_unique(
     x.true_root(degree, shorter.places),
     rounding,

@@ -219,7 +219,6 @@ proof fn excess_grows(root: TrueRoot, low: Int, high: Int) {
 
   root_laws.powers_grow(low.abs(), high.abs(), root.degree)
   root_laws.powers_grow(high.abs(), low.abs(), root.degree)
-  root_laws.powers_grow(0, low.abs(), root.degree)
 }
 
 pub proof fn rounding_is_unique(root: TrueRoot, rounding: Round, a: Int, b: Int) {
@@ -244,7 +243,6 @@ proof fn excess_scales(root: TrueRoot, factor: Int, halves: Int) {
 
   laws.bases_multiply(halves.abs(), factor, root.degree)
   laws.bases_multiply(2 * root.scale, factor, root.degree)
-  prove power(factor, root.degree) >= 1
   prove finer.excess(halves * factor) == root.excess(halves) * power(factor, root.degree)
 }
 
@@ -260,6 +258,8 @@ pub proof fn answer_stands_in(root: TrueRoot, factor: Int, count: Int, order: In
   prove every halves: Number { compares_alike(root, quarters, halves.value) } by {
     spec fine = halves.value * factor
     excess_scales(root, factor, halves.value)
+
+    // It's a whole count of the finer place, so it's `count` itself or at least a place away.
     prove fine % 2 == 0
     prove (2 * halves.value < quarters) == (fine < 2 * count - order)
     prove (2 * halves.value > quarters) == (fine > 2 * count - order)
