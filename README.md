@@ -134,26 +134,32 @@ The square root of 2 to a million decimal places takes 0.08 s, or 0.2 s with its
 
 ## What's proved
 These hold for numbers of any length, for every call that returns, given `big`'s own proved arithmetic. The claims are on the functions in introot.stet, signed.stet, fraction.stet and proved.stet, in the terms of src/meaning.stet.
+
+For integers:
 - The root from `root` or `sqrt` has a power that never exceeds the number, the next integer's power always does, and the remainder is the difference.
 - `exact_root` returns a root whenever an exact one exists, and never any other. `is_power`, `is_square` and `is_cube` are true for just those numbers.
 - `could_be_power` is true for every power. No other quick test rejects one either.
-- `perfect_power` returns none only if the number is no power with an exponent of 2 or more. Otherwise the base to that exponent is the number, and above 1, no larger exponent fits.
-- The base raised to `log`'s answer never exceeds the number, and the next power always does. It fails only and always for 0 or a base below 2.
-- The same goes for `root`, `exact_root` and `perfect_power` in `signed`. Its `root` fails only and always in the two cases above: an even root of a negative number, or a degree past the limit. Its remainder never has more bits than twice the number's plus `max_extra_bits`.
-- A fraction's `root` has the count that the true root rounds to, in each of the seven roundings, and its side is right. The count is less than a place from the true root, and never has the opposite sign.
-- A `shortened` root has the places that were asked for, of the same kind. Its count is the one that the true root rounds to, and its side is right, however often it's shortened. Shortening an answer from `root` gives just what `root` gives for the fewer places. A `Root` that you build yourself has to be less than a place from its true root, with the right side.
-- A fraction's `exact_root` returns a root just when it's some fraction's power. That root is in lowest terms, and has the fraction's sign.
-- A fraction's `perfect_power` returns none only if it's no fraction's power with an exponent of 2 or more. Otherwise the base is in lowest terms, its power is the fraction, and no larger exponent fits, except that 0 and 1 are squares and -1 is a cube.
-- The base raised to a fraction's `log` never exceeds it, and the next power always does.
-- The calls on fractions fail only and always as described above, and in that order.
+- `perfect_power` returns none only if the number is no power with an exponent of 2 or more. Otherwise the base to that exponent is the number, and no larger exponent fits, except that 0 and 1 are squares.
+- The base raised to `log`'s answer never exceeds the number, and the next power always does. It fails exactly when the number is 0 or the base is below 2.
+- In `signed`, those rules for `root`, `exact_root` and `perfect_power` hold for negative numbers too, and -1 is a cube.
+- `signed.root` fails exactly when it's asked for an even root of a negative number, or the degree is past its limit. Its remainder never has more bits than twice the number's plus `max_extra_bits`.
 
-No proof relies on a float. The estimates, the guesses at each word of a root and the Fourier transform aren't proved, but what they propose is checked on every call. So a mistake in one could make a call slow or panic, and couldn't make it answer wrongly. An estimate is corrected by 1 at a time, so one that was far off would seem to hang. In reducing a fraction, it's proved that no common factor is left, but that the divisor divides both parts is checked on every call.
+For fractions:
+- `root` has the count that the true root rounds to, in each of the seven roundings, and its side is right. The count is less than a place from the true root, and never has the opposite sign.
+- `shortened` gives just what `root` gives for the fewer places and that rounding, however often an answer is shortened. If you build a `Root` yourself, this holds only if its side is right and its count is less than a place from the true root. Nothing checks that.
+- `exact_root` returns a root exactly when the fraction is some fraction's power of that degree. That root is in lowest terms, and has the fraction's sign.
+- `perfect_power` returns none only if the fraction is no fraction's power with an exponent of 2 or more. Otherwise the base is in lowest terms, its power is the fraction, and no larger exponent fits, except that 0 and 1 are squares and -1 is a cube.
+- The base raised to `log`'s answer never exceeds the fraction, and the next power always does.
+- Each call fails in exactly the cases that are listed under Fractions, and in that order.
+
+No proof relies on a float. The estimates, the guesses at each word of a root and the Fourier transform aren't proved, but what they propose is checked on every call. So a mistake in one could make a call slow or panic, and couldn't make it answer wrongly. An estimate is corrected by 1 at a time, so one that was far off would seem to hang. Reducing a fraction is partly checked too: it's proved that no common factor is missed, and every call checks that both parts divide exactly.
 
 ## What's only tested
 - That every call ends, and doesn't panic. Indexes and overflows that aren't proved safe are checked as the code runs. So are a few facts that the proofs use, such as a word's inverse, and the program panics if one is false.
+- A root's text from `decimal()`, and that `Fraction(105, 100)` makes the fraction that it names. The proofs start from a fraction's two parts, and end at the count, the places and the side.
+- How much time and memory a call takes. That includes that no degree fills memory under the default `max_extra_bits`, and that a short count is cheap to shorten from any number of places.
 - That the estimates are close, and that the Fourier transform rounds within its bound. Those error bounds were worked out by hand.
 - That the quick tests reject nearly all random numbers, for the degrees that they cover. A number such as a large factorial plus 1 passes every remainder table, and so takes longer.
-- The text of a fraction's root, that a huge degree costs a fraction little time or memory, and that a short count is cheap to shorten from any number of places.
 - That a fraction's answers are the same in any terms, and agree with the integer calls for a whole number. The claims describe each answer by the fraction's value alone, but none compares those calls.
 
 The tests compare the calls with the slow versions in tests/plain.tests, mostly at and beside exact powers, and feed wrong guesses to the code that corrects them. test/awkward.stet runs the calls on a third of a million numbers with long runs of zeros and ones. test/large.stet checks numbers of a million bits and more, including those whose digits make a float product round worst. test/large_fractions.stet checks fractions of that length, and takes a root to a million places and shortens it. test/huge_degrees.stet gives the calls degrees up to the largest Int.
