@@ -1,0 +1,92 @@
+// Takes exact roots of fractions whose parts have up to a megabyte each, and writes them as powers.
+// Each call first has to reduce its fraction, and mustn't take minutes over that.
+
+import big { Nat }
+import random
+import tasks
+import introot/fraction { Fraction, Power }
+
+const one = Nat.from_u64(1)
+
+// A call may take as long as this many products of its fraction's length. With parts of a megabyte,
+// that's ten seconds on the README's machine, and it allows for a slower one.
+const most_products = 320
+
+fn check<E: Copy + Shown>(what: Str, x: Fraction, holds: concurrent fn(Fraction) -> Bool fails E) {
+  bits = max(x.numerator.magnitude.bit_length(), x.denominator.bit_length())
+  limits = tasks.Limits { cpu: :total(time_to_multiply(bits) * most_products) }
+  is_right = tasks.isolated(limits, () => holds(x)) catch e { panic("{what}: {e}") }
+  if not is_right { panic("wrong answer: {what}") }
+}
+
+fn time_to_multiply(bits: Size) -> Duration {
+  var rng = random.new(bits)
+  (a, b) = (random_number(edit rng, bits), random_number(edit rng, bits))
+  rounds = 4
+  start = Clock.monotonic()
+  for _ in 0..rounds {
+    if a.mul(b).is_zero() { panic("neither factor is zero") }
+  }
+
+  (Clock.monotonic() - start) / rounds
+}
+
+fn random_number(edit rng: random.Rng, length: Size) -> Nat {
+  words = List.filled_by(length.ceil_div(64), _ => rng.next())
+  Nat.from_limbs(words).low_bits(length - 1).add(one.shl(length - 1))
+}
+
+fn raised(base: u64, exponent: Size) -> Nat { Nat.from_u64(base).pow(exponent) }
+
+fn over(top: Nat, bottom: Nat) -> Fraction {
+  Fraction { numerator: top.to_integer(), denominator: bottom }
+}
+
+fn negated(x: Fraction) -> Fraction { Fraction { ..x, numerator: x.numerator.neg() } }
+
+// Returns this Fibonacci number and the next.
+fn fibonacci(index: Size) -> (Nat, Nat) {
+  var current = Nat.zero(), next = one
+  for bit in reverse 0..63 {
+    odd = current.mul(current).add(next.mul(next))
+    even_after = next.mul(current.shl(1).add(next))
+    even_before = even_after.checked_sub(odd) else panic("the numbers never fall")
+    (current, next) = if (index >> bit) % 2 == 1 { (odd, even_after) } else { (even_before, odd) }
+  }
+
+  (current, next)
+}
+
+fn check_known_fractions() {
+  no_power = over(raised(3, 5_300_001), raised(5, 3_600_001))
+  check("no exact root", no_power, x => fraction.exact_root(x, 2) is none)
+  check("no perfect power", no_power, x => fraction.perfect_power(x) is none)
+
+  factor = raised(7, 700_001)
+  expanded = over(raised(3, 1_300_000).mul(factor), raised(5, 900_000).mul(factor))
+  check("an exact root behind a long factor", expanded, x => {
+    fraction.exact_root(x, 2) == over(raised(3, 650_000), raised(5, 450_000))
+  })
+
+  check("a power behind a long factor", expanded, x => {
+    fraction.perfect_power(x) == Power { base: Fraction(1_594_323, 1_953_125), exponent: 100_000 }
+  })
+
+  growth = over(raised(105, 300_000), raised(100, 300_000))
+  check("a power of unreduced parts", growth, x => {
+    fraction.perfect_power(x) == Power { base: Fraction(21, 20), exponent: 300_000 }
+  })
+
+  check("a negative power of unreduced parts", negated(growth), x => {
+    fraction.perfect_power(x)
+      == Power { base: negated(over(raised(21, 32), raised(20, 32))), exponent: 9375 }
+  })
+
+  (f, g) = fibonacci(3_000_000)
+  six = Nat.from_u64(6)
+  check("Fibonacci numbers", over(g.mul(six), f.mul(six)), x => {
+    fraction.exact_root(x, 1) == over(g, f)
+  })
+}
+
+fn main() { check_known_fractions() }
