@@ -1,25 +1,31 @@
-// Reduces a fraction by Euclid's algorithm, with Lehmer's way of taking many steps at once. `big`
-// has a `gcd`, but it isn't proved, and a fraction that's left unreduced could hide a power.
+// Reduces a fraction by Euclid's algorithm, taking many steps at once: by half_gcd.stet while the
+// numbers are long, and then in Lehmer's way. `big` has a `gcd`, but it's quadratic and isn't
+// proved, and a fraction that's left unreduced could hide a power.
 
 import big { Integer, Nat }
 import ./factor_laws
+import ./half_gcd
 import ./limbs
 import ./meaning { Number, has_common_factors, is_in_lowest_terms }
 
 // This leaves room in an Int to add a weight.
 const leading_bits = 62
 
+// If both numbers have this many limbs, half_gcd.stet was measured to be faster.
+const shortest_long_limbs = 1000
+
 // Stands for `first * a + second * b`, where `a` and `b` are the numbers being reduced.
 data Weights { first: Int, second: Int }
 
-// Returns the numerator and the denominator without their common factors. Zero is 0/1.
-pub fn of(numerator: Nat, denominator: Nat) -> (Nat, Nat) {
+// Returns the numerator and the denominator without their common factors. Zero is 0/1. Tests lower
+// `long_limbs`, so that small numbers are treated as long ones.
+pub fn of(numerator: Nat, denominator: Nat, long_limbs: Size = shortest_long_limbs) -> (Nat, Nat) {
   require not denominator.is_zero()
 
   claim is_in_lowest_terms(result.0.value(), result.1.value())
   claim result.0.value() * denominator.value() == numerator.value() * result.1.value()
 
-  divisor = gcd(numerator, denominator)
+  divisor = gcd(numerator, denominator, long_limbs)
   (top, bottom) = (exact_quotient(numerator, divisor), exact_quotient(denominator, divisor))
   proof no_factor_is_left(top.value(), bottom.value(), divisor.value())
   (top, bottom)
@@ -35,7 +41,7 @@ fn exact_quotient(n: Nat, divisor: Nat) -> Nat {
 
 // No step can lose a common factor, whatever its weights. That none is gained is left for
 // `exact_quotient` to check.
-fn gcd(a: Nat, b: Nat) -> Nat {
+fn gcd(a: Nat, b: Nat, long_limbs: Size) -> Nat {
   claim has_common_factors(result.value(), a.value(), b.value())
 
   var larger = a.to_integer(), smaller = b.to_integer()
@@ -46,7 +52,12 @@ fn gcd(a: Nat, b: Nat) -> Nat {
     invariant has_common_factors(larger.value(), a.value(), b.value())
       and has_common_factors(smaller.value(), a.value(), b.value())
 
-    if leading_steps(larger.magnitude, smaller.magnitude) is some((upper, lower)) {
+    is_long = smaller.magnitude.limbs.size >= long_limbs
+    if is_long
+        and half_gcd.leading_steps(larger.magnitude, smaller.magnitude) is some((upper, lower)) {
+      (larger, smaller) = (upper.apply(larger, smaller), lower.apply(larger, smaller))
+      if larger.compare(smaller) < 0 { swap(edit larger, edit smaller) }
+    } else if leading_steps(larger.magnitude, smaller.magnitude) is some((upper, lower)) {
       proof sum_keeps_factors(
         a.value(),
         b.value(),

@@ -7,14 +7,16 @@ test "a fraction loses just the factor that `big` finds" (sizes: (u8, u8, u8), s
   common = numerator.gcd(denominator)
   (top, bottom) = of(numerator, denominator)
   expect top.mul(common) == numerator and bottom.mul(common) == denominator
+  expect of(numerator, denominator, long_limbs: 0) == (top, bottom)
 }
 
 test "zero, equal parts and neighbors are reduced, though their leading bits decide nothing" {
   n = samples.number(each(1, 61, 62, 63, 64, 65, 300), 1)
   next = n.add(samples.one)
-  expect of(Nat.zero(), n) == (Nat.zero(), samples.one)
-  expect of(n, n) == (samples.one, samples.one)
-  expect of(n, next) == (n, next)
+  long_limbs = each(0, shortest_long_limbs)
+  expect of(Nat.zero(), n, long_limbs) == (Nat.zero(), samples.one)
+  expect of(n, n, long_limbs) == (samples.one, samples.one)
+  expect of(n, next, long_limbs) == (n, next)
 }
 
 // Every quotient is 1, so these take the most steps for their length.
@@ -23,5 +25,6 @@ test "neighboring Fibonacci numbers have no common factor" {
   for _ in 0..500 {
     (a, b) = (b, a.add(b))
     expect of(a.shl(3), b.shl(3)) == (a, b)
+    expect of(a.shl(3), b.shl(3), long_limbs: 0) == (a, b)
   }
 }
