@@ -15,6 +15,11 @@ fn of_parts(negative: Bool, magnitude: Nat, denominator: Nat) -> Fraction {
 
 fn whole(n: Integer) -> Fraction { Fraction { numerator: n, denominator: samples.one } }
 
+// Returns an exact root as a caller would rebuild it from storage.
+fn stored(count: Int, places: PlaceCount) -> Root {
+  Root { count: Integer.from_int(count), places: :decimal(places), side: :equal }
+}
+
 // Returns the same value in other terms.
 fn Fraction.expanded(self, factor: Nat) -> Fraction {
   of_parts(@numerator.negative, @numerator.magnitude.mul(factor), @denominator.mul(factor))
@@ -191,6 +196,10 @@ test "a binary root has no text" {
   expect root(Fraction(2, 1), 2, :binary(each(0, 8)), :floor).decimal() is none
 }
 
+test "a stored root with too many places has no text" {
+  expect stored(5, each(Int.max_value(), 1_000_000_000_000, (1 << 25) + 1)).decimal() is none
+}
+
 test "the monthly rate is shortened for a statement" {
   monthly = root(Fraction(105, 100), 12, :decimal(12), :half_even)
   expect monthly.shortened(6, :half_even).is_at(1004074, :below)
@@ -307,6 +316,9 @@ test "a short count is shortened from any number of places" {
   expect tiny.shortened(2, :floor).reads("-0.01", :below)
   expect tiny.shortened(2, :half_up).reads("0.00", :above)
   expect tiny.shortened(Int.max_value() - 1, :half_up).is_at(-1, :below)
+
+  expect stored(5, Int.max_value()).shortened(2, each(to_nearest)).reads("0.00", :below)
+  expect stored(5, Int.max_value()).shortened(2, :ceiling).reads("0.01", :above)
 }
 
 test "an exact root is in lowest terms" {
