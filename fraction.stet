@@ -66,6 +66,12 @@ pub data Root { count: Integer, places: Places, side: Side }
 
 // Writes the answer with all of its places, as in "-0.50". Returns none if those are binary.
 pub fn Root.decimal(self) -> Text? {
+  // However many places were stored, the text is longer than the count's by no more than the
+  // allowance pays for.
+  claim if result is some(text) {
+    text.size <= @count.decimal().size + default_max_extra_bits / 4 + 2
+  }
+
   :decimal(places) = @places else return none
   if places == 0 { return @count.decimal() }
 
