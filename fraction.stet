@@ -58,21 +58,26 @@ pub type PlaceCount = Int where it >= 0
 // How many places a root has after its point.
 pub type Places = decimal(PlaceCount) | binary(PlaceCount)
 
+// What a decimal place counts for against `max_extra_bits`.
+const decimal_place_bits = 4
+
 // Where an answer lies, compared with the true root.
 pub type Side = below | equal | above
 
 // A rounded root, as a whole count of its last place. So 1.25 is 125 to two decimal places.
 pub data Root { count: Integer, places: Places, side: Side }
 
-// Writes the answer with all of its places, as in "-0.50". Returns none if those are binary.
-pub fn Root.decimal(self) -> Text? {
+// Writes the answer with all of its places, as in "-0.50". Returns none if those are binary, or if
+// 4 bits for each come to more than `max_extra_bits`.
+pub fn Root.decimal(self, max_extra_bits: Size = default_max_extra_bits) -> Text? {
+  claim (result is not none) == (@places is :decimal(count) and 4 * count <= max_extra_bits)
+
   // However many places were stored, the text is longer than the count's by no more than the
   // allowance pays for.
-  claim if result is some(text) {
-    text.size <= @count.decimal().size + default_max_extra_bits / 4 + 2
-  }
+  claim if result is some(text) { text.size <= @count.decimal().size + max_extra_bits / 4 + 2 }
 
   :decimal(places) = @places else return none
+  if places > max_extra_bits / decimal_place_bits { return none }
   if places == 0 { return @count.decimal() }
 
   sign = if @count.negative { "-" } else { "" }
@@ -140,7 +145,7 @@ pub fn root(
   if x.numerator.negative and degree % 2 == 0 { fail EvenRootOfNegative {} }
 
   (radix, place_bits, place_count) = match places {
-    :decimal(count) => (u64(10), 4, count)
+    :decimal(count) => (u64(10), decimal_place_bits, count)
     :binary(count) => (u64(2), 1, count)
   }
 

@@ -200,6 +200,28 @@ test "a stored root with too many places has no text" {
   expect stored(5, each(Int.max_value(), 1_000_000_000_000, (1 << 25) + 1)).decimal() is none
 }
 
+test "a stored root has its text with the most places that the allowance pays for" {
+  most = 1 << 25
+  zeros = "0".repeat(most - 1)
+  expect stored(5, most).decimal() == "0.{zeros}5"
+  expect stored(5, most + 1).decimal(max_extra_bits: (1 << 27) + 4) == "0.0{zeros}5"
+}
+
+test "a text needs 4 bits of allowance for each place, and none for its count" {
+  expect stored(-5, 3).decimal(max_extra_bits: 12) == "-0.005"
+  expect stored(-5, 3).decimal(max_extra_bits: 11) is none
+  expect stored(-5, 0).decimal(max_extra_bits: 0) == "-5"
+}
+
+test "a root has its text under the allowance that it was taken with" {
+  found = root(Fraction(2, 1), 2, :decimal(5), :floor, max_extra_bits: 40)
+  expect found.decimal(max_extra_bits: 40) == "1.41421"
+}
+
+test "the text can be passed as a function of the root alone" {
+  expect [stored(5, 1), stored(5, 1 << 40)].filter_map(Root.decimal) == ["0.5"]
+}
+
 test "the monthly rate is shortened for a statement" {
   monthly = root(Fraction(105, 100), 12, :decimal(12), :half_even)
   expect monthly.shortened(6, :half_even).is_at(1004074, :below)
