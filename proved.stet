@@ -30,3 +30,17 @@ pub fn shortening_agrees_with_root(
   proof shorter.count.equals_by_value(direct.count)
   shorter == direct
 }
+
+// A root that was taken to decimal places under an allowance has its text under that allowance.
+pub fn root_has_its_text(
+  x: Fraction,
+  degree: Degree,
+  places: PlaceCount,
+  rounding: Round,
+  max_extra_bits: Size,
+) -> Bool {
+  claim if succeeds { result }
+
+  found = fraction.root(x, degree, :decimal(places), rounding, max_extra_bits)
+  found.decimal(max_extra_bits) is not none
+}
