@@ -68,7 +68,7 @@ A `Fraction` has a `big.Integer` as its `numerator` and a `big.Nat` as its `deno
 | `perfect_power(x)` | The base in lowest terms and the largest exponent, or none. So -1/64 is (-1/4)^3. |
 | `log(x, base)` | The largest exponent whose power doesn't exceed `x`, which may be negative. It fails with `:base_below_two`, and after that with `:not_positive`. |
 
-Places are `:decimal(n)` or `:binary(n)`. A root's `decimal()` gives its text with all of its places, or none if they're binary. The rounding is one of Stet's `Round`s:
+Places are `:decimal(n)` or `:binary(n)`. A root's `decimal()` gives its text with all of its places, or none if they're binary or past the allowance (below). The rounding is one of Stet's `Round`s:
 
 | Rounding | Where it goes |
 |-|-|
@@ -77,6 +77,8 @@ Places are `:decimal(n)` or `:binary(n)`. A root's `decimal()` gives its text wi
 | `:half_down`, `:half_up`, `:half_even` | To the nearest count, with ties toward zero, away from zero or to an even count. |
 
 `root` fails with `EvenRootOfNegative` for an even root of a negative fraction. After that, it fails with `TooLong` if the degree times the places' bits exceeds `max_extra_bits`, counting 4 bits for a decimal place and 1 for a binary one. That optional fifth argument defaults to 2^27. So 0 places are never too long, whatever the degree.
+
+The text has the same allowance, so that a stored root with a damaged number of places can't fill your memory. `decimal()` returns none if 4 bits for each place come to more than its own optional `max_extra_bits`. That defaults to 2^27 too, which allows 2^25 places. A root always has its decimal text under the allowance that it was taken with. So if you raised that for the root, you may have to raise it for the text too, as in `found.decimal(max_extra_bits: 1 << 30)`.
 
 ### Shortening a root
 A root's `shortened(places, rounding)` gives it to fewer places of the same kind, in any rounding. It needs neither the fraction nor the degree, and no allowance. Here's the monthly rate to six places:
@@ -109,7 +111,8 @@ Floats only ever propose an answer. Whole-number arithmetic, which is proved, th
 - **Long products in estimates,** of 100 words and more, use a Fourier transform in floats. It relies on fused multiply-add, so expect it to be slow where that's emulated, as in JavaScript. Every long product that an answer rests on is `big`'s.
 - **A fraction's rounded root** comes from one whole root, which counts half places, and from whether anything was left over. That's all that a rounding needs to know. With 0 places and a huge degree, it's enough to compare the fraction with 1.
 - **A shortened root** comes from one division of the longer count. With the side, that says which two half places the true root lies between.
-- **A fraction's exact root or perfect power** is found from those of its parts, in lowest terms. Its logarithm is found from that of their quotient.
+- **A fraction's exact root or perfect power** is found from those of its parts, in lowest terms. Reducing long parts takes many of Euclid's steps at once, and finds them in the same way from the parts' top halves.
+- **A fraction's logarithm** is found from that of its parts' quotient.
 
 Numbers of up to eight words are mostly worked on in unrolled code, which allocates only the answer.
 
@@ -130,7 +133,15 @@ At a million bits, half or more of a root's time goes to the exact power that ch
 
 bench/load.stet makes the calls of a factoring program, on 2.1 million numbers of up to 2,000,000 bits. They take 3.7 s on that machine, or 3.9 s without AVX-512, and the program peaks at 2.8 MB.
 
-The square root of 2 to a million decimal places takes 0.08 s, or 0.2 s with its text. Roots of short fractions that used the whole default allowance took up to about 2 s and 220 MB. Shortening that square root takes at most about 0.04 s, and shortening a root with the 2^25 decimal places that the default allows takes up to about 3 s. A fraction's `exact_root` and `perfect_power` first reduce it, in a time that grows with the square of its length: 6 ms for two parts of 65,536 bits, 2 s for a million and 35 s for four million. `root` and `log` don't reduce it.
+The square root of 2 to a million decimal places takes 0.08 s, or 0.2 s with its text. Roots of short fractions that used the whole default allowance took up to about 2 s and 220 MB. Shortening that square root takes at most about 0.04 s, and shortening a root with the 2^25 decimal places that the default allows takes up to about 3 s.
+
+Text takes time of its own, and often far more than the root does. Taking 1/3 to 2^25 places takes 0.5 s, and writing its text has taken from 14 to 23 s.
+
+A fraction's `exact_root` and `perfect_power` first reduce it, which takes most of their time. `root` and `log` don't reduce it. No length is refused, and doubling it takes about 2.2 times as long. These times are for random parts, and a power takes about as long. A long shared factor only saves time.
+
+| Bits in each part | 65,536 | A million | 2 million | 8 million (1 MB) | 16 million |
+|-|-:|-:|-:|-:|-:|
+| `exact_root` or `perfect_power` | 8 ms | 0.25 s | 0.55 s | 3 s | 7 s |
 
 ## What's proved
 These hold for numbers of any length, for every call that returns, given `big`'s own proved arithmetic. The claims are on the functions in introot.stet, signed.stet, fraction.stet and proved.stet, in the terms of src/meaning.stet.
@@ -150,16 +161,17 @@ For fractions:
 - `exact_root` returns a root exactly when the fraction is some fraction's power of that degree. That root is in lowest terms, and has the fraction's sign.
 - `perfect_power` returns none only if the fraction is no fraction's power with an exponent of 2 or more. Otherwise the base is in lowest terms, its power is the fraction, and no larger exponent fits, except that 0 and 1 are squares and -1 is a cube.
 - The base raised to `log`'s answer never exceeds the fraction, and the next power always does.
+- `decimal()` gives a text exactly when the places are decimal and within its allowance, as they are under the allowance that the root was taken with. Whatever places were stored, the text is longer than the count's own by at most a quarter of the allowance, plus 2 characters.
 - Each call fails in exactly the cases that are listed under Fractions, and in that order.
 
-No proof relies on a float. The estimates, the guesses at each word of a root and the Fourier transform aren't proved, but what they propose is checked on every call. So a mistake in one could make a call slow or panic, and couldn't make it answer wrongly. An estimate is corrected by 1 at a time, so one that was far off would seem to hang. Reducing a fraction is partly checked too: it's proved that no common factor is missed, and every call checks that both parts divide exactly.
+No proof relies on a float. The estimates, the guesses at each word of a root and the Fourier transform aren't proved, but what they propose is checked on every call. So a mistake in one could make a call slow or panic, and couldn't make it answer wrongly. An estimate is corrected by 1 at a time, so one that was far off would seem to hang. Reducing a fraction is partly checked too: it's proved that no common factor is missed, and every call checks that both parts divide exactly. Choosing its steps isn't proved, so a mistake there could also make a call slow or panic.
 
 ## What's only tested
 - That every call ends, and doesn't panic. Indexes and overflows that aren't proved safe are checked as the code runs. So are a few facts that the proofs use, such as a word's inverse, and the program panics if one is false.
-- A root's text from `decimal()`, and that `Fraction(105, 100)` makes the fraction that it names. The proofs start from a fraction's two parts, and end at the count, the places and the side.
-- How much time and memory a call takes. That includes that no degree fills memory under the default `max_extra_bits`, and that a short count is cheap to shorten from any number of places.
+- The characters of a root's text from `decimal()`, and that `Fraction(105, 100)` makes the fraction that it names. The proofs start from a fraction's two parts, and end at the count, the places and the side.
+- How much time and memory a call takes. That includes that no degree or number of places fills memory under the default `max_extra_bits`, and that a short count is cheap to shorten from any number of places.
 - That the estimates are close, and that the Fourier transform rounds within its bound. Those error bounds were worked out by hand.
 - That the quick tests reject nearly all random numbers, for the degrees that they cover. A number such as a large factorial plus 1 passes every remainder table, and so takes longer.
 - That a fraction's answers are the same in any terms, and agree with the integer calls for a whole number. The claims describe each answer by the fraction's value alone, but none compares those calls.
 
-The tests compare the calls with the slow versions in tests/plain.tests, mostly at and beside exact powers, and feed wrong guesses to the code that corrects them. test/awkward.stet runs the calls on a third of a million numbers with long runs of zeros and ones. test/large.stet checks numbers of a million bits and more, including those whose digits make a float product round worst. test/large_fractions.stet checks fractions of that length, and takes a root to a million places and shortens it. test/huge_degrees.stet gives the calls degrees up to the largest Int.
+The tests compare the calls with the slow versions in tests/plain.tests, mostly at and beside exact powers, and feed wrong guesses to the code that corrects them. test/awkward.stet runs the calls on a third of a million numbers with long runs of zeros and ones. test/large.stet checks numbers of a million bits and more, including those whose digits make a float product round worst. test/large_fractions.stet checks fractions of that length, and takes a root to a million places and shortens it. test/long_fractions.stet limits each call's time on fractions of many shapes, with parts of up to a megabyte. test/huge_degrees.stet gives the calls degrees up to the largest Int, and test/huge_places.stet does the same with places.
