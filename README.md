@@ -117,7 +117,9 @@ Floats only ever propose an answer. Whole-number arithmetic, which is proved, th
 Numbers of up to eight words are mostly worked on in unrolled code, which allocates only the answer.
 
 ## Speed
-These are bench/main.stet's times on one core of a busy Xeon server, for random numbers except in the last row:
+All times are for native builds, on one core of a busy Xeon server, except under Other builds below.
+
+These are bench/main.stet's times, for random numbers except in the last row:
 
 | Call | 64 bits | 4,096 bits | 1,048,576 bits |
 |-|-:|-:|-:|
@@ -133,7 +135,7 @@ At a million bits, half or more of a root's time goes to the exact power that ch
 
 bench/load.stet makes the calls of a factoring program, on 2.1 million numbers of up to 2,000,000 bits. They take 3.7 s on that machine, or 3.9 s without AVX-512, and the program peaks at 2.8 MB.
 
-The square root of 2 to a million decimal places takes 0.08 s, or 0.2 s with its text. Roots of short fractions that used the whole default allowance took up to about 2 s and 220 MB. Shortening that square root takes at most about 0.04 s, and shortening a root with the 2^25 decimal places that the default allows takes up to about 3 s.
+The square root of 2 to a million decimal places takes 0.06 s, or 0.3 s with its text. Roots of short fractions that used the whole default allowance took up to about 2 s and 220 MB. Shortening that square root takes at most about 0.1 s, and shortening a root with the 2^25 decimal places that the default allows takes up to about 4 s.
 
 Text takes time of its own, and often far more than the root does. Taking 1/3 to 2^25 places takes 0.5 s, and writing its text has taken from 14 to 23 s.
 
@@ -142,6 +144,20 @@ A fraction's `exact_root` and `perfect_power` first reduce it, which takes most 
 | Bits in each part | 65,536 | A million | 2 million | 8 million (1 MB) | 16 million |
 |-|-:|-:|-:|-:|-:|
 | `exact_root` or `perfect_power` | 8 ms | 0.25 s | 0.55 s | 3 s | 7 s |
+
+### Other builds
+On long numbers, Wasm takes 2 to 25 times as long as native code, and a script, as for a web page, takes 50 to 200 times as long. These were measured on the same machine, under Node 22:
+
+| Call | Native | Wasm (`--lib wasm`) | Script (`--lib js`) |
+|-|-:|-:|-:|
+| The square root of 2, to a million decimal places | 0.06 s | 1.1 s | 13 s |
+| Its text | 0.25 s | 0.7 s | 13 s |
+| Shortening it to 6 places | 0.01 s | 0.03 s | 2 s |
+| Shortening it to 500,000 places | 0.07 s | 0.14 s | 5.5 s |
+| The same root to 2^24 places, which is the whole default allowance | 1.3 s | 33 s | 270 s |
+| `exact_root` of a fraction with a million bits in each part | 0.25 s | 0.65 s | 13 s |
+
+So in a script, pass `max_extra_bits: 1 << 19` to both `root` and `decimal`. That keeps a short fraction's root and its text to about a second, and allows a square root 65,536 decimal places. In Wasm, `1 << 22` does the same. No allowance limits the length of a fraction or of a stored count, so in a script, limit those yourself.
 
 ## What's proved
 These hold for numbers of any length, for every call that returns, given `big`'s own proved arithmetic. The claims are on the functions in introot.stet, signed.stet, fraction.stet and proved.stet, in the terms of src/meaning.stet.
