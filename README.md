@@ -157,7 +157,7 @@ On long numbers, Wasm takes 2 to 25 times as long as native code, and a script, 
 | The same root to 2^24 places, which is the whole default allowance | 1.3 s | 33 s | 270 s |
 | `exact_root` of a fraction with a million bits in each part | 0.25 s | 0.65 s | 13 s |
 
-So in a script, pass `max_extra_bits: 1 << 19` to both `root` and `decimal`. That keeps a short fraction's root and its text to about a second, and allows a square root 65,536 decimal places. In Wasm, `1 << 22` does the same. No allowance limits the length of a fraction or of a stored count, so in a script, limit those yourself.
+So in a script, pass `max_extra_bits: 1 << 19` to both `root` and `decimal`. That keeps a short fraction's root and its text to about a second, and allows a square root 65,536 decimal places. In Wasm, `1 << 22` keeps them to about a second. No allowance limits the length of a fraction or of a stored count, so in a script, limit those yourself.
 
 ## What's proved
 These hold for numbers of any length, for every call that returns, given `big`'s own proved arithmetic. The claims are on the functions in introot.stet, signed.stet, fraction.stet and proved.stet, in the terms of src/meaning.stet.
