@@ -213,6 +213,22 @@ test "a text needs 4 bits of allowance for each place, and none for its count" {
   expect stored(-5, 0).decimal(max_extra_bits: 0) == "-5"
 }
 
+test "a long count needs no more allowance than its places do" {
+  count = Integer.from_int(10).pow(100).neg()
+  zeros = "0".repeat(99)
+  expect Root { count, places: :decimal(0), side: :equal }.decimal(0) == "-1{zeros}0"
+
+  tenths = Root { count, places: :decimal(1), side: :equal }
+  expect tenths.decimal(max_extra_bits: 4) == "-1{zeros}.0"
+  expect tenths.decimal(max_extra_bits: 3) is none
+}
+
+test "a root that's too long for a text has one once it's shortened" {
+  long = root(Fraction(0, 1), 1, :decimal((1 << 25) + 1), :floor, max_extra_bits: (1 << 27) + 4)
+  expect long.decimal() is none
+  expect long.shortened(2, each(Round.all)).reads("0.00", :equal)
+}
+
 test "a root has its text under the allowance that it was taken with" {
   found = root(Fraction(2, 1), 2, :decimal(5), :floor, max_extra_bits: 40)
   expect found.decimal(max_extra_bits: 40) == "1.41421"
@@ -301,6 +317,12 @@ test "a longer answer that only looks like a tie, or exact, isn't rounded twice"
   expect under_zero.shortened(1, :up).reads("-0.1", :below)
 }
 
+test "a rebuilt root's side decides what looks like a tie" {
+  rebuilt = Root { count: Integer.from_int(5), places: :binary(2), side: each(Side.all) }
+  shorter = rebuilt.shortened(1, :half_even)
+  expect if rebuilt.side is :below { shorter.is_at(3, :above) } else { shorter.is_at(2, :below) }
+}
+
 // With the degree 1, these lie on every quarter of the longer place, on both sides of 0.
 test "every small fraction's shortened root is the plain one" {
   degree = each(1..=3)
@@ -370,6 +392,21 @@ test "a long power's exact root is found in any terms" (
   base = of_parts(negative and degree % 2 == 1, top, bottom)
   raised = Fraction { numerator: base.numerator.pow(degree), denominator: bottom.pow(degree) }
   expect exact_root(raised.expanded(samples.number(1 + Int(sizes.1), seed +% 1)), degree) == base
+}
+
+// At the first length, the numerator is a limb too short to be reduced by halving.
+test "a long fraction is reduced on both sides of the length where the method changes" {
+  n = each(31_968, 32_000)
+  (x, square, cube) = (samples.one.shl(n), samples.one.shl(2 * n), samples.one.shl(3 * n))
+  expect exact_root(of_parts(false, samples.before(square), samples.before(cube)), 1)
+    == of_parts(false, x.add(samples.one), square.add(x).add(samples.one))
+}
+
+test "a fraction's parts may be at the ends of their words" {
+  least = Int.min_value()
+  expect perfect_power(Fraction(least, 1)) == Power { base: Fraction(-2, 1), exponent: 63 }
+  expect exact_root(Fraction(least, u64.max_value()), 1)
+    == of_parts(true, samples.one.shl(63), samples.before(samples.one.shl(64)))
 }
 
 test "a perfect power has the largest exponent that both parts share" {

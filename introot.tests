@@ -89,6 +89,12 @@ test "squares, cubes and higher powers are told apart" {
   expect could_be_power(n, 15) and not could_be_power(n, 2)
 }
 
+test "the quick test says perhaps unless a prime with tables divides the degree" {
+  three = nat("3")
+  expect could_be_power(three, 67) and not is_power(three, 67)
+  expect not could_be_power(three, 2 * 67)
+}
+
 test "0 and 1 are powers of every degree" {
   n = each(Nat.zero(), samples.one)
   expect exact_root(n, each(1, 2, 3, 64, Int.max_value())) == n

@@ -22,6 +22,14 @@ test "a root whose remainder wouldn't fit in memory is refused" {
     == "the remainder would be longer than the number by more than max_extra_bits (9)"
 }
 
+test "the default allowance ends at a remainder that's 2^27 bits longer than the number" {
+  degree = (1 << 27) + 3
+  remainder = int(1).shl(degree).sub_int(5).magnitude
+  expect root(int(-5), degree) == Root { root: int(-2), remainder }
+  expect root(int(-5), degree + 1) fails EvenRootOfNegative {}
+  expect root(int(-5), degree + 2) fails RemainderTooLong { max_extra_bits: 134_217_728 }
+}
+
 test "a root is refused just when its remainder is past the limit" (
   size: u8,
   choice: u8,
