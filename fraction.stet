@@ -58,8 +58,34 @@ pub type PlaceCount = Int where it >= 0
 // How many places a root has after its point.
 pub type Places = decimal(PlaceCount) | binary(PlaceCount)
 
-// What a decimal place counts for against `max_extra_bits`.
-const decimal_place_bits = 4
+fn Places.count(self) -> PlaceCount {
+  match self {
+    :decimal(count) | :binary(count) => count
+  }
+}
+
+fn Places.radix(self) -> u64 {
+  match self {
+    :decimal(_) => 10
+    :binary(_) => 2
+  }
+}
+
+// What each place counts for against `max_extra_bits`.
+fn Places.bits_each(self) -> Int {
+  match self {
+    :decimal(_) => 4
+    :binary(_) => 1
+  }
+}
+
+// Returns another number of places of the same kind.
+fn Places.with_count(self, count: PlaceCount) -> Places {
+  match self {
+    :decimal(_) => :decimal(count)
+    :binary(_) => :binary(count)
+  }
+}
 
 // Where an answer lies, compared with the true root.
 pub type Side = below | equal | above
@@ -77,7 +103,7 @@ pub fn Root.decimal(self, max_extra_bits: Size = default_max_extra_bits) -> Text
   claim if result is some(text) { text.size <= @count.decimal().size + max_extra_bits / 4 + 2 }
 
   :decimal(places) = @places else return none
-  if places > max_extra_bits / decimal_place_bits { return none }
+  if places > max_extra_bits / @places.bits_each() { return none }
   if places == 0 { return @count.decimal() }
 
   sign = if @count.negative { "-" } else { "" }
@@ -103,57 +129,35 @@ pub fn root(
     :binary(count) => count
   }
 
-  spec scale = match places {
-    :decimal(count) => power(10, count)
-    :binary(count) => power(2, count)
-  }
-
-  spec truth = TrueRoot {
-    numerator: x.numerator.value(),
-    denominator: x.denominator.value(),
-    degree,
-    scale,
-  }
-
-  claim if truth.denominator == 0 {
+  claim if x.denominator.value() == 0 {
     fails ZeroDenominator {}
-  } else if truth.numerator < 0 and degree % 2 == 0 {
+  } else if x.numerator.value() < 0 and degree % 2 == 0 {
     fails EvenRootOfNegative {}
   } else if extra_bits > max_extra_bits {
     fails TooLong { .. }
   } else {
-    succeeds and result.places == places and truth.rounds_to(rounding, result.count.value())
+    succeeds and result.places == places and result.is_rounded(x, degree, rounding)
   }
 
+  // Whatever the rounding, an answer is less than a place from the root, on the side that it says,
+  // and never has the wrong sign.
+  claim if succeeds { result.is_near(x, degree) }
   claim if succeeds {
-    match result.side {
-      :below => truth.excess(2 * result.count.value()) < 0
-      :equal => truth.excess(2 * result.count.value()) == 0
-      :above => truth.excess(2 * result.count.value()) > 0
-    }
-  }
-
-  // Whatever the rounding, an answer is less than a place from the root, and never has the wrong
-  // sign.
-  claim if succeeds {
-    truth.excess(2 * result.count.value() - 2) < 0 < truth.excess(2 * result.count.value() + 2)
-      and if truth.numerator < 0 { result.count.value() <= 0 } else { result.count.value() >= 0 }
+    if x.numerator.value() < 0 { result.count.value() <= 0 } else { result.count.value() >= 0 }
   }
 
   proof x.numerator.magnitude.equals_by_value(Nat { limbs: [] })
   if x.denominator.is_zero() { fail ZeroDenominator {} }
   if x.numerator.negative and degree % 2 == 0 { fail EvenRootOfNegative {} }
 
-  (radix, place_bits, place_count) = match places {
-    :decimal(count) => (u64(10), decimal_place_bits, count)
-    :binary(count) => (u64(2), 1, count)
+  // This divides the limit, since the product could overflow.
+  if places.count() > max_extra_bits / places.bits_each() / degree {
+    fail TooLong { max_extra_bits }
   }
 
-  // This divides the limit, since the product could overflow.
-  if place_count > max_extra_bits / place_bits / degree { fail TooLong { max_extra_bits } }
-
-  stand_in = quarters.of_root(x.numerator, x.denominator, degree, radix, place_count)
+  stand_in = quarters.of_root(x.numerator, x.denominator, degree, places.radix(), places.count())
   answer = rounded(stand_in, places, rounding)
+  spec truth = x.true_root(degree, places)
   proof quarters.rounds_alike(truth, stand_in.value(), rounding, answer.count.value())
   answer
 }
@@ -171,17 +175,11 @@ pub fn Root.shortened(self, places: PlaceCount, rounding: Round) -> Root fails N
   // turn, so the same goes for shortening it again.
   claim every x: Fraction, degree: Degree {
     if succeeds and @is_near(x, degree) {
-      x.true_root(degree, result.places).rounds_to(rounding, result.count.value())
-        and result.is_near(x, degree)
+      result.is_rounded(x, degree, rounding) and result.is_near(x, degree)
     }
   }
 
-  (radix, current, fewer) = match @places {
-    :decimal(count) => (u64(10), count, Places.decimal(places))
-    :binary(count) => (u64(2), count, Places.binary(places))
-  }
-
-  if places >= current { fail NotShorter { places: current } }
+  if places >= @places.count() { fail NotShorter { places: @places.count() } }
 
   order = match @side {
     :below => -1
@@ -189,17 +187,17 @@ pub fn Root.shortened(self, places: PlaceCount, rounding: Round) -> Root fails N
     :above => 1
   }
 
-  stand_in = quarters.of_answer(@count, order, radix, current - places)
-  answer = rounded(stand_in, fewer, rounding)
-  spec factor = power(radix, current - places)
-  proof big.exponents_add(radix, places, current - places)
+  dropped = @places.count() - places
+  stand_in = quarters.of_answer(@count, order, @places.radix(), dropped)
+  answer = rounded(stand_in, @places.with_count(places), rounding)
+  spec factor = power(@places.radix(), dropped)
+  proof big.exponents_add(@places.radix(), places, dropped)
   prove every x: Fraction, degree: Degree {
     if @is_near(x, degree) {
-      x.true_root(degree, fewer).rounds_to(rounding, answer.count.value())
-        and answer.is_near(x, degree)
+      answer.is_rounded(x, degree, rounding) and answer.is_near(x, degree)
     }
   } by {
-    spec truth = x.true_root(degree, fewer)
+    spec truth = x.true_root(degree, answer.places)
     quarters.answer_stands_in(truth, factor, @count.value(), order, stand_in.value())
     quarters.rounds_alike(truth, stand_in.value(), rounding, answer.count.value())
   }
@@ -207,8 +205,13 @@ pub fn Root.shortened(self, places: PlaceCount, rounding: Round) -> Root fails N
   answer
 }
 
+// Whether this has the count that the root of `x` rounds to.
+spec fn Root.is_rounded(self, x: Fraction, degree: Int, rounding: Round) -> Bool {
+  x.true_root(degree, @places).rounds_to(rounding, @count.value())
+}
+
 // Whether this is less than a place from the root of `x`, and on the side of it that it says.
-internal spec fn Root.is_near(self, x: Fraction, degree: Int) -> Bool {
+spec fn Root.is_near(self, x: Fraction, degree: Int) -> Bool {
   order = match @side {
     :below => -1
     :equal => 0
@@ -218,6 +221,8 @@ internal spec fn Root.is_near(self, x: Fraction, degree: Int) -> Bool {
   x.denominator.value() > 0 and x.true_root(degree, @places).is_near(@count.value(), order)
 }
 
+// This works out the scale for itself, so that a slip in `Places.radix` or `Places.count` would
+// break the claims.
 internal spec fn Fraction.true_root(self, degree: Int, places: Places) -> TrueRoot {
   scale = match places {
     :decimal(count) => power(10, count)

@@ -17,9 +17,7 @@ pub fn shortening_agrees_with_root(
   claim if succeeds { result }
 
   long = fraction.root(x, degree, places, first, max_extra_bits)
-  prove long.is_near(x, degree)
   shorter = long.shortened(fewer, rounding)
-  prove shorter.is_near(x, degree)
   direct = fraction.root(x, degree, shorter.places, rounding, max_extra_bits)
   proof quarters.rounding_is_unique(
     x.true_root(degree, shorter.places),
