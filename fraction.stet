@@ -10,7 +10,7 @@ import ./src/fraction_log
 import ./src/laws
 import ./src/lowest_terms
 import ./src/meaning {
-  TrueRoot, is_fraction_log, is_fraction_power, is_in_lowest_terms, is_power_of,
+  Ratio, TrueRoot, is_fraction_log, is_fraction_power, is_in_lowest_terms, is_power_of,
 }
 import ./src/quarters
 import ./src/root_laws
@@ -251,23 +251,11 @@ pub fn exact_root(x: Fraction, degree: Degree) -> Fraction? fails ZeroDenominato
   claim if succeeds { (result is not none) == x.is_power(degree) }
 
   lowest = reduced(x)
-  proof fraction_laws.lowest_parts_are_powers(
-    x.numerator.value(),
-    x.denominator.value(),
-    lowest.numerator.value(),
-    lowest.denominator.value(),
-    degree,
-  )
   numerator = try signed.exact_root(lowest.numerator, degree)
   denominator = try introot.exact_root(lowest.denominator, degree)
-  proof fraction_laws.roots_of_lowest_parts(
-    x.numerator.value(),
-    x.denominator.value(),
-    degree,
-    numerator.value(),
-    denominator.value(),
-  )
-  Fraction { numerator, denominator }
+  found = Fraction { numerator, denominator }
+  proof fraction_laws.roots_of_lowest_parts(x.ratio(), degree, found.ratio())
+  found
 }
 
 // Whether this is in lowest terms, has the sign of `x`, and has `x` as its power of this degree.
@@ -282,22 +270,33 @@ spec fn Fraction.is_power(self, degree: Int) -> Bool {
   is_fraction_power(@numerator.value(), @denominator.value(), degree)
 }
 
+spec fn Fraction.ratio(self) -> Ratio {
+  Ratio { top: @numerator.value(), bottom: @denominator.value() }
+}
+
 // In lowest terms, a fraction is a power just when both of its parts are.
 fn reduced(x: Fraction) -> Fraction fails ZeroDenominator {
   claim fails == (x.denominator.value() == 0)
   claim if succeeds {
-    fraction_laws.reduces_to(
-      x.numerator.value(),
-      x.denominator.value(),
-      result.numerator.value(),
-      result.denominator.value(),
-    ) and (result.numerator.value() < 0) == (x.numerator.value() < 0)
+    fraction_laws.reduces_to(x.ratio(), result.ratio())
+      and (result.numerator.value() < 0) == (x.numerator.value() < 0)
+  }
+
+  claim every degree: Degree {
+    if succeeds and x.is_power(degree) { fraction_laws.are_powers(result.ratio(), degree) }
   }
 
   if x.denominator.is_zero() { fail ZeroDenominator {} }
   (magnitude, denominator) = lowest_terms.of(x.numerator.magnitude, x.denominator)
   numerator = Integer.from_sign_and_magnitude(x.numerator.negative, magnitude)
-  Fraction { numerator, denominator }
+  lowest = Fraction { numerator, denominator }
+  prove every degree: Degree {
+    if x.is_power(degree) { fraction_laws.are_powers(lowest.ratio(), degree) }
+  } by {
+    fraction_laws.lowest_parts_are_powers(x.ratio(), lowest.ratio(), degree)
+  }
+
+  lowest
 }
 
 // The fraction `base` to the power `exponent`.
@@ -328,25 +327,7 @@ pub fn perfect_power(x: Fraction) -> Power? fails ZeroDenominator {
   }
 
   lowest = reduced(x)
-  spec (top, bottom) = (lowest.numerator.value(), lowest.denominator.value())
-  proof fraction_laws.zero_and_one_are_whole(
-    x.numerator.value(),
-    x.denominator.value(),
-    top,
-    bottom,
-  )
-  prove every degree: Degree {
-    if x.is_power(degree) { fraction_laws.are_powers(top, bottom, degree) }
-  } by {
-    fraction_laws.lowest_parts_are_powers(
-      x.numerator.value(),
-      x.denominator.value(),
-      top,
-      bottom,
-      degree,
-    )
-  }
-
+  proof fraction_laws.zero_and_one_are_whole(x.ratio(), lowest.ratio())
   if lowest.denominator.bit_length() == 1 {
     signed.Power { base, exponent } = try signed.perfect_power(lowest.numerator)
     proof laws.powers_of_zero_and_one(exponent)
@@ -357,15 +338,9 @@ pub fn perfect_power(x: Fraction) -> Power? fails ZeroDenominator {
   (magnitude, denominator, exponent) =
     try shared_power.largest(lowest.numerator.magnitude, lowest.denominator, is_odd_only: negative)
   proof root_laws.power_of_negative(magnitude.value(), exponent)
-  numerator = Integer.from_sign_and_magnitude(negative, magnitude)
-  proof fraction_laws.roots_of_lowest_parts(
-    x.numerator.value(),
-    x.denominator.value(),
-    exponent,
-    numerator.value(),
-    denominator.value(),
-  )
-  Power { base: Fraction { numerator, denominator }, exponent }
+  base = Fraction { numerator: Integer.from_sign_and_magnitude(negative, magnitude), denominator }
+  proof fraction_laws.roots_of_lowest_parts(x.ratio(), exponent, base.ratio())
+  Power { base, exponent }
 }
 
 // Why a logarithm doesn't exist.

@@ -97,66 +97,57 @@ proof fn parts_are_powers(numerator: Int, denominator: Int, degree: Int, top: In
   }
 }
 
-// Whether `top / bottom` is the fraction's value in lowest terms.
-pub spec fn reduces_to(numerator: Int, denominator: Int, top: Int, bottom: Int) -> Bool {
-  denominator >= 1 and is_in_lowest_terms(top, bottom) and top * denominator == numerator * bottom
+// Whether `lowest` is the value of `x` in lowest terms.
+pub spec fn reduces_to(x: Ratio, lowest: Ratio) -> Bool {
+  x.bottom >= 1
+    and is_in_lowest_terms(lowest.top, lowest.bottom)
+    and lowest.top * x.bottom == x.top * lowest.bottom
 }
 
 // Whether both parts are powers of this degree, and it's one that the sign allows.
-pub spec fn are_powers(top: Int, bottom: Int, degree: Int) -> Bool {
-  is_signed_power(top, degree)
-    and is_power(top.abs(), degree)
-    and is_power(bottom, degree)
-    and (top >= 0 or degree % 2 == 1)
+pub spec fn are_powers(parts: Ratio, degree: Int) -> Bool {
+  is_signed_power(parts.top, degree)
+    and is_power(parts.top.abs(), degree)
+    and is_power(parts.bottom, degree)
+    and (parts.top >= 0 or degree % 2 == 1)
 }
 
 // If a fraction is a power, so are both of its parts in lowest terms.
-pub proof fn lowest_parts_are_powers(
-  numerator: Int,
-  denominator: Int,
-  top: Int,
-  bottom: Int,
-  degree: Int,
-) {
-  require degree >= 1, reduces_to(numerator, denominator, top, bottom)
+pub proof fn lowest_parts_are_powers(x: Ratio, lowest: Ratio, degree: Int) {
+  require degree >= 1, reduces_to(x, lowest)
 
-  claim if is_fraction_power(numerator, denominator, degree) { are_powers(top, bottom, degree) }
+  claim if is_fraction_power(x.top, x.bottom, degree) { are_powers(lowest, degree) }
 
   prove every base: Ratio {
-    if is_power_of(numerator, denominator, degree, base.top, base.bottom) {
-      are_powers(top, bottom, degree)
-    }
+    if is_power_of(x.top, x.bottom, degree, base.top, base.bottom) { are_powers(lowest, degree) }
   } by {
     spec size = base.top.abs()
     root_laws.power_of_negative(size, degree)
-    parts_are_powers(top.abs(), bottom, degree, size, base.bottom)
+    parts_are_powers(lowest.top.abs(), lowest.bottom, degree, size, base.bottom)
   }
 }
 
 // The roots of those parts make the fraction's root, which is in lowest terms too.
-pub proof fn roots_of_lowest_parts(
-  numerator: Int,
-  denominator: Int,
-  degree: Int,
-  top: Int,
-  bottom: Int,
-) {
-  require degree >= 1, bottom >= 0
-  require reduces_to(numerator, denominator, power(top, degree), power(bottom, degree))
+pub proof fn roots_of_lowest_parts(x: Ratio, degree: Int, root: Ratio) {
+  require degree >= 1, root.bottom >= 0
+  require reduces_to(x, Ratio { top: power(root.top, degree), bottom: power(root.bottom, degree) })
 
-  claim is_in_lowest_terms(top, bottom) and is_power_of(numerator, denominator, degree, top, bottom)
-  claim is_fraction_power(numerator, denominator, degree)
+  claim is_in_lowest_terms(root.top, root.bottom)
+    and is_power_of(x.top, x.bottom, degree, root.top, root.bottom)
+  claim is_fraction_power(x.top, x.bottom, degree)
 
-  spec size = top.abs()
+  spec size = root.top.abs()
   root_laws.power_of_negative(size, degree)
-  divisors_stay_lowest(power(size, degree), power(bottom, degree), size, bottom)
+  divisors_stay_lowest(power(size, degree), power(root.bottom, degree), size, root.bottom)
 }
 
 // In lowest terms, 0, 1 and -1 have a denominator of 1.
-pub proof fn zero_and_one_are_whole(numerator: Int, denominator: Int, top: Int, bottom: Int) {
-  require reduces_to(numerator, denominator, top, bottom)
+pub proof fn zero_and_one_are_whole(x: Ratio, lowest: Ratio) {
+  require reduces_to(x, lowest)
 
-  claim (numerator == 0 or numerator.abs() == denominator) == (bottom == 1 and -1 <= top <= 1)
+  claim (x.top == 0 or x.top.abs() == x.bottom) == (lowest.bottom == 1 and -1 <= lowest.top <= 1)
 
-  if bottom >= 2 { factor_is_not_shared(top.abs(), bottom, bottom) }
+  if lowest.bottom >= 2 {
+    factor_is_not_shared(lowest.top.abs(), lowest.bottom, lowest.bottom)
+  }
 }

@@ -123,7 +123,7 @@ pub spec fn is_power_of(
   bottom >= 1 and power(top, degree) * denominator == numerator * power(bottom, degree)
 }
 
-// A fraction for `any` and `every` to range over.
+// A fraction's two parts, for a lemma to take, or for `any` and `every` to range over.
 pub spec data Ratio { top: Int, bottom: Int }
 
 // Whether the fraction is some fraction's power of this degree, in any terms.
