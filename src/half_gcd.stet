@@ -9,6 +9,7 @@
 // None of it is proved. It only proposes weights, and lowest_terms.stet is safe with any.
 
 import big { Integer, Nat }
+import ./weights { Weights, WordWeights }
 
 // Numbers of up to this many bits are worked on in Ints.
 const word_bits = 62
@@ -16,19 +17,8 @@ const word_bits = 62
 // Up to this length, taking a word's steps at a time was measured to be faster than halving.
 const longest_short_bits = 1000
 
-// Stands for `first * a + second * b`, where `a` and `b` are the numbers being reduced.
-pub data Weights { first: Integer, second: Integer }
-
-pub fn Weights.apply(self, a: Integer, b: Integer) -> Integer {
-  claim result.value() == a.value() * @first.value() + b.value() * @second.value()
-
-  a.mul(@first).add(b.mul(@second))
-}
-
 // A number that the steps have led to, and the weights that give it.
 data Sum { value: Integer, weights: Weights }
-
-data WordSum { value: Int, first: Int, second: Int }
 
 // Takes the steps that the numbers' top halves decide, which remove about a quarter of their
 // length. Returns the positive pair that they lead to, in either order, or none if no step is
@@ -53,7 +43,8 @@ fn halved(larger: Nat, smaller: Nat) -> (Sum, Sum)? {
   if larger.to_integer().sub(smaller.to_integer()).compare(floor) < 0 { return none }
 
   most_kept = if bits <= longest_short_bits { word_bits } else { bits / 2 + word_bits }
-  var upper = Sum(larger.to_integer(), 1, 0), lower = Sum(smaller.to_integer(), 0, 1)
+  var upper = Sum(larger.to_integer(), weights.unchanged.0)
+  var lower = Sum(smaller.to_integer(), weights.unchanged.1)
   while upper.value.sub(lower.value).compare(floor) >= 0 {
     // Halving any more of the leading bits could pass the floor.
     length = upper.value.magnitude.bit_length()
@@ -73,32 +64,28 @@ fn halved(larger: Nat, smaller: Nat) -> (Sum, Sum)? {
   (upper, lower)
 }
 
-// The same for numbers that fit in an Int.
+// The same for numbers that fit in an Int. Lehmer's loop in lowest_terms.stet can't serve here,
+// since it takes only whole quotients and knows no floor, and `halved` relies on stopping at one.
 fn halved_words(larger: Int, smaller: Int, floor: Int) -> (Sum, Sum)? {
   if larger - smaller < floor { return none }
 
-  var upper = WordSum { value: larger, first: 1, second: 0 }
-  var lower = WordSum { value: smaller, first: 0, second: 1 }
-  while upper.value - lower.value >= floor {
-    quotient = (upper.value - floor) / lower.value
-    upper = WordSum {
-      value: upper.value - quotient * lower.value,
-      first: upper.first - quotient * lower.first,
-      second: upper.second - quotient * lower.second,
+  var a = larger, b = smaller
+  var (upper, lower) = weights.unchanged
+  while a - b >= floor {
+    quotient = (a - floor) / b
+    a -= quotient * b
+    upper = upper.less(quotient, lower)
+    if a < b {
+      swap(edit a, edit b)
+      swap(edit upper, edit lower)
     }
-
-    if upper.value < lower.value { swap(edit upper, edit lower) }
   }
 
-  (
-    Sum(Integer.from_int(upper.value), upper.first, upper.second),
-    Sum(Integer.from_int(lower.value), lower.first, lower.second),
-  )
+  (Sum(Integer.from_int(a), upper), Sum(Integer.from_int(b), lower))
 }
 
-fn Sum.new(take value: Integer, first: Int, second: Int) -> Sum {
-  weights = Weights { first: Integer.from_int(first), second: Integer.from_int(second) }
-  Sum { value, weights }
+fn Sum.new(take value: Integer, short: WordWeights) -> Sum {
+  Sum { value, weights: short.widened() }
 }
 
 // Given this sum of `upper` and `lower` without their last `dropped` bits, returns that of the
@@ -108,21 +95,19 @@ fn Sum.extended(self, dropped: Size, upper: Sum, lower: Sum) -> Sum {
     upper.value.magnitude.low_bits(dropped).to_integer(),
     lower.value.magnitude.low_bits(dropped).to_integer(),
   )
-  weights = Weights {
+  combined = Weights {
     first: @weights.apply(upper.weights.first, lower.weights.first),
     second: @weights.apply(upper.weights.second, lower.weights.second),
   }
 
-  Sum { value: @value.shl(dropped).add(rest), weights }
+  Sum { value: @value.shl(dropped).add(rest), weights: combined }
 }
 
 // Subtracts `lower` as many times as the floor allows.
 fn Sum.divided(self, lower: Sum, floor: Integer) -> Sum {
   division = @value.sub(floor).div_rem_truncated(lower.value) else panic("the floor is above zero")
-  weights = Weights {
-    first: @weights.first.sub(lower.weights.first.mul(division.quotient)),
-    second: @weights.second.sub(lower.weights.second.mul(division.quotient)),
+  Sum {
+    value: division.remainder.add(floor),
+    weights: @weights.less(division.quotient, lower.weights),
   }
-
-  Sum { value: division.remainder.add(floor), weights }
 }

@@ -7,15 +7,13 @@ import ./factor_laws
 import ./half_gcd
 import ./limbs
 import ./meaning { Number, has_common_factors, is_in_lowest_terms }
+import ./weights { WordWeights }
 
 // This leaves room in an Int to add a weight.
 const leading_bits = 62
 
 // If both numbers have this many limbs, half_gcd.stet was measured to be faster.
 const shortest_long_limbs = 1000
-
-// Stands for `first * a + second * b`, where `a` and `b` are the numbers being reduced.
-data Weights { first: Int, second: Int }
 
 // Returns the numerator and the denominator without their common factors. Zero is 0/1. Tests lower
 // `long_limbs`, so that small numbers are treated as long ones.
@@ -56,35 +54,15 @@ fn gcd(a: Nat, b: Nat, long_limbs: Size) -> Nat {
     if is_long
         and half_gcd.leading_steps(larger.magnitude, smaller.magnitude) is some((upper, lower)) {
       (larger, smaller) = (upper.apply(larger, smaller), lower.apply(larger, smaller))
+
+      // Unlike Lehmer's, these steps end with the top halves nearly equal, so either may be larger.
       if larger.compare(smaller) < 0 { swap(edit larger, edit smaller) }
-    } else if leading_steps(larger.magnitude, smaller.magnitude) is some((upper, lower)) {
-      proof sum_keeps_factors(
-        a.value(),
-        b.value(),
-        larger.value(),
-        smaller.value(),
-        upper.first,
-        upper.second,
-      )
-      proof sum_keeps_factors(
-        a.value(),
-        b.value(),
-        larger.value(),
-        smaller.value(),
-        lower.first,
-        lower.second,
-      )
+    } else if lehmer_steps(larger.magnitude, smaller.magnitude) is some((upper, lower)) {
       (larger, smaller) = (upper.apply(larger, smaller), lower.apply(larger, smaller))
     } else {
       division = larger.div_rem_truncated(smaller) else panic("the smaller one isn't zero")
-      proof sum_keeps_factors(
-        a.value(),
-        b.value(),
-        larger.value(),
-        smaller.value(),
-        1,
-        -division.quotient.value(),
-      )
+      spec quotient = division.quotient.value()
+      proof weights.sum_keeps_factors(larger.value(), smaller.value(), 1, -quotient)
       (larger, smaller) = (smaller, division.remainder)
     }
   }
@@ -92,38 +70,25 @@ fn gcd(a: Nat, b: Nat, long_limbs: Size) -> Nat {
   larger.magnitude
 }
 
-fn Weights.apply(self, a: Integer, b: Integer) -> Integer {
-  claim result.value() == a.value() * @first + b.value() * @second
-
-  a.mul_int(@first).add(b.mul_int(@second))
-}
-
 // Takes Euclid's steps on the leading bits, for as long as the bits below couldn't change a
-// quotient. Returns the pair that they lead to, or none if even the first step is in doubt.
-fn leading_steps(larger: Nat, smaller: Nat) -> (Weights, Weights)? {
+// quotient. Returns the pair that they lead to, with the larger first, or none if even the first
+// step is in doubt.
+//
+// half_gcd.stet's loop on words would be correct here too. But its floor can stop it a step or two
+// sooner, which at some lengths costs more passes over the numbers than its simpler steps save.
+fn lehmer_steps(larger: Nat, smaller: Nat) -> (WordWeights, WordWeights)? {
   shift = larger.bit_length() - leading_bits
   var a = Int(limbs.word_at(larger.limbs, shift)), b = Int(limbs.word_at(smaller.limbs, shift))
-  var upper = Weights { first: 1, second: 0 }, lower = Weights { first: 0, second: 1 }
+  var (upper, lower) = weights.unchanged
   while b + lower.first > 0 and b + lower.second > 0 {
     quotient = (a + upper.first) / (b + lower.first)
     if quotient != (a + upper.second) / (b + lower.second) { break }
 
-    next = Weights {
-      first: upper.first - quotient * lower.first,
-      second: upper.second - quotient * lower.second,
-    }
-
-    (upper, lower) = (lower, next)
+    (upper, lower) = (lower, upper.less(quotient, lower))
     (a, b) = (b, a - quotient * b)
   }
 
   if upper.second == 0 { none } else { (upper, lower) }
-}
-
-proof fn sum_keeps_factors(a: Int, b: Int, x: Int, y: Int, x_weight: Int, y_weight: Int) {
-  require has_common_factors(x, a, b), has_common_factors(y, a, b)
-
-  claim has_common_factors(x * x_weight + y * y_weight, a, b)
 }
 
 // A factor that was left would make a common divisor larger than the greatest.
