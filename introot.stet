@@ -7,17 +7,13 @@
 pub module
 
 import big { Nat, power }
-import ./src/estimate
 import ./src/exact
 import ./src/laws
 import ./src/logarithm
 import ./src/meaning { is_log, is_root }
-import ./src/newton_cbrt
-import ./src/newton_sqrt
 import ./src/perfect
 import ./src/root_laws
-import ./src/settle
-import ./src/small_root
+import ./src/root_method
 import ./src/tables
 
 // Which root or power is meant: 2 for a square, 3 for a cube, and so on. If the number comes from
@@ -31,7 +27,7 @@ pub data Root { root: Nat, remainder: Nat }
 pub fn sqrt(n: Nat) -> Root {
   claim is_root(n.value(), 2, result.root.value(), result.remainder.value())
 
-  (root, remainder) = newton_sqrt.sqrt(n)
+  (root, remainder) = root_method.sqrt(n)
   Root { root, remainder }
 }
 
@@ -51,11 +47,9 @@ pub fn root(n: Nat, degree: Degree) -> Root {
   }
 
   (found, remainder) = if degree == 3 {
-    newton_cbrt.cbrt(n)
-  } else if small_root.can_take(n, degree) {
-    small_root.root(n, degree)
+    root_method.cbrt(n)
   } else {
-    settle.root_near(n, degree, estimate.guess_root(n, degree))
+    root_method.higher_root(n, degree)
   }
 
   Root { root: found, remainder }

@@ -9,9 +9,8 @@ import ./laws
 import ./limb_laws
 import ./limbs
 import ./meaning { has_twos, is_power, is_root }
-import ./newton_cbrt
-import ./newton_sqrt
 import ./root_laws
+import ./root_method
 import ./settle
 import ./small_root
 import ./tables
@@ -68,13 +67,13 @@ inline fn ends_like_square(n: Nat) -> Bool {
 fn as_square(n: Nat) -> Nat? {
   claim is_exact_root(n.value(), 2, result)
 
-  if tables.could_be_low_power(n, 2) { if_exact(n, 2, newton_sqrt.sqrt(n)) } else { none }
+  if tables.could_be_low_power(n, 2) { if_exact(n, 2, root_method.sqrt(n)) } else { none }
 }
 
 fn as_cube(n: Nat) -> Nat? {
   claim is_exact_root(n.value(), 3, result)
 
-  if tables.could_be_low_power(n, 3) { if_exact(n, 3, newton_cbrt.cbrt(n)) } else { none }
+  if tables.could_be_low_power(n, 3) { if_exact(n, 3, root_method.cbrt(n)) } else { none }
 }
 
 fn higher_root(n: Nat, degree: Int) -> Nat? {

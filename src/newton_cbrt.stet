@@ -5,30 +5,14 @@ import big { Nat, limbs_value, place_value, power }
 import ./laws
 import ./limb_laws
 import ./limbs
-import ./long_root
 import ./meaning { is_root }
 import ./short_cbrt
-
-// The first root is found a limb at a time, for up to 8,000 bits as with a square root. That way
-// stays a little faster up to 400 limbs, but SPEC.md calls for Newton's steps on long numbers.
-const longest_short_limbs = 125
-
-// From this many limbs, it's faster to estimate the root, which takes only long multiplications.
-const shortest_estimated_limbs = 1600
 
 const one = Nat.from_u64(1)
 const three = Nat.from_u64(3)
 
-// Returns the cube root of a positive number, rounded down, and its remainder.
-pub inline fn cbrt(n: Nat) -> (Nat, Nat) {
-  claim is_root(n.value(), 3, result.0.value(), result.1.value())
-
-  if n.limbs.size <= longest_short_limbs { return short_cbrt.cbrt(n) }
-  if n.limbs.size >= shortest_estimated_limbs { return long_root.cbrt(n) }
-  by_steps(n, longest_short_limbs)
-}
-
-// Tests lower `short_limbs`, so that small numbers take several steps.
+// Returns the cube root of a positive `n`, rounded down, and its remainder. The steps start from
+// the root of its top `short_limbs` limbs or fewer.
 pub fn by_steps(n: Nat, short_limbs: Size) -> (Nat, Nat) {
   require n.limbs.size > 0, short_limbs >= 7
 

@@ -12,11 +12,3 @@ test "the root steps up exactly at a cube" (size: u8, seed: u64) {
   expect by_steps(root.pow(3), 7) == (root, Nat.zero())
   expect by_steps(samples.before(root.pow(3)), 7) == (below, root.mul(below).mul(three))
 }
-
-test "the root is right where the method changes" {
-  size = each(longest_short_limbs, shortest_estimated_limbs - 1)
-  n = samples.number(64 * size + each(0, 1), each(1, 2))
-  (root, remainder) = cbrt(n)
-  expect root.pow(3).add(remainder) == n
-  expect root.add(one).pow(3).compare(n) > 0
-}

@@ -4,33 +4,23 @@
 
 import big { Nat, power }
 import ./laws
-import ./long_root
 import ./meaning { is_root }
 import ./short_sqrt
 
-// The first root is found a limb at a time, for up to this many bits. That way stays a little
-// faster for several times as many, but SPEC.md calls for Newton's steps on long numbers.
-const longest_short_bits = 8000
-
-// From this many bits, it's faster to estimate the root, which takes only long multiplications.
-const shortest_estimated_bits = 90_000
-
-// Returns the square root of `n`, rounded down, and its remainder. Tests lower `short_bits`, so
-// that small numbers take several steps.
-pub fn sqrt(n: Nat, short_bits: Size = longest_short_bits) -> (Nat, Nat) {
-  require short_bits >= 256
+// Returns the square root of `n`, rounded down, and its remainder. The steps start from the root of
+// its top `short_limbs` limbs or fewer.
+pub fn by_steps(n: Nat, short_limbs: Size) -> (Nat, Nat) {
+  require short_limbs >= 4
 
   claim is_root(n.value(), 2, result.0.value(), result.1.value())
 
-  bits = n.bit_length()
-  if bits <= short_bits { return short_sqrt.sqrt(n) }
-  if bits >= shortest_estimated_bits { return long_root.sqrt(n) }
+  if n.limbs.size <= short_limbs { return short_sqrt.sqrt(n) }
 
   // A step may add as many bits as the root already has. Whole limbs make the shifts cheap.
-  added_bits = 64 * (bits / 256)
+  added_bits = 64 * (n.bit_length() / 256)
 
   // allow(may-not-terminate): each call nearly halves the number's length.
-  (root, remainder) = sqrt(n.shr(2 * added_bits), short_bits)
+  (root, remainder) = by_steps(n.shr(2 * added_bits), short_limbs)
   extend(root, remainder, n.low_bits(2 * added_bits), added_bits)
 }
 

@@ -1,6 +1,6 @@
 // The cube root of a short number, found one limb at a time as in long division. Its time is
-// quadratic, but it needs no estimate and no separate cube, so it's the fastest way up to a few
-// thousand bits.
+// quadratic, but it needs no estimate and no separate cube. root_method.stet says which numbers
+// count as short.
 //
 // With x for the root so far, the steps keep `tripled`, which is 3x, `slope`, which is 3x^2, and
 // `rest`, the remainder. Each is lined up with the top of its array, and grows downward.

@@ -1,5 +1,5 @@
 // The square root of a short number, found one limb at a time as in long division. Its time is
-// quadratic, but it works in place, so it's the fastest way up to a few thousand bits.
+// quadratic, but it works in place. root_method.stet says which numbers count as short.
 //
 // The proof doesn't depend on how a limb is guessed. The steps keep the remainder exact whatever
 // the guess, and the end checks that it's too small for the next root.
