@@ -206,7 +206,7 @@ fn first_higher_root(
     )
     if degree > limit { return none }
     is_allowed = if degree <= witnessed {
-      witnesses.allows(n, at - 2, degree, edit last_pass)
+      witnesses.allows(n, degree, edit last_pass)
     } else {
       ending.allows(degree)
     }

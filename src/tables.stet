@@ -20,10 +20,10 @@ const wanted_odds = 100_000
 const moduli = primes.up_to(2000)
 
 // Bit `r` is set if some power leaves the remainder `r`.
-type Table { degree: Int, modulus: Int, bits: List<u64> }
+type BitTable { degree: Int, modulus: Int, bits: List<u64> }
   where modulus > 0 and 64 * bits.size >= modulus
 
-spec fn Table.has_every_power(self) -> Bool {
+spec fn BitTable.has_every_power(self) -> Bool {
   opaque
 
   every base in 0..@modulus { is_set(@bits, power(base, @degree) % @modulus) }
@@ -31,7 +31,7 @@ spec fn Table.has_every_power(self) -> Bool {
 
 // The tables for one prime degree. All their moduli divide `product`, so one pass over a long
 // number serves them all.
-type Filter { degree: Int, product: Modulus, tables: List<Table> } where degree >= 2
+type Filter { degree: Int, product: Modulus, tables: List<BitTable> } where degree >= 2
 
 spec fn Filter.is_sound(self) -> Bool {
   opaque
@@ -43,7 +43,8 @@ spec fn Filter.is_sound(self) -> Bool {
 
 // `squares` needs only the number's lowest limb, and rejects five numbers in six. The claims are
 // here, and not on the parts, since a proof only assumes a constant's outermost claims.
-type Filters { ascending: List<Filter>, squares: Table }
+type Filters { ascending: List<Filter>, squares: BitTable }
+  where ascending.size >= 2 and ascending[0].degree == 2 and ascending[1].degree == 3
   claim every filter in @ascending { filter.is_sound() }
   claim @squares.degree == 2 and @squares.has_every_power()
 
@@ -52,7 +53,7 @@ const filters = Filters.new()
 fn Filters.new() -> Filters {
   var ascending = List<Filter>()
   for degree in primes.up_to(largest_degree) { ascending.push(Filter(degree)) }
-  Filters { ascending, squares: Table(2, 256) }
+  Filters { ascending, squares: BitTable(2, 256) }
 }
 
 // Returns false only if `n` isn't a power of this degree.
@@ -66,14 +67,14 @@ pub fn could_be_power(n: Nat, degree: Int) -> Bool {
   passes_all(filters.ascending, n, degree)
 }
 
-// The same for a square or a cube, whose filters are the first two. It skips the table for 256.
+// The same for a square or a cube, with no search, since `Filters` is only built if theirs are its
+// first two. It skips the table for 256.
 pub inline fn could_be_low_power(n: Nat, degree: Int) -> Bool {
   require 2 <= degree <= 3
 
   claim if is_power(n.value(), degree) { result }
 
-  filter = filters.ascending[degree - 2]
-  filter.degree != degree or filter.allows(n)
+  filters.ascending[degree - 2].allows(n)
 }
 
 // A sixth power, say, is both a square and a cube, so every filter whose degree divides it applies.
@@ -97,14 +98,14 @@ fn Filter.new(degree: Int) -> Filter {
 
   claim result.is_sound()
 
-  var tables = List<Table>(), product: u64 = 1, odds = 1
+  var tables = List<BitTable>(), product: u64 = 1, odds = 1
 
   // If a prime is 1 more than a multiple of the degree, about one remainder in `degree` is a
   // power's. For any other prime they all are, so its table would reject nothing.
   for prime in moduli.filter(prime => prime % degree == 1) {
     if odds >= wanted_odds or product >= modulus.limit / u64(prime) { break }
 
-    tables.push(Table(degree, prime))
+    tables.push(BitTable(degree, prime))
     product *= u64(prime)
     odds *= degree
   }
@@ -130,7 +131,7 @@ fn Filter.allows(self, n: Nat) -> Bool {
   @tables.all(each => each.allows(reduced))
 }
 
-fn Table.new(degree: Int, modulus: Int) -> Table {
+fn BitTable.new(degree: Int, modulus: Int) -> BitTable {
   require degree >= 0, modulus > 0
 
   claim result.degree == degree and result.modulus == modulus and result.has_every_power()
@@ -138,12 +139,12 @@ fn Table.new(degree: Int, modulus: Int) -> Table {
   var bits = List<u64>.filled(modulus.ceil_div(64), 0)
   for base in 0..modulus { set_bit(edit bits, power_modulo(base, degree, modulus)) }
 
-  Table { degree, modulus, bits }
+  BitTable { degree, modulus, bits }
 }
 
-inline fn Table.allows(self, n: u64) -> Bool { has_bit(@bits, Int(n % u64(@modulus))) }
+inline fn BitTable.allows(self, n: u64) -> Bool { has_bit(@bits, Int(n % u64(@modulus))) }
 
-inline fn Table.allows_low_byte(self, n: Nat) -> Bool {
+inline fn BitTable.allows_low_byte(self, n: Nat) -> Bool {
   require @modulus == 256
   proved require @has_every_power()
 
@@ -155,7 +156,7 @@ inline fn Table.allows_low_byte(self, n: Nat) -> Bool {
 }
 
 // A table allows any word that leaves the same remainder as a power does.
-proof fn Table.passes_powers(self, n: Int, reduced: u64) {
+proof fn BitTable.passes_powers(self, n: Int, reduced: u64) {
   require @has_every_power()
 
   claim if is_power(n, @degree) and reduced % @modulus == n % @modulus { @allows(reduced) }

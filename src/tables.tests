@@ -2,8 +2,8 @@ import random
 import ../tests/samples
 
 test "a table holds exactly the remainders of powers" {
-  expect [u64(0), 1, 2, 3, 4, 5, 6].filter(n => Table(2, 7).allows(n)) == [0, 1, 2, 4]
-  expect [u64(0), 1, 2, 3, 4, 5, 6].filter(n => Table(3, 7).allows(n)) == [0, 1, 6]
+  expect [u64(0), 1, 2, 3, 4, 5, 6].filter(n => BitTable(2, 7).allows(n)) == [0, 1, 2, 4]
+  expect [u64(0), 1, 2, 3, 4, 5, 6].filter(n => BitTable(3, 7).allows(n)) == [0, 1, 6]
 }
 
 test "a true power is never rejected" (size: u8, choice: u8, seed: u64) {

@@ -13,22 +13,26 @@ import ./tables
 const largest_degree = 1000
 
 // `modulus` is a prime that's 1 more than a multiple of the degree, so powers leave few remainders.
-type Table { degree: Int, modulus: u16, remainders: List<u16> } where degree >= 1 and modulus > 0
+// For most degrees, a list of those is smaller than one of tables.stet's BitTables would be.
+type RemainderList { degree: Int, modulus: u16, remainders: List<u16> }
+  where degree >= 1 and modulus > 0
 
-spec fn Table.has_every_power(self) -> Bool {
+spec fn RemainderList.lists_every_power(self) -> Bool {
   opaque
 
   every base in 0..Int(@modulus) { @remainders.has(u16.wrap(power(base, @degree) % @modulus)) }
 }
 
 // Neighboring witnesses have the same `product`.
-type Witness { table: Table, product: Modulus } where product.value % u64(table.modulus) == 0
+type Witness { table: RemainderList, product: Modulus }
+  where product.value % u64(table.modulus) == 0
 
-// The claim is here, and not on Table, since a proof only assumes a constant's outermost claims.
-type Witnesses { ascending: List<Witness> }
-  claim every witness in @ascending { witness.table.has_every_power() }
+// `positions[degree]` is where a prime degree's witness is. The claim is here, and not on
+// RemainderList, since a proof only assumes a constant's outermost claims.
+type Witnesses { ascending: List<Witness>, positions: [u8; largest_degree + 1] }
+  claim every witness in @ascending { witness.table.lists_every_power() }
 
-const witnesses = Witnesses.up_to(largest_degree)
+const built = Witnesses.new()
 
 // The remainder that the last pass over a number found.
 pub type Pass { modulus: u64, remainder: u64 }
@@ -40,25 +44,16 @@ pub spec fn Pass.is_over(self, n: Int) -> Bool { @modulus > 0 and @remainder == 
 // Returns the highest degree up to `limit` that has a witness.
 pub inline fn reach(limit: Size) -> Size { min(limit, largest_degree) }
 
-// Returns false only if `n` isn't a power of this degree, which is prime number `at` if 5 is number
-// 0. It passes over `n` again only if the last pass doesn't serve.
-pub inline fn allows(n: Nat, at: Size, degree: Int, edit last: Pass) -> Bool {
+// Returns false only if `n` isn't a power of this degree, which must be a prime from 5 up that's
+// within reach. It passes over `n` again only if the last pass doesn't serve.
+pub inline fn allows(n: Nat, degree: Int, edit last: Pass) -> Bool {
   proved require last.is_over(n.value())
 
   claim last.is_over(n.value())
   claim if is_power(n.value(), degree) { result }
 
-  witnesses.allows(n, at, degree, edit last)
-}
-
-fn Witnesses.allows(self, n: Nat, at: Size, degree: Int, edit last: Pass) -> Bool {
-  proved require last.is_over(n.value())
-
-  claim last.is_over(n.value())
-  claim if is_power(n.value(), degree) { result }
-
-  witness = @ascending[at]
-  if witness.table.degree != degree { panic("the witnesses are in the order of the primes") }
+  witness = built.ascending[built.positions[degree]]
+  if witness.table.degree != degree { panic("only the primes from 5 up have witnesses") }
   if last.modulus != witness.product.value {
     last = Pass { modulus: witness.product.value, remainder: witness.product.remainder_of(n) }
   }
@@ -67,8 +62,8 @@ fn Witnesses.allows(self, n: Nat, at: Size, degree: Int, edit last: Pass) -> Boo
   witness.table.remainders.has(u16(last.remainder % u64(witness.table.modulus)))
 }
 
-proof fn Table.has_remainder_of_power(self, n: Int, product: Int) {
-  require n >= 0, product > 0, product % @modulus == 0, @has_every_power()
+proof fn RemainderList.has_remainder_of_power(self, n: Int, product: Int) {
+  require n >= 0, product > 0, product % @modulus == 0, @lists_every_power()
 
   claim if is_power(n, @degree) { @remainders.has(u16(n % product % @modulus)) }
 
@@ -77,10 +72,10 @@ proof fn Table.has_remainder_of_power(self, n: Int, product: Int) {
   laws.base_can_be_reduced(base, @degree, @modulus)
 }
 
-fn Table.new(degree: Int) -> Table {
+fn RemainderList.new(degree: Int) -> RemainderList {
   require degree >= 1
 
-  claim result.has_every_power()
+  claim result.lists_every_power()
 
   var prime = 2 * degree + 1
   while primes.least_factor(prime) < prime { prime += 2 * degree }
@@ -106,7 +101,7 @@ fn Table.new(degree: Int) -> Table {
     }
   }
 
-  Table { degree, modulus: u16(prime), remainders }
+  RemainderList { degree, modulus: u16(prime), remainders }
 }
 
 // Whether the list has the remainder of the power of each base that's done.
@@ -125,14 +120,15 @@ proof fn turn_keeps_remainder(base: Int, turn: Int, degree: Int, modulus: Int) {
   laws.bases_multiply(base, turn, degree)
 }
 
-fn Witnesses.up_to(limit: Size) -> Witnesses {
-  ascending = primes.up_to(limit)[2..].map(degree => Table(degree))
-  var found = List<Witness>()
-  for run in modulus.runs_within_limit(ascending.map(each => u64(each.modulus))) {
-    for table in ascending[run.start..run.end] {
-      found.push(Witness { table, product: run.product })
+fn Witnesses.new() -> Witnesses {
+  lists = primes.up_to(largest_degree)[2..].map(degree => RemainderList(degree))
+  var ascending = List<Witness>(), positions = [u8(0); largest_degree + 1]
+  for run in modulus.runs_within_limit(lists.map(each => u64(each.modulus))) {
+    for table in lists[run.start..run.end] {
+      positions[table.degree] = u8(ascending.size)
+      ascending.push(Witness { table, product: run.product })
     }
   }
 
-  Witnesses { ascending: found }
+  Witnesses { ascending, positions }
 }

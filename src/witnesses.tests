@@ -4,15 +4,15 @@ const degrees = primes.up_to(largest_degree)[2..]
 
 fn allowed_degrees(n: Nat) -> List<Size> {
   var last = no_pass, found = List<Size>()
-  for at, degree in degrees {
-    if allows(n, at, degree, edit last) { found.push(degree) }
+  for degree in degrees {
+    if allows(n, degree, edit last) { found.push(degree) }
   }
 
   found
 }
 
 test "each table has the remainder of every power" (base: u16) {
-  for witness in witnesses.ascending {
+  for witness in built.ascending {
     left = tables.power_modulo(base, witness.table.degree, witness.table.modulus)
     expect witness.table.remainders.has(u16(left))
     expect witness.product.value % u64(witness.table.modulus) == 0
