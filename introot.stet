@@ -12,7 +12,6 @@ import ./src/laws
 import ./src/logarithm
 import ./src/meaning { is_log, is_root }
 import ./src/perfect
-import ./src/root_laws
 import ./src/root_method
 import ./src/tables
 
@@ -70,8 +69,7 @@ pub fn exact_root(n: Nat, degree: Degree) -> Nat? {
   claim if result is some(base) { power(base.value(), degree) == n.value() }
   claim (result is not none) == meaning.is_power(n.value(), degree)
 
-  found = exact.root(n, degree)
-  found
+  exact.root(n, degree)
 }
 
 // Returns true if `n` is some number's power of this degree. 0 and 1 are powers of every degree.

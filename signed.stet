@@ -33,7 +33,9 @@ pub RemainderTooLong is Shown {
   }
 }
 
-// A remainder of this many bits takes 16 MiB.
+// How many bits a degree or a number of places may add to a call's numbers, unless the caller says
+// otherwise. It limits the remainder of `root`, and the places of `fraction.root` and of its text.
+// A number of this many bits takes 16 MiB.
 pub const default_max_extra_bits = 1 << 27
 
 // Returns the largest integer whose power of this degree is at most `n`, with the remainder. So it

@@ -96,8 +96,7 @@ pub inline fn subtract<size>(edit total: [u64; size], other: [u64; size]) -> u64
     limbs_value(total) == limbs_value(old total) - limbs_value(other)
   }
 
-  borrow = limbs.subtract_block<size>(edit total, other)
-  borrow
+  limbs.subtract_block<size>(edit total, other)
 }
 
 pub inline fn product<left, right>(a: [u64; left], b: [u64; right]) -> [u64; left + right] {

@@ -101,12 +101,6 @@ pub proof fn square_and_multiply(raised: Int, square: Int, left: Int, modulus: I
     == raised * power(square, left) % modulus
 }
 
-pub proof fn twos_of_odd_multiple(odd: Int, count: Int) {
-  require odd >= 0, odd % 2 == 1, count >= 0
-
-  claim has_twos(odd * power(2, count), count)
-}
-
 // Shifting a number up adds to its factors of 2.
 pub proof fn twos_add(n: Int, count: Int, added: Int) {
   require n >= 0, has_twos(n, count), added >= 0

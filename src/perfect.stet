@@ -108,8 +108,7 @@ pub fn largest_dividing(n: Nat, multiple: Size, is_odd_only: Bool) -> (Nat, Int)
     if take exact.root(n, prime) is some(root) {
       // allow(may-not-terminate): each call at least halves the multiple.
       inner = largest_dividing(root, left / prime, is_odd_only)
-      found = combined(root, prime, inner, proof_only(is_odd_only), proof_only(left / prime))
-      return found
+      return combined(root, prime, inner, proof_only(is_odd_only), proof_only(left / prime))
     }
 
     left = without_factor(left, prime)
