@@ -190,4 +190,4 @@ No proof relies on a float. The estimates, the guesses at each word of a root an
 - That the quick tests reject nearly all random numbers, for the degrees that they cover. A number such as a large factorial plus 1 passes every remainder table, and so takes longer.
 - That a fraction's answers are the same in any terms, and agree with the integer calls for a whole number. The claims describe each answer by the fraction's value alone, but none compares those calls.
 
-The tests compare the calls with the slow versions in tests/plain.tests, mostly at and beside exact powers, and feed wrong guesses to the code that corrects them. test/awkward.stet runs the calls on a third of a million numbers with long runs of zeros and ones. test/large.stet checks numbers of a million bits and more, including those whose digits make a float product round worst. test/large_fractions.stet checks fractions of that length, and takes a root to a million places and shortens it. test/drawn_fractions.stet limits each call's time on long fractions of many shapes, and test/long_fractions.stet limits that of reducing parts of up to a megabyte. test/huge_degrees.stet gives the calls degrees up to the largest Int, and test/huge_places.stet does the same with places.
+The tests compare the calls with the slow versions in test/helpers/plain.tests, mostly at and beside exact powers, and feed wrong guesses to the code that corrects them. test/awkward.stet runs the calls on a third of a million numbers with long runs of zeros and ones. test/long_integer_answers.stet checks numbers of a million bits and more, including those whose digits make a float product round worst. test/long_fraction_answers.stet checks fractions of that length, and takes a root to a million places and shortens it. test/fraction_shape_times.stet limits each call's time on long fractions of many shapes, and test/megabyte_fraction_times.stet limits that of reducing parts of up to a megabyte. test/huge_degrees.stet gives the calls degrees up to the largest Int, and test/huge_places.stet does the same with places.

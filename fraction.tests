@@ -1,5 +1,5 @@
-import ./tests/plain
-import ./tests/samples
+import ./test/helpers/plain
+import ./test/helpers/samples
 
 const to_nearest: List<Round> = [:half_up, :half_down, :half_even]
 

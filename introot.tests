@@ -1,5 +1,5 @@
-import ./tests/plain
-import ./tests/samples
+import ./test/helpers/plain
+import ./test/helpers/samples
 
 fn nat(digits: Str) -> Nat { Nat.parse_decimal(digits) else panic("not a number") }
 

@@ -1,4 +1,4 @@
-import ./tests/samples
+import ./test/helpers/samples
 
 fn int(n: Int) -> Integer { Integer.from_int(n) }
 

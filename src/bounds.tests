@@ -1,4 +1,4 @@
-import ../tests/samples
+import ../test/helpers/samples
 
 test "a power is neither above nor below itself" (size: u8, exponent: u8, seed: u64) {
   base = samples.number(size, seed)

@@ -1,4 +1,4 @@
-import ../tests/samples
+import ../test/helpers/samples
 
 // Checks the file's promise directly: the scaled root lies strictly between x - 2 and x + 2.
 fn is_within_two(n: Nat, degree: Int, precision: Int) -> Bool {

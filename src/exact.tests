@@ -1,6 +1,6 @@
 import ./primes
-import ../tests/plain
-import ../tests/samples
+import ../test/helpers/plain
+import ../test/helpers/samples
 
 fn plain_exact_root(n: Nat, degree: Size) -> Nat? {
   (found, remainder) = plain.root(n, degree)

@@ -1,4 +1,4 @@
-import ../tests/samples
+import ../test/helpers/samples
 
 test "a long power is big's, with or without factors of 2" {
   (bits, exponent) = each((7000, 2), (7000, 3), (6400, 7), (1500, 11), (3, 9001))

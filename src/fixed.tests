@@ -1,4 +1,4 @@
-import ../tests/samples
+import ../test/helpers/samples
 
 test "a number survives the trip through an array" (size: u8, seed: u64) {
   n = samples.number(1 + Int(size), seed)

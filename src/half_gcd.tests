@@ -1,4 +1,4 @@
-import ../tests/samples
+import ../test/helpers/samples
 
 // Takes Euclid's steps one at a time, and takes back the subtraction that passes the floor.
 fn plain_halved(larger: Nat, smaller: Nat) -> (Nat, Nat) {

@@ -1,4 +1,4 @@
-import ../tests/samples
+import ../test/helpers/samples
 
 test "the leading bits are the first 64" (size: u8, seed: u64) {
   n = samples.number(1 + Int(size), seed)

@@ -1,5 +1,5 @@
-import ../tests/plain
-import ../tests/samples
+import ../test/helpers/plain
+import ../test/helpers/samples
 
 test "a logarithm is the plain one" (size: u8, base_size: u8, seed: u64) {
   n = samples.number(1 + 4 * Int(size), seed)

@@ -1,5 +1,5 @@
 import big { Nat }
-import ../tests/samples
+import ../test/helpers/samples
 
 fn product(a: Nat, b: Nat) -> Nat {
   Nat.from_limbs(window(a.limbs, b.limbs, 0, a.limbs.size + b.limbs.size))

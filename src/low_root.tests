@@ -1,5 +1,5 @@
 import ./primes
-import ../tests/samples
+import ../test/helpers/samples
 
 test "the table gives the low word of any power of 5" (exponent: u64) {
   expect powers.of(exponent) == word.wrapping_power(5, Int(exponent % (1 << 62)))

@@ -1,4 +1,4 @@
-import ../tests/samples
+import ../test/helpers/samples
 
 test "a fraction loses just the factor that `big` finds" (sizes: (u8, u8, u8), seed: u64) {
   factor = samples.number(1 + Int(sizes.2), seed)

@@ -1,4 +1,4 @@
-import ../tests/samples
+import ../test/helpers/samples
 
 test "a product is big's, on both sides of where the method changes" (seed: u64) {
   a = samples.number(64 * (shortest_long_limbs - 1) + Int(seed % 2), seed)

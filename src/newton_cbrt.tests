@@ -1,5 +1,5 @@
-import ../tests/plain
-import ../tests/samples
+import ../test/helpers/plain
+import ../test/helpers/samples
 
 test "several Newton steps give the plain root" (size: u8, seed: u64) {
   n = samples.number(440 + 5 * Int(size), seed)

@@ -1,5 +1,5 @@
-import ../tests/plain
-import ../tests/samples
+import ../test/helpers/plain
+import ../test/helpers/samples
 
 test "every small number gets the plain answer" {
   for small in 2..=2200 {

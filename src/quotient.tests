@@ -1,4 +1,4 @@
-import ../tests/samples
+import ../test/helpers/samples
 
 // Checks the promise exactly: five times the error in `found * divisor` is below six divisors.
 fn is_near(found: Nat, n: Nat, shift: Size, divisor: Nat) -> Bool {

@@ -1,5 +1,5 @@
-import ../tests/plain
-import ../tests/samples
+import ../test/helpers/plain
+import ../test/helpers/samples
 
 test "an estimate gives short numbers their plain roots too" (size: u8, seed: u64) {
   n = samples.number(4 + 3 * Int(size), seed)

@@ -1,4 +1,4 @@
-import ../tests/samples
+import ../test/helpers/samples
 
 test "each range in the table is one unit wide, and holds the float's logarithm" {
   for n in 1..=1 << table_bits {

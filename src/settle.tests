@@ -1,5 +1,5 @@
-import ../tests/plain
-import ../tests/samples
+import ../test/helpers/plain
+import ../test/helpers/samples
 
 test "a guess that is off either way still gives the plain root" (size: u8, choice: u8, seed: u64) {
   degree = 1 + Int(choice) % 12

@@ -1,5 +1,5 @@
-import ../tests/plain
-import ../tests/samples
+import ../test/helpers/plain
+import ../test/helpers/samples
 
 test "a short number's cube root is the plain one" (limbs: List<u64>) {
   n = Nat.from_limbs(limbs.first_items(16)).add(samples.one)

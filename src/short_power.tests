@@ -1,6 +1,6 @@
 import big { Nat }
 import ./fixed
-import ../tests/samples
+import ../test/helpers/samples
 
 // A product's error is doubled by each squaring after it, so in all it's about `exponent` times
 // one.

@@ -1,5 +1,5 @@
-import ../tests/plain
-import ../tests/samples
+import ../test/helpers/plain
+import ../test/helpers/samples
 
 fn expect_plain_root(n: Nat, degree: Size) {
   if degree < n.bit_length() and can_take(n, degree) {

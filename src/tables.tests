@@ -1,5 +1,5 @@
 import random
-import ../tests/samples
+import ../test/helpers/samples
 
 test "a table holds exactly the remainders of powers" {
   expect [u64(0), 1, 2, 3, 4, 5, 6].filter(n => BitTable(2, 7).allows(n)) == [0, 1, 2, 4]

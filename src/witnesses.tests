@@ -1,4 +1,4 @@
-import ../tests/samples
+import ../test/helpers/samples
 
 const degrees = primes.up_to(largest_degree)[2..]
 

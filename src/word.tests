@@ -1,5 +1,5 @@
 import big { Nat }
-import ../tests/plain
+import ../test/helpers/plain
 
 fn as_nats(pair: (u64, u64)) -> (Nat, Nat) { (Nat.from_u64(pair.0), Nat.from_u64(pair.1)) }
 
