@@ -6,14 +6,8 @@ import big { Integer, Nat }
 import introot
 import random
 import introot/signed
-
-const one = Nat.from_u64(1)
-
-fn check(holds: Bool, what: Str, n: Nat) {
-  if not holds { panic("wrong {what} for 0x{n.to_radix(16)}") }
-}
-
-fn before(n: Nat) -> Nat { n.checked_sub(one) else panic("nothing comes before zero") }
+import ./helpers/checks { check }
+import ./helpers/samples { before, one }
 
 // Returns a number of exactly `bits` bits, in up to `count` runs of zeros and ones.
 fn with_runs(edit rng: random.Rng, bits: Size, count: Size) -> Nat {
@@ -23,28 +17,35 @@ fn with_runs(edit rng: random.Rng, bits: Size, count: Size) -> Nat {
 }
 
 fn check_every_call(n: Nat, degree: Size, base: Nat) {
+  name = "0x{n.to_radix(16)}"
   for each in [2, 3, degree] {
     found = introot.root(n, each)
-    check(found.root.pow(each).add(found.remainder) == n, "remainder of degree {each}", n)
-    check(found.root.add(one).pow(each).compare(n) > 0, "root of degree {each}", n)
-    check(introot.is_power(n, each) == found.remainder.is_zero(), "test of degree {each}", n)
+    check(found.root.pow(each).add(found.remainder) == n, "remainder of degree {each} of {name}")
+    check(found.root.add(one).pow(each).compare(n) > 0, "root of degree {each} of {name}")
+    check(introot.is_power(n, each) == found.remainder.is_zero(), "test of degree {each} of {name}")
   }
 
   largest = introot.perfect_power(n)
   if largest is some(found) {
-    check(found.base.pow(found.exponent) == n, "perfect power", n)
+    check(found.base.pow(found.exponent) == n, "perfect power of {name}")
   }
 
   if introot.is_power(n, degree) {
-    check(largest is some(found) and found.exponent % degree == 0, "exponent", n)
+    check(largest is some(found) and found.exponent % degree == 0, "exponent of {name}")
   }
 
   exponent = introot.log(n, base)
-  check(base.pow(exponent).compare(n) <= 0 and base.pow(exponent + 1).compare(n) > 0, "log", n)
+  check(
+    base.pow(exponent).compare(n) <= 0 and base.pow(exponent + 1).compare(n) > 0,
+    "log of {name}",
+  )
 
   negative = Integer.from_sign_and_magnitude(true, n)
   odd = signed.root(negative, degree | 1)
-  check(odd.root.pow(degree | 1).add(odd.remainder.to_integer()) == negative, "negative root", n)
+  check(
+    odd.root.pow(degree | 1).add(odd.remainder.to_integer()) == negative,
+    "negative root of {name}",
+  )
 }
 
 fn main() {

@@ -4,9 +4,8 @@
 import big { Nat }
 import random
 import introot/fraction { Power }
-import ./timed { check, over, random_number }
-
-const one = Nat.from_u64(1)
+import ./helpers/checks { check_in_time }
+import ./helpers/samples { one, over, random_number }
 
 // A continued fraction's value is `top / bottom`, which is always in lowest terms. Without its last
 // term, it's `last_top / last_bottom`.
@@ -50,17 +49,17 @@ fn check_drawn_fraction(edit rng: random.Rng, bits: Size, longest_term: Size) {
   base = over(top, bottom)
 
   shape = "{bits} bits, {factor_bits} shared, terms up to {longest_term}, exponent {exponent}"
-  check("exact root of {shape}", expanded, x => fraction.exact_root(x, exponent) == base)
-  check("power of {shape}", expanded, x => {
+  check_in_time("exact root of {shape}", expanded, x => fraction.exact_root(x, exponent) == base)
+  check_in_time("power of {shape}", expanded, x => {
     fraction.perfect_power(x) == if exponent > 1 { Power { base, exponent } } else { none }
   })
 
-  check("root of {shape}", expanded, x => {
+  check_in_time("root of {shape}", expanded, x => {
     fraction.root(x, 3, :decimal(12), :floor) == fraction.root(lowest, 3, :decimal(12), :floor)
   })
 
   ten = Nat.from_u64(10)
-  check("log of {shape}", expanded, x => fraction.log(x, ten) == fraction.log(lowest, ten))
+  check_in_time("log of {shape}", expanded, x => fraction.log(x, ten) == fraction.log(lowest, ten))
 }
 
 fn main() {

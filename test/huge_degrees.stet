@@ -5,47 +5,45 @@ import big { Integer, Nat }
 import introot { Degree, Root }
 import introot/fraction { Fraction, Side }
 import introot/signed
-
-const one = Nat.from_u64(1)
-
-fn check(holds: Bool, what: Str, n: Integer, degree: Degree) {
-  if not holds { panic("wrong {what} for {n} and the degree {degree}") }
-}
+import ./helpers/checks { check }
+import ./helpers/samples { one }
 
 fn check_every_call(n: Integer, degree: Degree) {
+  inputs = "{n} and the degree {degree}"
   magnitude = n.magnitude
   root = if n.is_zero() { Nat.zero() } else { one }
   remainder = magnitude.checked_sub(root) else panic("the root is at most the number")
   is_exact = remainder.is_zero()
 
-  check(introot.root(magnitude, degree) == Root { root, remainder }, "root", n, degree)
-  check((introot.exact_root(magnitude, degree) is not none) == is_exact, "exact root", n, degree)
-  check(introot.is_power(magnitude, degree) == is_exact, "test", n, degree)
-  check(introot.could_be_power(magnitude, degree) or not is_exact, "quick test", n, degree)
+  check(introot.root(magnitude, degree) == Root { root, remainder }, "root for {inputs}")
+  check((introot.exact_root(magnitude, degree) is not none) == is_exact, "exact root for {inputs}")
+  check(introot.is_power(magnitude, degree) == is_exact, "test for {inputs}")
+  check(introot.could_be_power(magnitude, degree) or not is_exact, "quick test for {inputs}")
 
   has_exact_root = is_exact and (not n.negative or degree % 2 == 1)
-  check((signed.exact_root(n, degree) is not none) == has_exact_root, "signed root", n, degree)
+  check((signed.exact_root(n, degree) is not none) == has_exact_root, "signed root for {inputs}")
 
   found = signed.root(n, degree) catch _ {
-    check(n.negative and not has_exact_root, "refusal", n, degree)
+    check(n.negative and not has_exact_root, "refusal for {inputs}")
     return
   }
 
   longest = magnitude.bit_length() + signed.default_max_extra_bits
-  check(found.remainder.bit_length() <= longest, "length of remainder", n, degree)
+  check(found.remainder.bit_length() <= longest, "length of remainder for {inputs}")
 }
 
 // Once the degree is twice each part's length, the nearest integer to the root is its sign.
 fn check_fraction(n: Integer, denominator: Nat, degree: Degree) {
+  inputs = "{n} over {denominator} and the degree {degree}"
   x = Fraction { numerator: n, denominator }
   has_root = not n.negative or degree % 2 == 1
   order = n.sign() * denominator.compare(n.magnitude)
   has_exact_root = fraction.exact_root(x, degree) is not none
-  check(has_exact_root == (has_root and order == 0), "exact root over {denominator}", n, degree)
+  check(has_exact_root == (has_root and order == 0), "exact root for {inputs}")
 
   for rounding in Round.all {
     found = fraction.root(x, degree, :decimal(0), rounding) catch _ {
-      check(not has_root, "refusal over {denominator}", n, degree)
+      check(not has_root, "refusal for {inputs}")
       continue
     }
 
@@ -60,7 +58,7 @@ fn check_fraction(n: Integer, denominator: Nat, degree: Degree) {
 
     (count, side) = if passes { (n.sign() - order, -order) } else { (n.sign(), order) }
     is_right = found.count.to_int() == count and found.side == Side.all[side + 1]
-    check(has_root and is_right, "{rounding} root over {denominator}", n, degree)
+    check(has_root and is_right, "{rounding} root for {inputs}")
   }
 
   if degree > signed.default_max_extra_bits {

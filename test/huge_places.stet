@@ -5,15 +5,12 @@ import big { Integer }
 import random
 import tasks
 import introot/fraction { Fraction, PlaceCount, Places, Root }
+import ./helpers/checks { check }
 
 // The default allowance of 2^27 bits pays for this many decimal places.
 const most_places = 1 << 25
 
 const limits = tasks.Limits { memory: 256 << 20 }
-
-fn check(holds: Bool, what: Str, root: Root) {
-  if not holds { panic("wrong {what} for {root}") }
-}
 
 fn check_text(root: Root) {
   size = if root.places is :decimal(places) and places <= most_places {
@@ -24,7 +21,7 @@ fn check_text(root: Root) {
     none
   }
 
-  check(root.decimal().map(text => text.size) == size, "text", root)
+  check(root.decimal().map(text => text.size) == size, "text for {root}")
 }
 
 fn check_every_call(count: Integer, places: PlaceCount, fewer: PlaceCount) {
@@ -33,16 +30,16 @@ fn check_every_call(count: Integer, places: PlaceCount, fewer: PlaceCount) {
     check_text(stored)
 
     shorter = stored.shortened(fewer, :up)
-    check(shorter.count.sign() == count.sign(), "shortening", stored)
+    check(shorter.count.sign() == count.sign(), "shortening for {stored}")
     check_text(shorter)
 
     is_allowed = places <= if kind is :decimal(_) { most_places } else { 4 * most_places }
     zero = fraction.root(Fraction(0, 1), 1, kind, :floor) catch _ {
-      check(not is_allowed, "refusal", stored)
+      check(not is_allowed, "refusal for {stored}")
       continue
     }
 
-    check(is_allowed and zero.count.is_zero(), "root", stored)
+    check(is_allowed and zero.count.is_zero(), "root for {stored}")
   }
 }
 

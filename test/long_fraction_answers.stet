@@ -4,23 +4,15 @@
 import big { Integer, Nat }
 import random
 import introot/fraction { Fraction, Power }
+import ./helpers/checks { check, check_within, time_to_multiply }
+import ./helpers/samples { one, over, random_number }
 
 const bits = 1 << 20
-const one = Nat.from_u64(1)
 const ten = Nat.from_u64(10)
 
-fn check(holds: Bool, what: Str) {
-  if not holds { panic("wrong answer: {what}") }
-}
-
-fn random_number(edit rng: random.Rng, length: Size) -> Nat {
-  words = List.filled_by(length.ceil_div(64), _ => rng.next())
-  Nat.from_limbs(words).low_bits(length - 1).add(one.shl(length - 1))
-}
-
-fn over(top: Nat, bottom: Nat) -> Fraction {
-  Fraction { numerator: top.to_integer(), denominator: bottom }
-}
+// Shortening may take as long as this many products of the count's length. With a million places,
+// that's under a second on the README's machine.
+const most_shortening_products = 80
 
 // Checks that the root is less than half a place from the count, and on the side that's reported.
 fn check_nearest(x: Fraction, degree: Size, places: Size) {
@@ -36,14 +28,13 @@ fn check_nearest(x: Fraction, degree: Size, places: Size) {
   check(found.side == fraction.Side.all[orders[1] + 1], "side of a root of degree {degree}")
 }
 
-// Checks that shortening gives what taking the root to fewer places does, and within a second.
+// Checks that shortening gives what taking the root to fewer places does, under a CPU limit.
 fn check_shortened(x: Fraction, degree: Size, places: Size) {
   long = fraction.root(x, degree, :decimal(places), :ceiling)
+  limit = time_to_multiply(long.count.magnitude.bit_length()) * most_shortening_products
   for fewer in [0, 6, places / 2, places - 1] {
-    start = Clock.monotonic()
-    found = long.shortened(fewer, :half_even)
-    check(Clock.monotonic() - start < 1s, "slow shortening to {fewer} places")
-    check(found == fraction.root(x, degree, :decimal(fewer), :half_even), "{fewer} places")
+    expected = fraction.root(x, degree, :decimal(fewer), :half_even)
+    check_within("{fewer} places", limit, () => long.shortened(fewer, :half_even) == expected)
   }
 }
 

@@ -4,20 +4,10 @@
 import big { Nat }
 import introot { Power }
 import random
+import ./helpers/checks { check }
+import ./helpers/samples { before, one, random_number }
 
 const bits = 1 << 20
-const one = Nat.from_u64(1)
-
-fn check(holds: Bool, what: Str) {
-  if not holds { panic("wrong answer: {what}") }
-}
-
-fn random_number(edit rng: random.Rng, length: Size) -> Nat {
-  words = List.filled_by(length.ceil_div(64), _ => rng.next())
-  Nat.from_limbs(words).low_bits(length - 1).add(one.shl(length - 1))
-}
-
-fn before(n: Nat) -> Nat { n.checked_sub(one) else panic("nothing comes before zero") }
 
 fn check_roots(edit rng: random.Rng, degree: Size) {
   n = random_number(edit rng, bits)
