@@ -17,7 +17,6 @@ None.
 ## Other rules
 - 0 and 1 are powers of every degree, and every number is its own root of degree 1.
 - A degree may exceed the number's length by any amount. The root of a positive number is then 1. Below -1, an odd root is then -2, up to `signed.root`'s limit.
-- A degree below 1 is a mistake in the calling code, and panics. `Degree.of` checks one that comes from outside. The same goes for fewer than 0 places, and `PlaceCount.of`.
 - A negative perfect power is reported with its largest odd exponent, so -64 is (-4)^3, and -16 isn't one.
 - Of the two even roots of a positive number, the positive one is returned.
 - A negative integer or fraction has no exact root of an even degree. That's an answer of none, and not a refusal.

@@ -1,4 +1,4 @@
-// The README's example of a fraction's root: the monthly rate that makes 5% a year.
+// An example of a fraction's root: the monthly rate that makes 5% a year.
 
 import introot/fraction { Fraction }
 

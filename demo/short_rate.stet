@@ -1,4 +1,4 @@
-// The README's example of shortening: a monthly rate that's kept to twelve places, printed to six.
+// An example of shortening: a monthly rate that's kept to twelve places, printed to six.
 
 import introot/fraction { Fraction }
 
