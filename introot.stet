@@ -80,9 +80,10 @@ pub fn is_power(n: Nat, degree: Degree) -> Bool {
 }
 
 // Returns true if `n` is some number's square.
-pub fn is_square(n: Nat) -> Bool {
+pub inline fn is_square(n: Nat) -> Bool {
   claim result == meaning.is_power(n.value(), 2)
 
+  // Most numbers are refused in a few nanoseconds, so without `inline` the call itself would show.
   exact.root(n, 2) is not none
 }
 

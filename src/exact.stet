@@ -64,7 +64,8 @@ inline fn ends_like_square(n: Nat) -> Bool {
   (u64(twos) & 1) | ((ending & 7) ^ 1) == 0
 }
 
-fn as_square(n: Nat) -> Nat? {
+// Without `inline`, perfect_power was measured to be up to 5% slower.
+inline fn as_square(n: Nat) -> Nat? {
   claim is_exact_root(n.value(), 2, result)
 
   if tables.could_be_low_power(n, 2) { if_exact(n, 2, root_method.sqrt(n)) } else { none }

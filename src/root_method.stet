@@ -2,7 +2,6 @@
 // returns the root, rounded down, and its remainder.
 
 import big { Nat }
-import hint
 import ./estimate
 import ./meaning { is_root }
 import ./newton_cbrt
@@ -21,11 +20,9 @@ const longest_short_limbs = 125
 const shortest_estimated_sqrt_bits = 90_000
 const shortest_estimated_cbrt_bits = 102_337  // This is the first length that needs 1,600 limbs.
 
-pub fn sqrt(n: Nat) -> (Nat, Nat) {
+pub inline fn sqrt(n: Nat) -> (Nat, Nat) {
   claim is_root(n.value(), 2, result.0.value(), result.1.value())
 
-  // A copy of this would make `is_square` too long to be inlined, which slows its quick refusals.
-  hint.no_inline()
   if n.limbs.size <= longest_short_limbs { return short_sqrt.sqrt(n) }
   if n.bit_length() >= shortest_estimated_sqrt_bits { return by_estimate(n, 2) }
   newton_sqrt.by_steps(n, longest_short_limbs)

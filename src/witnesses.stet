@@ -46,7 +46,7 @@ pub inline fn reach(limit: Size) -> Size { min(limit, largest_degree) }
 
 // Returns false only if `n` isn't a power of this degree, which must be a prime from 5 up that's
 // within reach. It passes over `n` again only if the last pass doesn't serve.
-pub inline fn allows(n: Nat, degree: Int, edit last: Pass) -> Bool {
+pub fn allows(n: Nat, degree: Int, edit last: Pass) -> Bool {
   proved require last.is_over(n.value())
 
   claim last.is_over(n.value())
